@@ -1,0 +1,33 @@
+//! How the library's refusals reach Rust.
+use planner::warehouse_plan;
+use stet_onboarding::{stet, BadPlan, Plan, Warehouse};
+
+#[test]
+fn a_bad_plan_is_refused_with_its_reason() {
+    let mut plan = warehouse_plan();
+    assert!(Warehouse::new(&plan).is_ok());
+
+    plan.crews[4].mentors = 121;
+    let error = Warehouse::new(&plan).unwrap_err();
+    assert!(matches!(error, stet::Error::Failed(BadPlan::MoreMentorsThanWorkers { crew: 4 })));
+    assert_eq!(error.to_string(), "crew 4 has more mentors than experienced workers");
+}
+
+#[test]
+fn a_value_outside_its_range_is_rejected() {
+    let mistakes: [fn(&mut Plan); 5] = [
+        |plan| plan.pass_percent = 101,
+        |plan| plan.patience.min_days = plan.patience.max_days + 1,
+        |plan| plan.skills[0].class_size = 0,
+        |plan| plan.skills[0].class_days = 0,
+        |plan| plan.skills[0].learning_curve.clear(),
+    ];
+    for mistake in mistakes {
+        let mut plan = warehouse_plan();
+        mistake(&mut plan);
+        let Err(stet::Error::Call(error)) = Warehouse::new(&plan) else {
+            panic!("accepted {plan:?}")
+        };
+        assert_eq!(error.kind, stet::ErrorKind::InvalidArgument);
+    }
+}

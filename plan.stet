@@ -1,0 +1,111 @@
+// What the planner tells the library about a warehouse. It has no room for anything about a real
+// person: staff are headcounts, and applicants are invented from the seed.
+
+// Whole units of work, such as parcels, that one person gets through in one shift.
+pub type Units = u32
+
+pub type Positive = u32 where it >= 1
+pub type Percent = u8 where it <= 100
+
+// What a recruit makes on their first shift on the floor, their second, and so on. Supervised and
+// solo shifts both count as practice, and the last value holds from then on.
+pub type LearningCurve = List<Units> where not it.is_empty(), "a learning curve can't be empty"
+
+// A kind of work, and how it's taught.
+pub data Skill {
+  name: Text,
+  // The most recruits in one class.
+  class_size: Positive,
+  class_days: Positive,
+  // How many shifts a recruit has to work with a mentor before working alone.
+  supervised_shifts: u32,
+  // The most trainees that one mentor may have at once.
+  trainee_limit: u32,
+  // What each trainee takes off their mentor's output.
+  mentoring_cost: Units,
+  // What an experienced worker makes with no trainees.
+  experienced_rate: Units,
+  // What a recruit who works alone has to make to count as capable.
+  capable_rate: Units,
+  learning_curve: LearningCurve,
+}
+
+// The people who do one kind of work on one shift.
+pub data Crew {
+  // A position in the plan's `shifts`.
+  shift: Size,
+  // A position in the plan's `skills`.
+  skill: Size,
+  experienced: u32,
+  // How many of the experienced workers may take trainees.
+  mentors: u32,
+}
+
+// How many days applicants will wait for any one step. Each gets a number from this range, which
+// includes both ends.
+pub data Patience { min_days: u32, max_days: u32 }
+  where min_days <= max_days, "the least patience can't be more than the most"
+
+pub data Plan {
+  // The shifts' names.
+  shifts: List<Text>,
+  skills: List<Skill>,
+  crews: List<Crew>,
+  screenings_per_day: u32,
+  // Each applicant's chance of passing the screening.
+  pass_percent: Percent,
+  // Each trainer teaches one class at a time, in any skill.
+  trainers: u32,
+  patience: Patience,
+  // The same seed invents the same applicants.
+  seed: u64,
+}
+
+// What's wrong with a plan. Each case has the position of the crew or the skill that's at fault.
+pub type BadPlan =
+  | unknown_shift(crew: Size)
+  | unknown_skill(crew: Size)
+  | duplicate_crew(crew: Size)
+  | more_mentors_than_workers(crew: Size)
+  | mentoring_exceeds_shift(skill: Size)
+
+BadPlan is Shown {
+  fn text(self) -> Text {
+    match self {
+      :unknown_shift(crew) => "crew {crew} has a shift that isn't in the plan"
+      :unknown_skill(crew) => "crew {crew} has a skill that isn't in the plan"
+      :duplicate_crew(crew) => "crew {crew} has the same shift and skill as an earlier crew"
+      :more_mentors_than_workers(crew) => "crew {crew} has more mentors than experienced workers"
+      :mentoring_exceeds_shift(skill) =>
+        "in skill {skill}, a full set of trainees would cost more than their mentor makes"
+    }
+  }
+}
+
+pub type CheckedPlan = Plan
+  where every crew in it.crews {
+    crew.shift < it.shifts.size and crew.skill < it.skills.size and crew.mentors <= crew.experienced
+  }
+
+pub fn check(plan: Plan) -> CheckedPlan fails BadPlan {
+  claim if succeeds { result == plan }
+
+  for at, skill in plan.skills {
+    if u64(skill.trainee_limit) * u64(skill.mentoring_cost) > skill.experienced_rate {
+      fail :mentoring_exceeds_shift(at)
+    }
+  }
+
+  var seen = Set<(Size, Size)>()
+  for at, crew in plan.crews {
+    if crew.shift >= plan.shifts.size { fail :unknown_shift(at) }
+    if crew.skill >= plan.skills.size { fail :unknown_skill(at) }
+    if crew.mentors > crew.experienced { fail :more_mentors_than_workers(at) }
+
+    // A trainee could wait in one such crew while the other had a suitable mentor free.
+    if seen.has((crew.shift, crew.skill)) { fail :duplicate_crew(at) }
+    seen.add((crew.shift, crew.skill))
+  }
+
+  plan
+}

@@ -1,0 +1,31 @@
+import ./samples { picking, small_plan }
+
+fn with_crew(crew: Crew) -> Plan {
+  var plan = small_plan()
+  plan.crews.push(crew)
+  plan
+}
+
+test "a crew needs a shift and a skill of the plan's, which no other crew has both of" {
+  crew = Crew { shift: 1, skill: 1, experienced: 2, mentors: 2 }
+  expect check(with_crew(crew)) succeeds
+  expect check(with_crew(Crew { ..crew, shift: 0 })) succeeds
+  expect check(with_crew(Crew { ..crew, skill: 0 })) succeeds
+  expect check(with_crew(Crew { ..crew, shift: 2 })) fails :unknown_shift(1)
+  expect check(with_crew(Crew { ..crew, skill: 2 })) fails :unknown_skill(1)
+  expect check(with_crew(Crew { ..crew, shift: 0, skill: 0 })) fails :duplicate_crew(1)
+}
+
+test "a mentor is one of the experienced workers" {
+  crew = Crew { shift: 1, skill: 1, experienced: 2, mentors: 3 }
+  expect check(with_crew(crew)) fails :more_mentors_than_workers(1)
+}
+
+test "trainees may take up all of a mentor's shift, but no more" {
+  var plan = small_plan()
+  plan.skills[1] = Skill { ..picking(), mentoring_cost: 50 }
+  expect check(plan) succeeds
+
+  plan.skills[1].mentoring_cost = each(51, u32.max_value())
+  expect check(plan) fails :mentoring_exceeds_shift(1)
+}
