@@ -1,9 +1,20 @@
 // Moves invented warehouse recruits through screening, classes and mentoring, a day at a time.
 
+import ./applicants { Applicants, admit }
+import ./booking { book_screenings }
 import ./plan { BadPlan, CheckedPlan, Plan, check }
+import ./recruit { Day, Recruit }
+import ./report { DayReport, count_pipeline }
+
+// Some applicants named a crew that isn't in the plan.
+pub data UnknownCrew { crew: Size }
+
+UnknownCrew is Shown {
+  fn text(self) -> Text { "the plan has no crew {@crew}" }
+}
 
 // A warehouse partway through its hiring.
-pub type Warehouse { plan: CheckedPlan }
+pub type Warehouse { plan: CheckedPlan, day: Day = 0, recruits: List<Recruit> = [] }
 
 // Returns a warehouse that has its experienced workers, and no applicants yet.
 export fn Warehouse.new(plan: Plan) -> Warehouse fails BadPlan {
@@ -11,3 +22,21 @@ export fn Warehouse.new(plan: Plan) -> Warehouse fails BadPlan {
 
   Warehouse { plan: check(plan) }
 }
+
+// Runs the next day, on which `arrivals` apply. If it fails, the day hasn't been run.
+export fn Warehouse.run_day(edit self, arrivals: [Applicants]) -> DayReport fails UnknownCrew {
+  if arrivals.first_where(applicants => applicants.crew >= @plan.crews.size) is some(lost) {
+    fail UnknownCrew { crew: lost.crew }
+  }
+
+  @day += 1
+  for edit recruit in @recruits { recruit.move_on(@day) }
+  admit(edit @recruits, @plan, arrivals, @day)
+  book_screenings(edit @recruits, @plan, @day)
+  for edit recruit in @recruits { recruit.spend_day(@day) }
+
+  DayReport { day: @day, pipeline: count_pipeline(@recruits) }
+}
+
+// Returns everyone who has applied, in that order, with where they spent the latest day.
+export fn Warehouse.roster(self) -> List<Recruit> { @recruits }

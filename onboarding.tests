@@ -1,0 +1,79 @@
+import ./plan { Crew, Patience }
+import ./recruit { Stage }
+import ./report { Pipeline }
+import ./samples { small_plan }
+
+fn Warehouse.hire(edit self, count: u32, crew: Size = 0) -> DayReport {
+  @run_day([Applicants { crew, count }])
+}
+
+fn Warehouse.stages(self) -> List<Stage> { @roster().map(recruit => recruit.stage) }
+
+fn patience(days: u32) -> Patience { Patience { min_days: days, max_days: days } }
+
+test "the earliest applicants are screened first, and a screening takes a day" {
+  var warehouse = Warehouse.new(Plan { ..small_plan(), screenings_per_day: 2, trainers: 0 })
+  expect warehouse.hire(3).pipeline == Pipeline { in_screening: 2, waiting_for_screening: 1 }
+  expect warehouse.hire(2).day == 2
+  expect warehouse.stages()
+    == [:waiting(:class), :waiting(:class), :in_screening, :in_screening, :waiting(:screening)]
+}
+
+test "someone who fails the screening leaves the next morning" {
+  var warehouse = Warehouse.new(Plan { ..small_plan(), pass_percent: 0 })
+  _ = warehouse.hire(1)
+  expect warehouse.hire(0).pipeline == Pipeline { failed_screening: 1 }
+  expect warehouse.roster()[0].since == 2
+}
+
+test "an applicant waits as long as their patience, and gets one last chance of a place" {
+  plan = Plan { ..small_plan(), screenings_per_day: 1, patience: patience(2) }
+  var warehouse = Warehouse.new(plan)
+  _ = warehouse.hire(4)
+  expect warehouse.hire(0).pipeline.gave_up == 0
+  expect warehouse.hire(0).pipeline.gave_up == 1
+  expect warehouse.stages()[2..] == [:in_screening, :left(:gave_up(:screening))]
+}
+
+test "patience starts again at each step" {
+  plan = Plan { ..small_plan(), screenings_per_day: 1, trainers: 0, patience: patience(1) }
+  var warehouse = Warehouse.new(plan)
+  _ = warehouse.hire(2)
+  _ = warehouse.hire(0)
+  _ = warehouse.hire(0)
+  expect warehouse.stages() == [:left(:gave_up(:class)), :waiting(:class)]
+}
+
+test "a day with an unknown crew isn't run" {
+  var warehouse = Warehouse.new(small_plan())
+  arrivals = [Applicants { crew: 0, count: 2 }, Applicants { crew: 1, count: 0 }]
+  expect warehouse.run_day(arrivals) fails UnknownCrew { crew: 1 }
+  expect warehouse.hire(0).day == 1 and warehouse.roster().is_empty()
+}
+
+test "the invented applicants follow the plan's odds, and its seed" {
+  plan = Plan { ..small_plan(), pass_percent: 80, patience: Patience { min_days: 3, max_days: 5 } }
+  var surge = Warehouse.new(plan), waves = Warehouse.new(plan)
+  var reseeded = Warehouse.new(Plan { ..plan, seed: 2 })
+  _ = surge.hire(2000)
+  _ = reseeded.hire(2000)
+  for _ in 0..4 { _ = waves.hire(500) }
+
+  expect 1540 <= surge.roster().count(recruit => recruit.passes_screening) <= 1660
+  expect Set.of(surge.roster().map(recruit => recruit.patience)) == Set.of([3, 4, 5])
+  expect surge.traits() == waves.traits() and surge.traits() != reseeded.traits()
+}
+
+fn Warehouse.traits(self) -> List<(u32, Bool)> {
+  @roster().map(recruit => (recruit.patience, recruit.passes_screening))
+}
+
+test "the crew that's listed first doesn't take all the places" {
+  var plan = Plan { ..small_plan(), screenings_per_day: 200 }
+  plan.crews.push(Crew { shift: 1, skill: 0, experienced: 1, mentors: 1 })
+  var warehouse = Warehouse.new(plan)
+  _ = warehouse.run_day([Applicants { crew: 0, count: 600 }, Applicants { crew: 1, count: 200 }])
+
+  night = warehouse.roster().filter(recruit => recruit.crew == 1)
+  expect night.size == 200 and 35 <= night.count(recruit => recruit.stage is :in_screening) <= 65
+}

@@ -1,0 +1,31 @@
+// Adds up a day from where each recruit spent it.
+
+import ./recruit { Day, Recruit }
+
+// How many of all the applicants so far are in each stage, or have left for each reason.
+pub data Pipeline {
+  waiting_for_screening: Size = 0,
+  in_screening: Size = 0,
+  waiting_for_class: Size = 0,
+  waiting_for_mentor: Size = 0,
+  failed_screening: Size = 0,
+  gave_up: Size = 0,
+}
+
+pub data DayReport { day: Day, pipeline: Pipeline }
+
+pub fn count_pipeline(recruits: [Recruit]) -> Pipeline {
+  var pipeline = Pipeline {}
+  for recruit in recruits {
+    match recruit.stage {
+      :waiting(:screening) => pipeline.waiting_for_screening += 1
+      :in_screening => pipeline.in_screening += 1
+      :waiting(:class) => pipeline.waiting_for_class += 1
+      :waiting(:mentoring) => pipeline.waiting_for_mentor += 1
+      :left(:failed_screening) => pipeline.failed_screening += 1
+      :left(:gave_up(_)) => pipeline.gave_up += 1
+    }
+  }
+
+  pipeline
+}
