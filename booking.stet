@@ -13,3 +13,33 @@ pub fn book_screenings(edit recruits: [Recruit], plan: CheckedPlan, today: Day) 
     }
   }
 }
+
+// A class that starts today.
+type NewClass { trainer: Size, free_seats: u32 }
+
+// A free trainer starts a class for whoever is first in line, however few will join them, and
+// nobody joins after its first day.
+pub fn book_classes(edit recruits: [Recruit], plan: CheckedPlan, today: Day) {
+  var busy = Set<Size>()
+  for recruit in recruits {
+    if recruit.stage is :in_class(trainer) { busy.add(trainer) }
+  }
+
+  var newest_by_skill = List.filled(plan.skills.size, NewClass { trainer: 0, free_seats: 0 })
+  var trainer: Size = 0
+  for edit recruit in recruits {
+    if recruit.stage is not :waiting(:class) { continue }
+
+    skill = plan.crews[recruit.crew].skill
+    edit class = newest_by_skill[skill]
+    if class.free_seats == 0 {
+      while trainer < plan.trainers and busy.has(trainer) { trainer += 1 }
+      if trainer >= plan.trainers { continue }
+      busy.add(trainer)
+      class = NewClass { trainer, free_seats: plan.skills[skill].class_size }
+    }
+
+    class.free_seats -= 1
+    recruit.enter(:in_class(class.trainer), today)
+  }
+}

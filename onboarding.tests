@@ -77,3 +77,36 @@ test "the crew that's listed first doesn't take all the places" {
   night = warehouse.roster().filter(recruit => recruit.crew == 1)
   expect night.size == 200 and 35 <= night.count(recruit => recruit.stage is :in_screening) <= 65
 }
+
+test "a class has only so many seats, and keeps its trainer until it ends" {
+  var warehouse = Warehouse.new(small_plan())
+  _ = warehouse.hire(4)
+  for _ in 0..2 {
+    expect warehouse.hire(0).pipeline == Pipeline { in_class: 3, waiting_for_class: 1 }
+  }
+
+  expect warehouse.hire(0).pipeline.in_class == 1
+  expect warehouse.stages()[3] == :in_class(0)
+}
+
+test "nobody joins a class after its first day" {
+  var plan = Plan { ..small_plan(), trainers: 2 }
+  plan.skills[0].class_days = 9
+  var warehouse = Warehouse.new(plan)
+  for _ in 0..4 { _ = warehouse.hire(1) }
+  expect warehouse.stages() == [:in_class(0), :in_class(1), :waiting(:class), :in_screening]
+}
+
+test "a class mixes shifts, but not skills" {
+  var plan = small_plan()
+  plan.crews.push(Crew { shift: 0, skill: 1, experienced: 1, mentors: 1 })
+  plan.crews.push(Crew { shift: 1, skill: 0, experienced: 1, mentors: 1 })
+  plan.trainers = u32.max_value()
+  var warehouse = Warehouse.new(plan)
+  _ = warehouse.run_day([0, 1, 2].map(crew => Applicants { crew, count: 1 }))
+  _ = warehouse.hire(0)
+
+  by_crew = warehouse.roster().sorted_by(recruit => recruit.crew).map(recruit => recruit.stage)
+  expect by_crew.all(stage => stage is :in_class(0 | 1))
+  expect by_crew[0] == by_crew[2] and by_crew[0] != by_crew[1]
+}

@@ -109,3 +109,5 @@ pub fn check(plan: Plan) -> CheckedPlan fails BadPlan {
 
   plan
 }
+
+pub fn Plan.skill_of(self, crew: Size) -> read Skill { @skills[@crews[crew].skill] }

@@ -1,5 +1,7 @@
 // One invented person's way from applying to working alone.
 
+import ./plan { Skill }
+
 // A working day. The first is day 1.
 pub type Day = Int where it >= 0
 
@@ -11,7 +13,12 @@ pub type Reason =
   // They waited for this step for longer than their patience.
   | gave_up(Step)
 
-pub type Stage = waiting(Step) | in_screening | left(Reason)
+pub type Stage =
+  | waiting(Step)
+  | in_screening
+  // The plan's trainers are numbered from 0.
+  | in_class(trainer: Size)
+  | left(Reason)
 
 pub data Recruit {
   // The crew that they applied to, as a position in the plan's `crews`.
@@ -32,11 +39,12 @@ pub fn Recruit.enter(edit self, stage: Stage, today: Day) {
 }
 
 // Starts the day, by leaving a stage that was finished yesterday.
-pub fn Recruit.move_on(edit self, today: Day) {
+pub fn Recruit.move_on(edit self, skill: Skill, today: Day) {
   match @stage {
     :in_screening => {
       @enter(if @passes_screening { :waiting(:class) } else { :left(:failed_screening) }, today)
     }
+    :in_class(_) => if today - @since >= skill.class_days { @enter(:waiting(:mentoring), today) }
     :waiting(_) | :left(_) => {}
   }
 }
@@ -45,6 +53,6 @@ pub fn Recruit.move_on(edit self, today: Day) {
 pub fn Recruit.spend_day(edit self, today: Day) {
   match @stage {
     :waiting(step) => if today - @since >= @patience { @enter(:left(:gave_up(step)), today) }
-    :in_screening | :left(_) => {}
+    :in_screening | :in_class(_) | :left(_) => {}
   }
 }

@@ -7,6 +7,7 @@ pub data Pipeline {
   waiting_for_screening: Size = 0,
   in_screening: Size = 0,
   waiting_for_class: Size = 0,
+  in_class: Size = 0,
   waiting_for_mentor: Size = 0,
   failed_screening: Size = 0,
   gave_up: Size = 0,
@@ -21,6 +22,7 @@ pub fn count_pipeline(recruits: [Recruit]) -> Pipeline {
       :waiting(:screening) => pipeline.waiting_for_screening += 1
       :in_screening => pipeline.in_screening += 1
       :waiting(:class) => pipeline.waiting_for_class += 1
+      :in_class(_) => pipeline.in_class += 1
       :waiting(:mentoring) => pipeline.waiting_for_mentor += 1
       :left(:failed_screening) => pipeline.failed_screening += 1
       :left(:gave_up(_)) => pipeline.gave_up += 1
