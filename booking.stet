@@ -1,7 +1,7 @@
 // Gives out a day's places. Whoever applied first is served first.
 
 import ./plan { CheckedPlan }
-import ./recruit { Day, Recruit }
+import ./recruit { Day, Mentor, Recruit }
 
 pub fn book_screenings(edit recruits: [Recruit], plan: CheckedPlan, today: Day) {
   var places = plan.screenings_per_day
@@ -42,4 +42,36 @@ pub fn book_classes(edit recruits: [Recruit], plan: CheckedPlan, today: Day) {
     class.free_seats -= 1
     recruit.enter(:in_class(class.trainer), today)
   }
+}
+
+// A recruit goes to the first mentor in their crew who has room, and stays with them.
+pub fn book_mentors(edit recruits: [Recruit], plan: CheckedPlan, today: Day) {
+  var trainees = count_trainees(recruits)
+
+  // In each crew, the mentors before this number are known to be full.
+  var first_open = List<Size>.filled(plan.crews.size, 0)
+  for edit recruit in recruits {
+    if recruit.stage is not :waiting(:mentoring) { continue }
+
+    limit = plan.skill_of(recruit.crew).trainee_limit
+    mentors = plan.crews[recruit.crew].mentors
+    var mentor = Mentor { crew: recruit.crew, number: first_open[recruit.crew] }
+    while mentor.number < mentors and (trainees.get(mentor) else 0) >= limit { mentor.number += 1 }
+    first_open[recruit.crew] = mentor.number
+
+    if mentor.number < mentors {
+      trainees.increment(mentor)
+      recruit.enter(:supervised(mentor), today)
+    }
+  }
+}
+
+// Mentors who have no trainees are left out.
+fn count_trainees(recruits: [Recruit]) -> Map<Mentor, Int> {
+  var trainees = Map<Mentor, Int>()
+  for recruit in recruits {
+    if recruit.stage is :supervised(mentor) { trainees.increment(mentor) }
+  }
+
+  trainees
 }

@@ -1,7 +1,7 @@
 // Moves invented warehouse recruits through screening, classes and mentoring, a day at a time.
 
 import ./applicants { Applicants, admit }
-import ./booking { book_classes, book_screenings }
+import ./booking { book_classes, book_mentors, book_screenings }
 import ./plan { BadPlan, CheckedPlan, Plan, check }
 import ./recruit { Day, Recruit }
 import ./report { DayReport, count_pipeline }
@@ -34,6 +34,7 @@ export fn Warehouse.run_day(edit self, arrivals: [Applicants]) -> DayReport fail
   admit(edit @recruits, @plan, arrivals, @day)
   book_screenings(edit @recruits, @plan, @day)
   book_classes(edit @recruits, @plan, @day)
+  book_mentors(edit @recruits, @plan, @day)
   for edit recruit in @recruits { recruit.spend_day(@day) }
 
   DayReport { day: @day, pipeline: count_pipeline(@recruits) }

@@ -1,5 +1,5 @@
 import ./plan { Crew, Patience }
-import ./recruit { Stage }
+import ./recruit { Mentor, Stage }
 import ./report { Pipeline }
 import ./samples { small_plan }
 
@@ -8,6 +8,12 @@ fn Warehouse.hire(edit self, count: u32, crew: Size = 0) -> DayReport {
 }
 
 fn Warehouse.stages(self) -> List<Stage> { @roster().map(recruit => recruit.stage) }
+
+fn Warehouse.run_until(edit self, day: Day) {
+  while @day < day { _ = @run_day([]) }
+}
+
+fn with_mentor(number: Size, crew: Size = 0) -> Stage { :supervised(Mentor { crew, number }) }
 
 fn patience(days: u32) -> Patience { Patience { min_days: days, max_days: days } }
 
@@ -109,4 +115,58 @@ test "a class mixes shifts, but not skills" {
   by_crew = warehouse.roster().sorted_by(recruit => recruit.crew).map(recruit => recruit.stage)
   expect by_crew.all(stage => stage is :in_class(0 | 1))
   expect by_crew[0] == by_crew[2] and by_crew[0] != by_crew[1]
+}
+
+test "a recruit who never waits goes through each stage in turn" {
+  var warehouse = Warehouse.new(small_plan())
+  _ = warehouse.hire(1)
+  mentored = with_mentor(0)
+  days: [Stage; 6] = [:in_screening, :in_class(0), :in_class(0), mentored, mentored, :working_alone]
+  for at, stage in days {
+    warehouse.run_until(at + 1)
+    expect warehouse.stages() == [stage]
+  }
+
+  expect warehouse.roster()[0] is Recruit { since: 6, supervised_shifts: 2, solo_shifts: 1, .. }
+}
+
+test "a full mentor takes the next trainee on the day that a place frees" {
+  var warehouse = Warehouse.new(small_plan())
+  _ = warehouse.hire(3)
+  warehouse.run_until(5)
+  expect warehouse.stages() == [with_mentor(0), with_mentor(0), :waiting(:mentoring)]
+  expect warehouse.roster()[2].supervised_shifts == 0
+
+  warehouse.run_until(6)
+  expect warehouse.stages() == [:working_alone, :working_alone, with_mentor(0)]
+}
+
+test "one mentor is filled before the next is used" {
+  var plan = small_plan()
+  plan.crews[0].mentors = 4
+  var warehouse = Warehouse.new(plan)
+  _ = warehouse.hire(3)
+  warehouse.run_until(4)
+  expect warehouse.stages() == [with_mentor(0), with_mentor(0), with_mentor(1)]
+}
+
+test "free mentors on another shift, or with another skill, are no help" {
+  var plan = Plan { ..small_plan(), patience: patience(3) }
+  plan.crews.push(Crew { shift: 1, skill: 1, experienced: 5, mentors: 0 })
+  plan.crews.push(Crew { shift: 1, skill: 0, experienced: 5, mentors: 5 })
+  plan.crews.push(Crew { shift: 0, skill: 1, experienced: 5, mentors: 5 })
+  var warehouse = Warehouse.new(plan)
+  _ = warehouse.hire(1, crew: 1)
+  warehouse.run_until(20)
+  expect warehouse.stages() == [:left(:gave_up(:mentoring))]
+}
+
+test "a skill with no supervised shifts needs no mentor" {
+  var plan = small_plan()
+  plan.skills[0].supervised_shifts = 0
+  plan.skills[0].trainee_limit = 0
+  var warehouse = Warehouse.new(plan)
+  _ = warehouse.hire(1)
+  warehouse.run_until(4)
+  expect warehouse.stages() == [:working_alone]
 }

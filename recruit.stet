@@ -13,11 +13,21 @@ pub type Reason =
   // They waited for this step for longer than their patience.
   | gave_up(Step)
 
+// One of a crew's mentors.
+pub data Mentor {
+  // A position in the plan's `crews`.
+  crew: Size,
+  // Each crew's mentors are numbered from 0.
+  number: Size,
+}
+
 pub type Stage =
   | waiting(Step)
   | in_screening
   // The plan's trainers are numbered from 0.
   | in_class(trainer: Size)
+  | supervised(Mentor)
+  | working_alone
   | left(Reason)
 
 pub data Recruit {
@@ -31,11 +41,17 @@ pub data Recruit {
   stage: Stage,
   // The day that the stage began, or that they left.
   since: Day,
+  supervised_shifts: Size = 0,
+  solo_shifts: Size = 0,
 }
 
 pub fn Recruit.enter(edit self, stage: Stage, today: Day) {
   @stage = stage
   @since = today
+}
+
+fn Recruit.may_work_alone(self, skill: Skill) -> Bool {
+  @supervised_shifts >= skill.supervised_shifts
 }
 
 // Starts the day, by leaving a stage that was finished yesterday.
@@ -44,8 +60,11 @@ pub fn Recruit.move_on(edit self, skill: Skill, today: Day) {
     :in_screening => {
       @enter(if @passes_screening { :waiting(:class) } else { :left(:failed_screening) }, today)
     }
-    :in_class(_) => if today - @since >= skill.class_days { @enter(:waiting(:mentoring), today) }
-    :waiting(_) | :left(_) => {}
+    :in_class(_) => if today - @since >= skill.class_days {
+      @enter(if @may_work_alone(skill) { :working_alone } else { :waiting(:mentoring) }, today)
+    }
+    :supervised(_) => if @may_work_alone(skill) { @enter(:working_alone, today) }
+    :waiting(_) | :working_alone | :left(_) => {}
   }
 }
 
@@ -53,6 +72,8 @@ pub fn Recruit.move_on(edit self, skill: Skill, today: Day) {
 pub fn Recruit.spend_day(edit self, today: Day) {
   match @stage {
     :waiting(step) => if today - @since >= @patience { @enter(:left(:gave_up(step)), today) }
+    :supervised(_) => @supervised_shifts += 1
+    :working_alone => @solo_shifts += 1
     :in_screening | :in_class(_) | :left(_) => {}
   }
 }

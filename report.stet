@@ -9,6 +9,8 @@ pub data Pipeline {
   waiting_for_class: Size = 0,
   in_class: Size = 0,
   waiting_for_mentor: Size = 0,
+  supervised: Size = 0,
+  working_alone: Size = 0,
   failed_screening: Size = 0,
   gave_up: Size = 0,
 }
@@ -24,6 +26,8 @@ pub fn count_pipeline(recruits: [Recruit]) -> Pipeline {
       :waiting(:class) => pipeline.waiting_for_class += 1
       :in_class(_) => pipeline.in_class += 1
       :waiting(:mentoring) => pipeline.waiting_for_mentor += 1
+      :supervised(_) => pipeline.supervised += 1
+      :working_alone => pipeline.working_alone += 1
       :left(:failed_screening) => pipeline.failed_screening += 1
       :left(:gave_up(_)) => pipeline.gave_up += 1
     }
