@@ -2,6 +2,7 @@
 
 import ./applicants { Applicants, admit }
 import ./booking { book_classes, book_mentors, book_screenings }
+import ./floor { report_shifts }
 import ./plan { BadPlan, CheckedPlan, Plan, check }
 import ./recruit { Day, Recruit }
 import ./report { DayReport, count_pipeline }
@@ -37,7 +38,9 @@ export fn Warehouse.run_day(edit self, arrivals: [Applicants]) -> DayReport fail
   book_mentors(edit @recruits, @plan, @day)
   for edit recruit in @recruits { recruit.spend_day(@day) }
 
-  DayReport { day: @day, pipeline: count_pipeline(@recruits) }
+  shifts = report_shifts(@recruits, @plan)
+  net_output = shifts.sum(shift => shift.net_output)
+  DayReport { day: @day, pipeline: count_pipeline(@recruits), shifts, net_output }
 }
 
 // Returns everyone who has applied, in that order, with where they spent the latest day.

@@ -1,3 +1,4 @@
+import ./floor { ShiftReport }
 import ./plan { Crew, Patience }
 import ./recruit { Mentor, Stage }
 import ./report { Pipeline }
@@ -169,4 +170,44 @@ test "a skill with no supervised shifts needs no mentor" {
   _ = warehouse.hire(1)
   warehouse.run_until(4)
   expect warehouse.stages() == [:working_alone]
+}
+
+test "hiring first lowers output, and then practice raises it" {
+  var warehouse = Warehouse.new(small_plan())
+  days = List.filled_by(10, at => warehouse.hire(if at == 0 { 2 } else { 0 }))
+  expect days.map(day => day.net_output) == [400, 400, 400, 360, 380, 520, 560, 580, 580, 580]
+  expect days.map(day => day.shifts[0].capable) == [4, 4, 4, 4, 4, 4, 6, 6, 6, 6]
+  expect days.map(day => day.shifts[0].learning) == [0, 0, 0, 0, 0, 2, 0, 0, 0, 0]
+}
+
+test "each shift has its own staff and output" {
+  var plan = small_plan()
+  plan.skills[1].experienced_rate = 70
+  plan.crews.push(Crew { shift: 1, skill: 0, experienced: 2, mentors: 2 })
+  plan.crews.push(Crew { shift: 1, skill: 1, experienced: 3, mentors: 0 })
+  var warehouse = Warehouse.new(plan)
+  _ = warehouse.hire(3, crew: 1)
+  warehouse.run_until(3)
+
+  report = warehouse.hire(0)
+  expect report.net_output == 750
+  expect report.shifts[0] == ShiftReport { capable: 4, baseline_output: 400, net_output: 400 }
+  expect report.shifts[1] == ShiftReport {
+    capable: 5,
+    trainees: 3,
+    busy_mentors: 2,
+    baseline_output: 410,
+    lost_to_mentoring: 90,
+    recruit_output: 30,
+    net_output: 350,
+  }
+}
+
+test "the largest crew at the highest rate doesn't overflow" {
+  most = u32.max_value()
+  var plan = small_plan()
+  plan.skills[0].experienced_rate = most
+  plan.crews[0] = Crew { shift: 0, skill: 0, experienced: most, mentors: most }
+  var warehouse = Warehouse.new(plan)
+  expect warehouse.hire(1).net_output == 18_446_744_065_119_617_025
 }

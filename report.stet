@@ -1,5 +1,6 @@
 // Adds up a day from where each recruit spent it.
 
+import ./floor { ShiftReport }
 import ./recruit { Day, Recruit }
 
 // How many of all the applicants so far are in each stage, or have left for each reason.
@@ -15,7 +16,14 @@ pub data Pipeline {
   gave_up: Size = 0,
 }
 
-pub data DayReport { day: Day, pipeline: Pipeline }
+pub data DayReport {
+  day: Day,
+  pipeline: Pipeline,
+  // In the order of the plan's `shifts`.
+  shifts: List<ShiftReport>,
+  // What all the shifts made, after the cost of mentoring.
+  net_output: i128,
+}
 
 pub fn count_pipeline(recruits: [Recruit]) -> Pipeline {
   var pipeline = Pipeline {}

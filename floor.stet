@@ -1,0 +1,66 @@
+// Adds up a day on the warehouse floor: who was there, and what they made.
+
+import ./plan { CheckedPlan, Skill, Units }
+import ./recruit { Mentor, Recruit }
+
+// One shift's day. Output is in the plan's units, and is wide enough that no plan overflows it.
+pub data ShiftReport {
+  // Experienced workers, and recruits who work alone at the skill's capable rate or better.
+  capable: Size = 0,
+  // Recruits who work alone, but below the capable rate.
+  learning: Size = 0,
+  // Recruits who work with a mentor.
+  trainees: Size = 0,
+  // Experienced workers who have at least one trainee. They still count as capable.
+  busy_mentors: Size = 0,
+  // What the experienced workers would make if nobody were hired.
+  baseline_output: i128 = 0,
+  lost_to_mentoring: i128 = 0,
+  // What the recruits made, with a mentor or alone.
+  recruit_output: i128 = 0,
+  // The baseline, less what mentoring cost, plus what the recruits made.
+  net_output: i128 = 0,
+}
+
+// Returns a report for each of the plan's shifts, once the recruits have spent the day.
+pub fn report_shifts(recruits: [Recruit], plan: CheckedPlan) -> List<ShiftReport> {
+  var shifts = List.filled(plan.shifts.size, ShiftReport {})
+  for crew in plan.crews {
+    edit shift = shifts[crew.shift]
+    shift.capable += crew.experienced
+    shift.baseline_output += i128(crew.experienced) * plan.skills[crew.skill].experienced_rate
+  }
+
+  var busy = Set<Mentor>()
+  for recruit in recruits {
+    skill = plan.skill_of(recruit.crew)
+    edit shift = shifts[plan.crews[recruit.crew].shift]
+    match recruit.stage {
+      :supervised(mentor) => {
+        shift.trainees += 1
+        shift.lost_to_mentoring += skill.mentoring_cost
+        shift.recruit_output += latest_output(recruit, skill)
+        if not busy.has(mentor) { shift.busy_mentors += 1 }
+        busy.add(mentor)
+      }
+      :working_alone => {
+        output = latest_output(recruit, skill)
+        if output >= skill.capable_rate { shift.capable += 1 } else { shift.learning += 1 }
+        shift.recruit_output += output
+      }
+      :waiting(_) | :in_screening | :in_class(_) | :left(_) => {}
+    }
+  }
+
+  for edit shift in shifts {
+    shift.net_output = shift.baseline_output - shift.lost_to_mentoring + shift.recruit_output
+  }
+
+  shifts
+}
+
+// Returns what a recruit made on the last shift that they worked.
+fn latest_output(recruit: Recruit, skill: Skill) -> Units {
+  shifts_worked = recruit.supervised_shifts + recruit.solo_shifts
+  skill.learning_curve[min(shifts_worked, skill.learning_curve.size) - 1]
+}
