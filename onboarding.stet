@@ -2,6 +2,7 @@
 
 import ./applicants { Applicants, admit }
 import ./booking { book_classes, book_mentors, book_screenings }
+import ./delay { Delay }
 import ./floor { report_shifts }
 import ./plan { BadPlan, CheckedPlan, Plan, check }
 import ./recruit { Day, Recruit }
@@ -15,7 +16,12 @@ UnknownCrew is Shown {
 }
 
 // A warehouse partway through its hiring.
-pub type Warehouse { plan: CheckedPlan, day: Day = 0, recruits: List<Recruit> = [] }
+pub type Warehouse {
+  plan: CheckedPlan,
+  day: Day = 0,
+  recruits: List<Recruit> = [],
+  delay: Delay = Delay {},
+}
 
 // Returns a warehouse that has its experienced workers, and no applicants yet.
 export fn Warehouse.new(plan: Plan) -> Warehouse fails BadPlan {
@@ -36,11 +42,18 @@ export fn Warehouse.run_day(edit self, arrivals: [Applicants]) -> DayReport fail
   book_screenings(edit @recruits, @plan, @day)
   book_classes(edit @recruits, @plan, @day)
   book_mentors(edit @recruits, @plan, @day)
+  @delay.add_day(@recruits)
   for edit recruit in @recruits { recruit.spend_day(@day) }
 
   shifts = report_shifts(@recruits, @plan)
-  net_output = shifts.sum(shift => shift.net_output)
-  DayReport { day: @day, pipeline: count_pipeline(@recruits), shifts, net_output }
+  DayReport {
+    day: @day,
+    pipeline: count_pipeline(@recruits),
+    net_output: shifts.sum(shift => shift.net_output),
+    shifts,
+    delay: @delay,
+    bottleneck: @delay.bottleneck(),
+  }
 }
 
 // Returns everyone who has applied, in that order, with where they spent the latest day.

@@ -211,3 +211,22 @@ test "the largest crew at the highest rate doesn't overflow" {
   var warehouse = Warehouse.new(plan)
   expect warehouse.hire(1).net_output == 18_446_744_065_119_617_025
 }
+
+test "the bottleneck moves to whichever step has cost the most days so far" {
+  var warehouse = Warehouse.new(Plan { ..small_plan(), screenings_per_day: 3 })
+  expect warehouse.hire(0).bottleneck is none
+  expect warehouse.hire(4).bottleneck == :screening
+  warehouse.run_until(5)
+
+  report = warehouse.hire(0)
+  expect report.delay == Delay { screening: 1, class: 1, mentoring: 2 }
+  expect report.bottleneck == :mentoring
+}
+
+test "a step that loses everyone at once is still the bottleneck" {
+  var warehouse = Warehouse.new(Plan { ..small_plan(), trainers: 0, patience: patience(0) })
+  _ = warehouse.hire(5)
+  report = warehouse.hire(0)
+  expect report.pipeline == Pipeline { gave_up: 5 }
+  expect report.delay == Delay { class: 5 } and report.bottleneck == :class
+}

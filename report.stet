@@ -1,7 +1,8 @@
 // Adds up a day from where each recruit spent it.
 
+import ./delay { Delay }
 import ./floor { ShiftReport }
-import ./recruit { Day, Recruit }
+import ./recruit { Day, Recruit, Step }
 
 // How many of all the applicants so far are in each stage, or have left for each reason.
 pub data Pipeline {
@@ -23,6 +24,10 @@ pub data DayReport {
   shifts: List<ShiftReport>,
   // What all the shifts made, after the cost of mentoring.
   net_output: i128,
+  // All the waiting from day 1 to this day.
+  delay: Delay,
+  // The step with the most of that delay, or none if nobody has had to wait.
+  bottleneck: Step?,
 }
 
 pub fn count_pipeline(recruits: [Recruit]) -> Pipeline {
