@@ -1,0 +1,230 @@
+// Compares the library with a plain model that has real queues, classrooms and mentors, and counts
+// days down. The model shares the library's types, and is told who applied, but calls none of its
+// code.
+
+import random
+import /applicants { Applicants }
+import /floor { ShiftReport }
+import /onboarding { Warehouse }
+import /plan { Crew, Patience, Plan, Skill }
+import /recruit { Mentor, Recruit, Stage, Step }
+
+type Person { facts: Recruit, days_waited: Int = 0, shifts_worked: Int = 0 }
+type Classroom { skill: Size = 0, days_left: Int = 0, students: List<Size> = [] }
+type Coach { id: Mentor, trainees: List<Size> = [] }
+
+// People are named by their position in `people`.
+type Model {
+  plan: Plan,
+  rooms: List<Classroom>,
+  coaches: List<Coach>,
+  day: Size = 0,
+  people: List<Person> = [],
+  queues: Map<Step, List<Size>> = Map.of(Step.all, step => (step, List<Size>())),
+  being_screened: List<Size> = [],
+  days_lost: List<Step> = [],
+}
+
+fn Model.new(plan: Plan) -> Model {
+  var coaches = List<Coach>()
+  for at, crew in plan.crews {
+    for number in 0..crew.mentors { coaches.push(Coach { id: Mentor { crew: at, number } }) }
+  }
+
+  Model { plan, rooms: List.filled(plan.trainers, Classroom {}), coaches }
+}
+
+fn Model.crew(self, who: Size) -> Crew { @plan.crews[@people[who].facts.crew] }
+fn Model.skill(self, who: Size) -> Skill { @plan.skills[@crew(who).skill] }
+
+fn Model.put(edit self, who: Size, stage: Stage) {
+  if @people[who].facts.stage is :waiting(step) { @queues[step].retain(other => other != who) }
+  if stage is :waiting(step) { @queues[step].push(who) }
+  @people[who].facts.stage = stage
+  @people[who].facts.since = @day
+  @people[who].days_waited = 0
+}
+
+fn Model.finish_yesterday(edit self) {
+  for who in replace(edit @being_screened, []) {
+    has_passed = @people[who].facts.passes_screening
+    @put(who, if has_passed { :waiting(:class) } else { :left(:failed_screening) })
+  }
+
+  for at in 0..@rooms.size {
+    @rooms[at].days_left -= 1
+    if @rooms[at].days_left > 0 { continue }
+    for who in replace(edit @rooms[at].students, []) {
+      needs_mentor = @skill(who).supervised_shifts > 0
+      @put(who, if needs_mentor { :waiting(:mentoring) } else { :working_alone })
+    }
+  }
+
+  for at in 0..@coaches.size {
+    for who in replace(edit @coaches[at].trainees, []) {
+      is_done = @people[who].shifts_worked == @skill(who).supervised_shifts
+      if is_done { @put(who, :working_alone) } else { @coaches[at].trainees.push(who) }
+    }
+  }
+}
+
+fn Model.book(edit self) {
+  @being_screened = copy @queues[:screening].first_items(@plan.screenings_per_day)
+  for who in copy @being_screened { @put(who, :in_screening) }
+
+  for at in 0..@rooms.size {
+    if not @rooms[at].students.is_empty() or @queues[:class].is_empty() { continue }
+    skill = @crew(@queues[:class][0]).skill
+    var students = @queues[:class].filter(who => @crew(who).skill == skill)
+    students.truncate(@plan.skills[skill].class_size)
+    for who in students { @put(who, :in_class(at)) }
+    @rooms[at] = Classroom { skill, days_left: @plan.skills[skill].class_days, students }
+  }
+
+  for at in 0..@coaches.size {
+    own = @plan.crews[@coaches[at].id.crew]
+    for who in copy @queues[:mentoring] {
+      is_match = @crew(who).shift == own.shift and @crew(who).skill == own.skill
+      if is_match and @coaches[at].trainees.size < @skill(who).trainee_limit {
+        @coaches[at].trainees.push(who)
+        @put(who, :supervised(@coaches[at].id))
+      }
+    }
+  }
+}
+
+fn Model.wait(edit self) {
+  for step in Step.all {
+    for who in copy @queues[step] {
+      @days_lost.push(step)
+      @people[who].days_waited += 1
+      if @people[who].days_waited > @people[who].facts.patience { @put(who, :left(:gave_up(step))) }
+    }
+  }
+}
+
+// Goes through a shift's workers one by one.
+fn Model.work(edit self, shift: Size) -> ShiftReport {
+  var report = ShiftReport {}
+  for at, crew in @plan.crews {
+    if crew.shift != shift { continue }
+    skill = @plan.skills[crew.skill]
+    for number in 0..crew.experienced {
+      coach = @coaches.first_where(each => each.id == Mentor { crew: at, number })
+      trainees = coach?.trainees.size else 0
+      report.capable += 1
+      report.busy_mentors += Int(trainees > 0)
+      report.baseline_output += skill.experienced_rate
+      report.lost_to_mentoring += trainees * skill.mentoring_cost
+      report.net_output += skill.experienced_rate - trainees * skill.mentoring_cost
+    }
+  }
+
+  for who in 0..@people.size {
+    if @crew(who).shift != shift { continue }
+    skill = @skill(who)
+    edit person = @people[who]
+    if person.facts.stage is not :supervised(_) | :working_alone { continue }
+
+    curve = skill.learning_curve
+    made = curve.get(person.shifts_worked) else curve[curve.size - 1]
+    person.shifts_worked += 1
+    report.recruit_output += made
+    report.net_output += made
+    if person.facts.stage is :working_alone {
+      person.facts.solo_shifts += 1
+      if made < skill.capable_rate { report.learning += 1 } else { report.capable += 1 }
+    } else {
+      person.facts.supervised_shifts += 1
+      report.trainees += 1
+    }
+  }
+
+  report
+}
+
+fn Model.run_day(edit self, newcomers: [Recruit]) -> List<ShiftReport> {
+  @day += 1
+  @finish_yesterday()
+  for newcomer in newcomers {
+    facts = Recruit { ..newcomer, applied_on: @day, supervised_shifts: 0, solo_shifts: 0 }
+    @people.push(Person { facts })
+    @put(@people.size - 1, :waiting(:screening))
+  }
+
+  @book()
+  @wait()
+  List.filled_by(@plan.shifts.size, shift => @work(shift))
+}
+
+fn Model.delay(self, step: Step) -> Size { @days_lost.count(lost => lost == step) }
+
+fn draw(edit rng: random.Rng, low: Int, high: Int) -> u32 { u32(rng.between(low, high)) }
+
+fn random_skill(edit rng: random.Rng) -> Skill {
+  Skill {
+    name: "",
+    class_size: draw(edit rng, 1, 4),
+    class_days: draw(edit rng, 1, 3),
+    supervised_shifts: draw(edit rng, 0, 4),
+    trainee_limit: draw(edit rng, 0, 3),
+    mentoring_cost: draw(edit rng, 0, 3),
+    experienced_rate: draw(edit rng, 9, 12),
+    capable_rate: draw(edit rng, 0, 9),
+    learning_curve: List.filled_by(rng.between(1, 7), _ => draw(edit rng, 0, 9)),
+  }
+}
+
+// Everything is scarce, so that each step has a queue.
+fn random_plan(edit rng: random.Rng) -> Plan {
+  var crews = List<Crew>()
+  for at in 0..6 {
+    mentors = draw(edit rng, 0, 3)
+    experienced = mentors + draw(edit rng, 0, 2)
+    crews.push(Crew { shift: at / 2, skill: at % 2, experienced, mentors })
+  }
+
+  rng.shuffle(edit crews)
+  crews.truncate(rng.between(1, 6))
+  min_days = draw(edit rng, 0, 4)
+  Plan {
+    shifts: ["early", "late", "night"],
+    skills: [random_skill(edit rng), random_skill(edit rng)],
+    crews,
+    screenings_per_day: draw(edit rng, 0, 8),
+    pass_percent: u8(rng.between(50, 100)),
+    trainers: draw(edit rng, 0, 4),
+    patience: Patience { min_days, max_days: min_days + draw(edit rng, 0, 6) },
+    seed: rng.next(),
+  }
+}
+
+fn compare_a_season(edit rng: random.Rng) {
+  plan = random_plan(edit rng)
+  var warehouse = Warehouse.new(plan), model = Model.new(plan)
+  for _ in 0..25 {
+    arrivals = List.filled_by(rng.below(4), _ => {
+      Applicants { crew: rng.below(plan.crews.size), count: draw(edit rng, 0, 5) }
+    })
+
+    report = warehouse.run_day(arrivals)
+    roster = warehouse.roster()
+    newcomers = roster[model.people.size..]
+    expect newcomers.map(newcomer => newcomer.crew).sorted()
+      == arrivals.flat_map(group => List.filled(group.count, group.crew)).sorted()
+
+    shifts = model.run_day(newcomers)
+    expect roster == model.people.map(person => person.facts)
+    expect report.day == model.day and report.shifts == shifts
+    expect report.net_output == shifts.sum(shift => shift.net_output)
+    for step in Step.all { expect report.delay.at(step) == model.delay(step) }
+
+    worst = Step.all.sorted_by(step => -model.delay(step))[0]
+    expect report.bottleneck == if model.days_lost.is_empty() { none } else { some(worst) }
+  }
+}
+
+test "each day of a random season agrees with the model" (seed: u64) {
+  var rng = random.new(seed)
+  for _ in 0..5 { compare_a_season(edit rng) }
+}
