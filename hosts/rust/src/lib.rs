@@ -1,5 +1,11 @@
 //! Plans the hiring for an invented warehouse's peak season.
-use stet_onboarding::{Crew, Patience, Plan, Skill};
+use std::error::Error;
+use stet_onboarding::{Applicants, Crew, DayReport, Patience, Plan, Skill, Warehouse};
+
+/// How many more capable people the warehouse needs.
+pub const TARGET: usize = 600;
+/// The day by which it needs them.
+pub const PEAK_DAY: u32 = 90;
 
 const EARLY: usize = 0;
 const LATE: usize = 1;
@@ -73,4 +79,71 @@ pub fn warehouse_plan() -> Plan {
         patience: Patience { min_days: 4, max_days: 14 },
         seed: 2027,
     }
+}
+
+/// A hiring campaign, whose applicants arrive evenly over its first `days`.
+#[derive(Clone, Copy, Debug)]
+pub struct Campaign {
+    pub applicants: u32,
+    pub days: u32,
+}
+
+/// The campaigns that the planner compares unless it's given one.
+pub const ALL_AT_ONCE: Campaign = Campaign { applicants: 800, days: 1 };
+pub const RUSHED: Campaign = Campaign { applicants: 800, days: 10 };
+pub const STEADY: Campaign = Campaign { applicants: 800, days: 40 };
+
+impl Campaign {
+    /// Returns who applies on `day`. Crews get applicants in proportion to their size.
+    pub fn arrivals(self, plan: &Plan, day: u32) -> Vec<Applicants> {
+        // Rounding running totals, and not each share, means that nobody is rounded away.
+        let share = |total: u64, part: u64, whole: u64| total * part.min(whole) / whole;
+        let staff = plan.crews.iter().map(|crew| u64::from(crew.experienced)).sum();
+        let mut staff_so_far = 0;
+        let mut arrivals = Vec::new();
+        for (at, crew) in plan.crews.iter().enumerate() {
+            let before = share(self.applicants.into(), staff_so_far, staff);
+            staff_so_far += u64::from(crew.experienced);
+            let total = share(self.applicants.into(), staff_so_far, staff) - before;
+            let by_day = |day: u32| share(total, day.into(), self.days.into());
+            arrivals.push(Applicants { crew: at, count: (by_day(day) - by_day(day - 1)) as u32 });
+        }
+        arrivals
+    }
+}
+
+/// The reports from day 1 to the peak.
+pub struct Season {
+    pub days: Vec<DayReport>,
+}
+
+impl Season {
+    pub fn run(plan: &Plan, campaign: Campaign) -> Result<Season, Box<dyn Error>> {
+        let mut warehouse = Warehouse::new(plan)?;
+        let days = (1..=PEAK_DAY).map(|day| warehouse.run_day(&campaign.arrivals(plan, day)));
+        Ok(Season { days: days.collect::<Result<_, _>>()? })
+    }
+
+    pub fn peak(&self) -> &DayReport {
+        self.days.last().expect("a season has days")
+    }
+
+    pub fn worst_day(&self) -> &DayReport {
+        self.days.iter().min_by_key(|day| day.net_output).expect("a season has days")
+    }
+
+    /// Returns the first day on which `TARGET` recruits were capable.
+    pub fn target_day(&self) -> Option<i64> {
+        self.days.iter().find(|day| capable_recruits(day) >= TARGET).map(|day| day.day)
+    }
+}
+
+pub fn capable_recruits(day: &DayReport) -> usize {
+    day.pipeline.working_alone - day.shifts.iter().map(|shift| shift.learning).sum::<usize>()
+}
+
+/// Returns how far a day's output is above what it would be with no hiring, in percent.
+pub fn output_change(day: &DayReport) -> f64 {
+    let baseline: i128 = day.shifts.iter().map(|shift| shift.baseline_output).sum();
+    100.0 * (day.net_output - baseline) as f64 / baseline as f64
 }
