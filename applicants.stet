@@ -3,6 +3,7 @@
 import random
 import ./plan { Plan }
 import ./recruit { Day, Recruit }
+import ./rules { is_new }
 
 // Some of a day's applicants.
 pub data Applicants {
@@ -13,6 +14,36 @@ pub data Applicants {
 
 // Adds the day's applicants to `recruits`, in the order that they walk in.
 pub fn admit(edit recruits: List<Recruit>, plan: Plan, arrivals: [Applicants], today: Day) {
+  require every applicants in arrivals { applicants.crew < plan.crews.size }
+  claim recruits.size == (old recruits).size + arrivals.sum(applicants => applicants.count)
+  claim every at, before in old recruits { recruits[at] == before }
+  claim every at in (old recruits).size..recruits.size {
+    is_new(recruits[at], today)
+      and recruits[at].stage is :waiting(:screening)
+      and recruits[at].since == today
+      and recruits[at].crew < plan.crews.size
+  }
+
+  spec first = recruits.size
+  for crew in line_up(plan, arrivals, today) {
+    invariant recruits.size >= first
+    invariant every at in first..recruits.size {
+      is_new(recruits[at], today)
+        and recruits[at].stage is :waiting(:screening)
+        and recruits[at].since == today
+        and recruits[at].crew < plan.crews.size
+    }
+
+    recruits.push(invent(plan, recruits.size, crew, today))
+  }
+}
+
+// Returns each applicant's crew.
+fn line_up(plan: Plan, arrivals: [Applicants], today: Day) -> List<Size> {
+  require every applicants in arrivals { applicants.crew < plan.crews.size }
+  claim result.size == arrivals.sum(applicants => applicants.count)
+  claim every crew in result { crew < plan.crews.size }
+
   var crews = List<Size>()
   for applicants in arrivals { crews.grow_by(applicants.count, applicants.crew) }
 
@@ -20,8 +51,7 @@ pub fn admit(edit recruits: List<Recruit>, plan: Plan, arrivals: [Applicants], t
   // from 0 up belong to the applicants.
   var rng = random.stream(plan.seed, -today)
   rng.shuffle(edit crews)
-
-  for crew in crews { recruits.push(invent(plan, recruits.size, crew, today)) }
+  crews
 }
 
 // Each applicant has their own stream, so two schedules are compared on the same people.

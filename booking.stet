@@ -1,9 +1,28 @@
 // Gives out a day's places. Whoever applied first is served first.
 
 import ./plan { CheckedPlan }
-import ./recruit { Day, Mentor, Recruit }
+import ./recruit { Day, Mentor, Recruit, Step }
+import ./rules { has_suitable_mentor }
+
+// A booking changes nothing but the stage of someone who was waiting for that step.
+pub spec fn is_booked_or_same(before: Recruit, after: Recruit, step: Step, today: Day) -> Bool {
+  has_place = match step {
+    :screening => after.stage is :in_screening
+    :class => after.stage is :in_class(_)
+    :mentoring => after.stage is :supervised(mentor) and mentor.crew == after.crew
+  }
+
+  after == before
+    or (before.stage == :waiting(step)
+      and has_place
+      and after == Recruit { ..before, stage: after.stage, since: today })
+}
 
 pub fn book_screenings(edit recruits: [Recruit], plan: CheckedPlan, today: Day) {
+  claim every at, before in old recruits {
+    is_booked_or_same(before, recruits[at], :screening, today)
+  }
+
   var places = plan.screenings_per_day
   for edit recruit in recruits {
     if places == 0 { return }
@@ -20,6 +39,8 @@ type NewClass { trainer: Size, free_seats: u32 }
 // A free trainer starts a class for whoever is first in line, however few will join them, and
 // nobody joins after its first day.
 pub fn book_classes(edit recruits: [Recruit], plan: CheckedPlan, today: Day) {
+  claim every at, before in old recruits { is_booked_or_same(before, recruits[at], :class, today) }
+
   var busy = Set<Size>()
   for recruit in recruits {
     if recruit.stage is :in_class(trainer) { busy.add(trainer) }
@@ -46,6 +67,14 @@ pub fn book_classes(edit recruits: [Recruit], plan: CheckedPlan, today: Day) {
 
 // A recruit goes to the first mentor in their crew who has room, and stays with them.
 pub fn book_mentors(edit recruits: [Recruit], plan: CheckedPlan, today: Day) {
+  claim every at, before in old recruits {
+    is_booked_or_same(before, recruits[at], :mentoring, today)
+  }
+
+  claim every at, before in old recruits {
+    if has_suitable_mentor(before, plan) { has_suitable_mentor(recruits[at], plan) }
+  }
+
   var trainees = count_trainees(recruits)
 
   // In each crew, the mentors before this number are known to be full.

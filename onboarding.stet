@@ -5,8 +5,9 @@ import ./booking { book_classes, book_mentors, book_screenings }
 import ./delay { Delay }
 import ./floor { report_shifts }
 import ./plan { BadPlan, CheckedPlan, Plan, check }
-import ./recruit { Day, Recruit }
+import ./recruit { Day, Recruit, finish_day, start_day }
 import ./report { DayReport, count_pipeline }
+import ./rules { has_suitable_mentor, is_a_day_later, is_new, is_trained_if_alone }
 
 // Some applicants named a crew that isn't in the plan.
 pub data UnknownCrew { crew: Size }
@@ -22,28 +23,43 @@ pub type Warehouse {
   recruits: List<Recruit> = [],
   delay: Delay = Delay {},
 }
+  claim every recruit in @recruits { is_trained_if_alone(recruit, @plan) }
+  claim every recruit in @recruits { has_suitable_mentor(recruit, @plan) }
+  claim every method { @plan == old @plan }
 
 // Returns a warehouse that has its experienced workers, and no applicants yet.
 export fn Warehouse.new(plan: Plan) -> Warehouse fails BadPlan {
-  claim if succeeds { result.plan == plan }
+  claim if succeeds {
+    result.plan == plan and result.day == 0 and result.recruits.is_empty()
+  }
 
   Warehouse { plan: check(plan) }
 }
 
 // Runs the next day, on which `arrivals` apply. If it fails, the day hasn't been run.
 export fn Warehouse.run_day(edit self, arrivals: [Applicants]) -> DayReport fails UnknownCrew {
+  claim fails == arrivals.any(applicants => applicants.crew >= @plan.crews.size)
+  claim if fails { identical(self, old self) } else { @day == old @day + 1 }
+
+  // Every applicant gets a record, and keeps it.
+  claim if succeeds {
+    @recruits.size == (old @recruits).size + arrivals.sum(applicants => applicants.count)
+      and (every at, before in old @recruits { is_a_day_later(before, @recruits[at]) })
+      and every at in (old @recruits).size..@recruits.size { is_new(@recruits[at], @day) }
+  }
+
   if arrivals.first_where(applicants => applicants.crew >= @plan.crews.size) is some(lost) {
     fail UnknownCrew { crew: lost.crew }
   }
 
   @day += 1
-  for edit recruit in @recruits { recruit.move_on(@plan.skill_of(recruit.crew), @day) }
+  start_day(edit @recruits, @plan, @day)
   admit(edit @recruits, @plan, arrivals, @day)
   book_screenings(edit @recruits, @plan, @day)
   book_classes(edit @recruits, @plan, @day)
   book_mentors(edit @recruits, @plan, @day)
   @delay.add_day(@recruits)
-  for edit recruit in @recruits { recruit.spend_day(@day) }
+  finish_day(edit @recruits, @day)
 
   shifts = report_shifts(@recruits, @plan)
   DayReport {
@@ -57,4 +73,8 @@ export fn Warehouse.run_day(edit self, arrivals: [Applicants]) -> DayReport fail
 }
 
 // Returns everyone who has applied, in that order, with where they spent the latest day.
-export fn Warehouse.roster(self) -> List<Recruit> { @recruits }
+export fn Warehouse.roster(self) -> List<Recruit> {
+  claim result == @recruits
+
+  @recruits
+}

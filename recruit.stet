@@ -1,6 +1,7 @@
 // One invented person's way from applying to working alone.
 
-import ./plan { Skill }
+import ./plan { CheckedPlan, Skill }
+import ./rules { is_a_day_later, is_trained_if_alone }
 
 // A working day. The first is day 1.
 pub type Day = Int where it >= 0
@@ -54,8 +55,24 @@ fn Recruit.may_work_alone(self, skill: Skill) -> Bool {
   @supervised_shifts >= skill.supervised_shifts
 }
 
-// Starts the day, by leaving a stage that was finished yesterday.
-pub fn Recruit.move_on(edit self, skill: Skill, today: Day) {
+// Starts the day, by moving on everyone who finished a stage yesterday.
+pub fn start_day(edit recruits: [Recruit], plan: CheckedPlan, today: Day) {
+  claim every at, before in old recruits {
+    after = recruits[at]
+    after == before
+      or (before.stage is not :left(_)
+        and after.stage is not :supervised(_)
+        and after == Recruit { ..before, stage: after.stage, since: today })
+  }
+
+  claim every at, before in old recruits {
+    if is_trained_if_alone(before, plan) { is_trained_if_alone(recruits[at], plan) }
+  }
+
+  for edit recruit in recruits { recruit.move_on(plan.skill_of(recruit.crew), today) }
+}
+
+fn Recruit.move_on(edit self, skill: Skill, today: Day) {
   match @stage {
     :in_screening => {
       @enter(if @passes_screening { :waiting(:class) } else { :left(:failed_screening) }, today)
@@ -68,8 +85,19 @@ pub fn Recruit.move_on(edit self, skill: Skill, today: Day) {
   }
 }
 
-// Spends the day in the stage that the bookings left them in.
-pub fn Recruit.spend_day(edit self, today: Day) {
+// Has everyone spend the day in the stage that the bookings left them in.
+pub fn finish_day(edit recruits: [Recruit], today: Day) {
+  claim every at, before in old recruits {
+    after = recruits[at]
+    is_a_day_later(before, after)
+      and (after.stage == before.stage
+        or (before.stage is :waiting(step) and after.stage == :left(:gave_up(step))))
+  }
+
+  for edit recruit in recruits { recruit.spend_day(today) }
+}
+
+fn Recruit.spend_day(edit self, today: Day) {
   match @stage {
     :waiting(step) => if today - @since >= @patience { @enter(:left(:gave_up(step)), today) }
     :supervised(_) => @supervised_shifts += 1

@@ -1,0 +1,43 @@
+// The terms that the claims use. They're written from the spec, and share no code with the library.
+
+import ./plan { CheckedPlan }
+import ./recruit { Recruit }
+
+// Nobody works alone, or ever has, without the supervised shifts that their skill requires.
+pub spec fn is_trained_if_alone(recruit: Recruit, plan: CheckedPlan) -> Bool {
+  recruit.crew < plan.crews.size
+    and if recruit.stage is :working_alone or recruit.solo_shifts > 0 {
+      recruit.supervised_shifts >= plan.skills[plan.crews[recruit.crew].skill].supervised_shifts
+    }
+}
+
+// A trainee's mentor is one that the plan provides, on the trainee's shift and with their skill.
+pub spec fn has_suitable_mentor(recruit: Recruit, plan: CheckedPlan) -> Bool {
+  if recruit.stage is :supervised(mentor) {
+    recruit.crew < plan.crews.size
+      and mentor.crew < plan.crews.size
+      and mentor.number < plan.crews[mentor.crew].mentors
+      and plan.crews[mentor.crew].shift == plan.crews[recruit.crew].shift
+      and plan.crews[mentor.crew].skill == plan.crews[recruit.crew].skill
+  }
+}
+
+// `after` is the same person as `before`, a day later. They're credited with a shift exactly if
+// they worked one, and if they had left, their record stands.
+pub spec fn is_a_day_later(before: Recruit, after: Recruit) -> Bool {
+  after.crew == before.crew
+    and after.applied_on == before.applied_on
+    and after.patience == before.patience
+    and after.passes_screening == before.passes_screening
+    and after.supervised_shifts == before.supervised_shifts + Int(after.stage is :supervised(_))
+    and after.solo_shifts == before.solo_shifts + Int(after.stage is :working_alone)
+    and if before.stage is :left(_) { after == before }
+}
+
+// Someone on their first day has worked no shifts, and has got no further than the screening.
+pub spec fn is_new(recruit: Recruit, today: Int) -> Bool {
+  recruit.applied_on == today
+    and recruit.supervised_shifts == 0
+    and recruit.solo_shifts == 0
+    and recruit.stage is :waiting(:screening) | :in_screening | :left(:gave_up(:screening))
+}
