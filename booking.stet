@@ -2,7 +2,7 @@
 
 import ./plan { CheckedPlan }
 import ./recruit { Day, Mentor, Recruit, Step }
-import ./rules { has_suitable_mentor }
+import ./rules { has_suitable_mentor, keeps_trainee_limits, trainee_count }
 
 // A booking changes nothing but the stage of someone who was waiting for that step.
 pub spec fn is_booked_or_same(before: Recruit, after: Recruit, step: Step, today: Day) -> Bool {
@@ -75,11 +75,19 @@ pub fn book_mentors(edit recruits: [Recruit], plan: CheckedPlan, today: Day) {
     if has_suitable_mentor(before, plan) { has_suitable_mentor(recruits[at], plan) }
   }
 
+  claim if keeps_trainee_limits(old recruits, plan) { keeps_trainee_limits(recruits, plan) }
+
   var trainees = count_trainees(recruits)
 
   // In each crew, the mentors before this number are known to be full.
   var first_open = List<Size>.filled(plan.crews.size, 0)
   for edit recruit in recruits {
+    invariant every mentor: Mentor {
+      (trainees.get(mentor) else 0) == trainee_count(recruits, mentor)
+    }
+
+    invariant if keeps_trainee_limits(old recruits, plan) { keeps_trainee_limits(recruits, plan) }
+
     if recruit.stage is not :waiting(:mentoring) { continue }
 
     limit = plan.skill_of(recruit.crew).trainee_limit
@@ -97,6 +105,10 @@ pub fn book_mentors(edit recruits: [Recruit], plan: CheckedPlan, today: Day) {
 
 // Mentors who have no trainees are left out.
 fn count_trainees(recruits: [Recruit]) -> Map<Mentor, Int> {
+  claim every mentor: Mentor {
+    (result.get(mentor) else 0) == trainee_count(recruits, mentor)
+  }
+
   var trainees = Map<Mentor, Int>()
   for recruit in recruits {
     if recruit.stage is :supervised(mentor) { trainees.increment(mentor) }

@@ -7,7 +7,10 @@ import ./floor { report_shifts }
 import ./plan { BadPlan, CheckedPlan, Plan, check }
 import ./recruit { Day, Recruit, finish_day, start_day }
 import ./report { DayReport, count_pipeline }
-import ./rules { has_suitable_mentor, is_a_day_later, is_new, is_trained_if_alone }
+import ./rules {
+  has_suitable_mentor, is_a_day_later, is_new, is_trained_if_alone, keeps_trainee_limits,
+  limits_survive,
+}
 
 // Some applicants named a crew that isn't in the plan.
 pub data UnknownCrew { crew: Size }
@@ -25,6 +28,7 @@ pub type Warehouse {
 }
   claim every recruit in @recruits { is_trained_if_alone(recruit, @plan) }
   claim every recruit in @recruits { has_suitable_mentor(recruit, @plan) }
+  claim keeps_trainee_limits(@recruits, @plan)
   claim every method { @plan == old @plan }
 
 // Returns a warehouse that has its experienced workers, and no applicants yet.
@@ -57,9 +61,12 @@ export fn Warehouse.run_day(edit self, arrivals: [Applicants]) -> DayReport fail
   admit(edit @recruits, @plan, arrivals, @day)
   book_screenings(edit @recruits, @plan, @day)
   book_classes(edit @recruits, @plan, @day)
+  proof limits_survive(old @recruits, @recruits, @plan)
   book_mentors(edit @recruits, @plan, @day)
+  spec booked = @recruits
   @delay.add_day(@recruits)
   finish_day(edit @recruits, @day)
+  proof limits_survive(booked, @recruits, @plan)
 
   shifts = report_shifts(@recruits, @plan)
   DayReport {

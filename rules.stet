@@ -1,7 +1,7 @@
 // The terms that the claims use. They're written from the spec, and share no code with the library.
 
 import ./plan { CheckedPlan }
-import ./recruit { Recruit }
+import ./recruit { Mentor, Recruit }
 
 // Nobody works alone, or ever has, without the supervised shifts that their skill requires.
 pub spec fn is_trained_if_alone(recruit: Recruit, plan: CheckedPlan) -> Bool {
@@ -19,6 +19,19 @@ pub spec fn has_suitable_mentor(recruit: Recruit, plan: CheckedPlan) -> Bool {
       and mentor.number < plan.crews[mentor.crew].mentors
       and plan.crews[mentor.crew].shift == plan.crews[recruit.crew].shift
       and plan.crews[mentor.crew].skill == plan.crews[recruit.crew].skill
+  }
+}
+
+pub spec fn trainee_count(recruits: [Recruit], mentor: Mentor) -> Int {
+  recruits.count(recruit => recruit.stage == :supervised(mentor))
+}
+
+// No mentor has more trainees than their skill allows.
+pub spec fn keeps_trainee_limits(recruits: [Recruit], plan: CheckedPlan) -> Bool {
+  every mentor: Mentor {
+    if mentor.crew < plan.crews.size {
+      trainee_count(recruits, mentor) <= plan.skills[plan.crews[mentor.crew].skill].trainee_limit
+    }
   }
 }
 
@@ -40,4 +53,32 @@ pub spec fn is_new(recruit: Recruit, today: Int) -> Bool {
     and recruit.supervised_shifts == 0
     and recruit.solo_shifts == 0
     and recruit.stage is :waiting(:screening) | :in_screening | :left(:gave_up(:screening))
+}
+
+// A change that gives nobody a new mentor can't break a limit.
+pub proof fn limits_survive(before: [Recruit], after: [Recruit], plan: CheckedPlan) {
+  require keeps_trainee_limits(before, plan), no_new_mentors(before, after)
+  claim keeps_trainee_limits(after, plan)
+
+  prove every mentor: Mentor {
+    trainee_count(after, mentor) <= trainee_count(before, mentor)
+  } by {
+    no_more_trainees(before, after, mentor)
+  }
+}
+
+pub spec fn no_new_mentors(before: [Recruit], after: [Recruit]) -> Bool {
+  every at, recruit in after {
+    if recruit.stage is :supervised(_) { at < before.size and before[at].stage == recruit.stage }
+  }
+}
+
+proof fn no_more_trainees(before: [Recruit], after: [Recruit], mentor: Mentor) {
+  require no_new_mentors(before, after)
+  claim trainee_count(after, mentor) <= trainee_count(before, mentor)
+
+  if after.size > 0 {
+    last = after.size - 1
+    no_more_trainees(before[..min(last, before.size)], after[..last], mentor)
+  }
 }
