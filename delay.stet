@@ -6,14 +6,6 @@ import ./recruit { Recruit, Step }
 // everyone. That includes the day on which they gave up.
 pub data Delay { screening: Size = 0, class: Size = 0, mentoring: Size = 0 }
 
-pub fn Delay.at(self, step: Step) -> Size {
-  match step {
-    :screening => @screening
-    :class => @class
-    :mentoring => @mentoring
-  }
-}
-
 // Adds a day for everyone who is waiting.
 pub fn Delay.add_day(edit self, recruits: [Recruit]) {
   for recruit in recruits {

@@ -8,8 +8,8 @@ import ./plan { BadPlan, CheckedPlan, Plan, check }
 import ./recruit { Day, Recruit, finish_day, start_day }
 import ./report { DayReport, count_pipeline }
 import ./rules {
-  has_suitable_mentor, is_a_day_later, is_new, is_trained_if_alone, keeps_trainee_limits,
-  limits_survive,
+  accounts_for, has_suitable_mentor, is_bottleneck, is_a_day_later, is_new, is_trained_if_alone,
+  keeps_trainee_limits, limits_survive,
 }
 
 // Some applicants named a crew that isn't in the plan.
@@ -50,6 +50,10 @@ export fn Warehouse.run_day(edit self, arrivals: [Applicants]) -> DayReport fail
     @recruits.size == (old @recruits).size + arrivals.sum(applicants => applicants.count)
       and (every at, before in old @recruits { is_a_day_later(before, @recruits[at]) })
       and every at in (old @recruits).size..@recruits.size { is_new(@recruits[at], @day) }
+  }
+
+  claim if succeeds {
+    accounts_for(result.pipeline, @recruits) and is_bottleneck(result.bottleneck, result.delay)
   }
 
   if arrivals.first_where(applicants => applicants.crew >= @plan.crews.size) is some(lost) {

@@ -3,6 +3,7 @@
 import ./delay { Delay }
 import ./floor { ShiftReport }
 import ./recruit { Day, Recruit, Step }
+import ./rules { accounts_for }
 
 // How many of all the applicants so far are in each stage, or have left for each reason.
 pub data Pipeline {
@@ -31,8 +32,12 @@ pub data DayReport {
 }
 
 pub fn count_pipeline(recruits: [Recruit]) -> Pipeline {
+  claim accounts_for(result, recruits)
+
   var pipeline = Pipeline {}
-  for recruit in recruits {
+  for at, recruit in recruits {
+    invariant accounts_for(pipeline, recruits[..at])
+
     match recruit.stage {
       :waiting(:screening) => pipeline.waiting_for_screening += 1
       :in_screening => pipeline.in_screening += 1

@@ -1,7 +1,9 @@
 // The terms that the claims use. They're written from the spec, and share no code with the library.
 
+import ./delay { Delay }
 import ./plan { CheckedPlan }
-import ./recruit { Mentor, Recruit }
+import ./recruit { Mentor, Recruit, Step }
+import ./report { Pipeline }
 
 // Nobody works alone, or ever has, without the supervised shifts that their skill requires.
 pub spec fn is_trained_if_alone(recruit: Recruit, plan: CheckedPlan) -> Bool {
@@ -53,6 +55,44 @@ pub spec fn is_new(recruit: Recruit, today: Int) -> Bool {
     and recruit.supervised_shifts == 0
     and recruit.solo_shifts == 0
     and recruit.stage is :waiting(:screening) | :in_screening | :left(:gave_up(:screening))
+}
+
+// Each headcount is right, and together they count every applicant once.
+pub spec fn accounts_for(pipeline: Pipeline, recruits: [Recruit]) -> Bool {
+  pipeline.waiting_for_screening == recruits.count(each => each.stage is :waiting(:screening))
+    and pipeline.in_screening == recruits.count(each => each.stage is :in_screening)
+    and pipeline.waiting_for_class == recruits.count(each => each.stage is :waiting(:class))
+    and pipeline.in_class == recruits.count(each => each.stage is :in_class(_))
+    and pipeline.waiting_for_mentor == recruits.count(each => each.stage is :waiting(:mentoring))
+    and pipeline.supervised == recruits.count(each => each.stage is :supervised(_))
+    and pipeline.working_alone == recruits.count(each => each.stage is :working_alone)
+    and pipeline.failed_screening == recruits.count(each => each.stage is :left(:failed_screening))
+    and pipeline.gave_up == recruits.count(each => each.stage is :left(:gave_up(_)))
+    and recruits.size
+      == pipeline.waiting_for_screening
+        + pipeline.in_screening
+        + pipeline.waiting_for_class
+        + pipeline.in_class
+        + pipeline.waiting_for_mentor
+        + pipeline.supervised
+        + pipeline.working_alone
+        + pipeline.failed_screening
+        + pipeline.gave_up
+}
+
+// No step has more delay than the bottleneck, and there's one whenever there's any delay.
+pub spec fn is_bottleneck(step: Step?, delay: Delay) -> Bool {
+  most = match step {
+    none => 0
+    some(:screening) => delay.screening
+    some(:class) => delay.class
+    some(:mentoring) => delay.mentoring
+  }
+
+  most >= delay.screening
+    and most >= delay.class
+    and most >= delay.mentoring
+    and (step is none) == (most == 0)
 }
 
 // A change that gives nobody a new mentor can't break a limit.

@@ -217,7 +217,9 @@ fn compare_a_season(edit rng: random.Rng) {
     expect roster == model.people.map(person => person.facts)
     expect report.day == model.day and report.shifts == shifts
     expect report.net_output == shifts.sum(shift => shift.net_output)
-    for step in Step.all { expect report.delay.at(step) == model.delay(step) }
+    delay = report.delay
+    expect [delay.screening, delay.class, delay.mentoring]
+      == Step.all.map(step => model.delay(step))
 
     worst = Step.all.sorted_by(step => -model.delay(step))[0]
     expect report.bottleneck == if model.days_lost.is_empty() { none } else { some(worst) }
