@@ -1,6 +1,6 @@
 //! How the library's refusals reach Rust.
 use planner::warehouse_plan;
-use stet_onboarding::{stet, BadPlan, Plan, Warehouse};
+use stet_onboarding::{stet, Applicants, BadPlan, Plan, UnknownCrew, Warehouse};
 
 #[test]
 fn a_bad_plan_is_refused_with_its_reason() {
@@ -30,4 +30,24 @@ fn a_value_outside_its_range_is_rejected() {
         };
         assert_eq!(error.kind, stet::ErrorKind::InvalidArgument);
     }
+}
+
+#[test]
+fn a_refused_day_can_be_run_again() {
+    let mut warehouse = Warehouse::new(&warehouse_plan()).unwrap();
+    let error = warehouse.run_day(&[Applicants { crew: 9, count: 5 }]).unwrap_err();
+    assert!(matches!(error, stet::Error::Failed(UnknownCrew { crew: 9 })));
+    assert_eq!(error.to_string(), "the plan has no crew 9");
+
+    let report = warehouse.run_day(&[Applicants { crew: 8, count: 5 }]).unwrap();
+    assert_eq!((report.day, report.pipeline.in_screening), (1, 5));
+}
+
+#[test]
+fn a_memory_limit_stops_an_absurd_number_of_applicants() {
+    let mut warehouse = Warehouse::new(&warehouse_plan()).unwrap();
+    let flood = [Applicants { crew: 0, count: u32::MAX }];
+    let result = stet::Limits::new().memory(64 << 20).run(|| warehouse.run_day(&flood));
+    let Err(stet::Error::Call(error)) = result else { panic!("got {result:?}") };
+    assert_eq!(error.kind, stet::ErrorKind::TooLarge);
 }

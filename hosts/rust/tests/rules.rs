@@ -1,0 +1,81 @@
+//! Audits the built library from outside, by what its daily rosters show.
+use planner::{warehouse_plan, Campaign, ALL_AT_ONCE, PEAK_DAY, RUSHED, STEADY};
+use std::collections::HashMap;
+use stet_onboarding::{Plan, Reason, Recruit, Stage, Step, Warehouse};
+
+fn audit(plan: &Plan, campaign: Campaign) {
+    let mut warehouse = Warehouse::new(plan).unwrap();
+    let mut applied = 0;
+    // The audit keeps its own count, and doesn't rely on the one in the roster.
+    let mut days_with_mentor = Vec::new();
+    for day in 1..=PEAK_DAY {
+        let arrivals = campaign.arrivals(plan, day);
+        applied += arrivals.iter().map(|applicants| applicants.count as usize).sum::<usize>();
+        let people = warehouse.run_day(&arrivals).unwrap().pipeline;
+        let roster = warehouse.roster().unwrap();
+
+        let waiting =
+            people.waiting_for_screening + people.waiting_for_class + people.waiting_for_mentor;
+        let placed = people.in_screening + people.in_class + people.supervised;
+        let left = people.failed_screening + people.gave_up;
+        assert_eq!(waiting + placed + people.working_alone + left, applied);
+        assert_eq!(roster.len(), applied);
+        assert!(people.in_screening <= plan.screenings_per_day as usize);
+
+        days_with_mentor.resize(applied, 0);
+        audit_roster(plan, &roster, &mut days_with_mentor);
+    }
+}
+
+fn audit_roster(plan: &Plan, roster: &[Recruit], days_with_mentor: &mut [u32]) {
+    let mut trainees = HashMap::new();
+    let mut classes = HashMap::new();
+    for (recruit, days) in roster.iter().zip(days_with_mentor) {
+        let crew = &plan.crews[recruit.crew];
+        let skill = &plan.skills[crew.skill];
+        match &recruit.stage {
+            Stage::InClass { trainer } => {
+                let class = (crew.skill, recruit.since);
+                let (taught, students) = classes.entry(trainer).or_insert((class, 0));
+                *students += 1;
+                assert!(*taught == class && *students <= skill.class_size);
+                assert!(*trainer < plan.trainers as usize);
+            }
+            Stage::Supervised(mentor) => {
+                let own = &plan.crews[mentor.crew];
+                assert_eq!((own.shift, own.skill), (crew.shift, crew.skill));
+                assert!(mentor.number < own.mentors as usize);
+                let count = trainees.entry((mentor.crew, mentor.number)).or_insert(0);
+                *count += 1;
+                assert!(*count <= skill.trainee_limit);
+                *days += 1;
+            }
+            Stage::WorkingAlone => assert_eq!(*days, skill.supervised_shifts),
+            Stage::Left(Reason::FailedScreening) => assert!(!recruit.passes_screening),
+            Stage::Left(Reason::GaveUp(step)) => {
+                assert!(recruit.since - recruit.applied_on >= recruit.patience.into());
+                assert!(*step == Step::Screening || recruit.passes_screening);
+            }
+            Stage::Waiting(_) | Stage::InScreening => {}
+        }
+    }
+}
+
+#[test]
+fn the_rules_hold_on_every_day_of_each_campaign() {
+    for campaign in [ALL_AT_ONCE, RUSHED, STEADY] {
+        audit(&warehouse_plan(), campaign);
+    }
+}
+
+#[test]
+fn the_rules_hold_in_a_warehouse_a_hundred_times_the_size() {
+    let mut plan = warehouse_plan();
+    plan.screenings_per_day *= 100;
+    plan.trainers *= 100;
+    for crew in &mut plan.crews {
+        crew.experienced *= 100;
+        crew.mentors *= 100;
+    }
+    audit(&plan, Campaign { applicants: 80_000, days: 3 });
+}
