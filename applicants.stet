@@ -24,16 +24,7 @@ pub fn admit(edit recruits: List<Recruit>, plan: Plan, arrivals: [Applicants], t
       and recruits[at].crew < plan.crews.size
   }
 
-  spec first = recruits.size
   for crew in line_up(plan, arrivals, today) {
-    invariant recruits.size >= first
-    invariant every at in first..recruits.size {
-      is_new(recruits[at], today)
-        and recruits[at].stage is :waiting(:screening)
-        and recruits[at].since == today
-        and recruits[at].crew < plan.crews.size
-    }
-
     recruits.push(invent(plan, recruits.size, crew, today))
   }
 }

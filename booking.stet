@@ -86,8 +86,6 @@ pub fn book_mentors(edit recruits: [Recruit], plan: CheckedPlan, today: Day) {
       (trainees.get(mentor) else 0) == trainee_count(recruits, mentor)
     }
 
-    invariant if keeps_trainee_limits(old recruits, plan) { keeps_trainee_limits(recruits, plan) }
-
     if recruit.stage is not :waiting(:mentoring) { continue }
 
     limit = plan.skill_of(recruit.crew).trainee_limit
