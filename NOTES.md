@@ -12,3 +12,17 @@
 4. Every applicant is in exactly one stage, or has a recorded reason for leaving. Nobody vanishes, and nobody who left comes back.
 5. No more people are screened or taught than the plan has room for, and nobody waits while there's a place for them.
 6. A day's report tells the truth about that day: its staff, its output and its delays.
+
+## Other rules
+- Every day is a working day. There are no weekends or absences, and nobody leaves except by failing the screening or giving up in a line.
+- An applicant applies to one crew, and never changes it. A day's applicants are lined up in an order that the seed shuffles.
+- The nth applicant has the same patience and screening result under any schedule, if the seed and the odds are the same.
+- A screening takes one day, and someone who fails it leaves the next morning.
+- Patience starts again at each step. Someone whose patience is n days can still get a place on day n + 1 of their wait.
+- A class teaches one skill, to recruits from any shift. It starts as soon as a trainer is free, however few are waiting, and nobody joins after its first day.
+- One mentor is filled before the next is used, and a trainee keeps the same mentor throughout.
+- In a skill with no supervised shifts, recruits work alone straight after class.
+- A learning curve may dip, so a recruit who was capable on one day may not be on the next.
+- Time in a screening, a class or mentoring isn't delay. Of steps that tie for the most delay, the earliest is the bottleneck.
+- Output adds up across skills, so the planner has to give them all in one unit.
+- A plan is refused if two crews have the same shift and skill, a crew has more mentors than workers, or a full set of trainees would cost more than their mentor makes.
