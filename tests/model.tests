@@ -8,6 +8,8 @@ import /floor { ShiftReport }
 import /onboarding { Warehouse }
 import /plan { Crew, Patience, Plan, Skill }
 import /recruit { Mentor, Recruit, Stage, Step }
+import /report { DayReport }
+import /samples { picking, small_plan }
 
 type Person { facts: Recruit, days_waited: Int = 0, shifts_worked: Int = 0 }
 type Classroom { skill: Size = 0, days_left: Int = 0, students: List<Size> = [] }
@@ -22,7 +24,7 @@ type Model {
   people: List<Person> = [],
   queues: Map<Step, List<Size>> = Map.of(Step.all, step => (step, List<Size>())),
   being_screened: List<Size> = [],
-  days_lost: List<Step> = [],
+  days_lost: Map<Step, Int> = Map(),
 }
 
 fn Model.new(plan: Plan) -> Model {
@@ -96,7 +98,7 @@ fn Model.book(edit self) {
 fn Model.wait(edit self) {
   for step in Step.all {
     for who in copy @queues[step] {
-      @days_lost.push(step)
+      @days_lost.increment(step)
       @people[who].days_waited += 1
       if @people[who].days_waited > @people[who].facts.patience { @put(who, :left(:gave_up(step))) }
     }
@@ -157,76 +159,199 @@ fn Model.run_day(edit self, newcomers: [Recruit]) -> List<ShiftReport> {
   List.filled_by(@plan.shifts.size, shift => @work(shift))
 }
 
-fn Model.delay(self, step: Step) -> Size { @days_lost.count(lost => lost == step) }
+fn Model.delay(self, step: Step) -> Int { @days_lost.get(step) else 0 }
 
 fn draw(edit rng: random.Rng, low: Int, high: Int) -> u32 { u32(rng.between(low, high)) }
 
-fn random_skill(edit rng: random.Rng) -> Skill {
-  Skill {
-    name: "",
-    class_size: draw(edit rng, 1, 4),
-    class_days: draw(edit rng, 1, 3),
-    supervised_shifts: draw(edit rng, 0, 4),
-    trainee_limit: draw(edit rng, 0, 3),
-    mentoring_cost: draw(edit rng, 0, 3),
-    experienced_rate: draw(edit rng, 9, 12),
-    capable_rate: draw(edit rng, 0, 9),
-    learning_curve: List.filled_by(rng.between(1, 7), _ => draw(edit rng, 0, 9)),
-  }
+// How large a random season may be. Apart from `days`, each is the most that's drawn.
+data Scale {
+  days: Size,
+  // Applicants in one group, of which a day has up to three.
+  applicants: Int,
+  screenings: Int,
+  trainers: Int,
+  class_size: Int,
+  class_days: Int,
+  mentors: Int,
+  supervised_shifts: Int,
+  curve_shifts: Int,
+  patience: Int,
+  // What a recruit makes in a shift.
+  rate: Int,
 }
 
 // Everything is scarce, so that each step has a queue.
-fn random_plan(edit rng: random.Rng) -> Plan {
+const cramped = Scale {
+  days: 25,
+  applicants: 5,
+  screenings: 8,
+  trainers: 4,
+  class_size: 4,
+  class_days: 3,
+  mentors: 3,
+  supervised_shifts: 4,
+  curve_shifts: 7,
+  patience: 4,
+  rate: 9,
+}
+
+// A real season, with hundreds of people.
+const full_size = Scale {
+  days: 90,
+  applicants: 12,
+  screenings: 30,
+  trainers: 8,
+  class_size: 25,
+  class_days: 10,
+  mentors: 20,
+  supervised_shifts: 15,
+  curve_shifts: 60,
+  patience: 14,
+  rate: 600,
+}
+
+// A trickle of patient people, through stages that last for weeks.
+const drawn_out = Scale {
+  days: 400,
+  applicants: 1,
+  screenings: 2,
+  trainers: 4,
+  class_size: 10,
+  class_days: 40,
+  mentors: 4,
+  supervised_shifts: 60,
+  curve_shifts: 300,
+  patience: 60,
+  rate: 1_000_000_000,
+}
+
+fn random_skill(edit rng: random.Rng, scale: Scale) -> Skill {
+  Skill {
+    name: "",
+    class_size: draw(edit rng, 1, scale.class_size),
+    class_days: draw(edit rng, 1, scale.class_days),
+    supervised_shifts: draw(edit rng, 0, scale.supervised_shifts),
+    trainee_limit: draw(edit rng, 0, 3),
+    mentoring_cost: draw(edit rng, 0, scale.rate / 3),
+    experienced_rate: draw(edit rng, scale.rate, scale.rate * 4 / 3),
+    capable_rate: draw(edit rng, 0, scale.rate),
+    learning_curve: List.filled_by(rng.between(1, scale.curve_shifts), _ => {
+      draw(edit rng, 0, scale.rate)
+    }),
+  }
+}
+
+fn random_plan(edit rng: random.Rng, scale: Scale) -> Plan {
   var crews = List<Crew>()
   for at in 0..6 {
-    mentors = draw(edit rng, 0, 3)
+    mentors = draw(edit rng, 0, scale.mentors)
     experienced = mentors + draw(edit rng, 0, 2)
     crews.push(Crew { shift: at / 2, skill: at % 2, experienced, mentors })
   }
 
   rng.shuffle(edit crews)
   crews.truncate(rng.between(1, 6))
-  min_days = draw(edit rng, 0, 4)
+  min_days = draw(edit rng, 0, scale.patience)
   Plan {
     shifts: ["early", "late", "night"],
-    skills: [random_skill(edit rng), random_skill(edit rng)],
+    skills: [random_skill(edit rng, scale), random_skill(edit rng, scale)],
     crews,
-    screenings_per_day: draw(edit rng, 0, 8),
+    screenings_per_day: draw(edit rng, 0, scale.screenings),
     pass_percent: u8(rng.between(50, 100)),
-    trainers: draw(edit rng, 0, 4),
-    patience: Patience { min_days, max_days: min_days + draw(edit rng, 0, 6) },
+    trainers: draw(edit rng, 0, scale.trainers),
+    patience: Patience { min_days, max_days: min_days + draw(edit rng, 0, scale.patience * 3 / 2) },
     seed: rng.next(),
   }
 }
 
-fn compare_a_season(edit rng: random.Rng) {
-  plan = random_plan(edit rng)
+// Runs a day on both, and returns the library's report.
+fn compare_a_day(
+  edit warehouse: Warehouse,
+  edit model: Model,
+  arrivals: [Applicants],
+) -> DayReport {
+  report = warehouse.run_day(arrivals)
+  roster = warehouse.roster()
+  newcomers = roster[model.people.size..]
+  expect newcomers.map(newcomer => newcomer.crew).sorted()
+    == arrivals.flat_map(group => List.filled(group.count, group.crew)).sorted()
+
+  shifts = model.run_day(newcomers)
+  expect roster == model.people.map(person => person.facts)
+  expect report.day == model.day and report.shifts == shifts
+  expect report.net_output == shifts.sum(shift => shift.net_output)
+  delay = report.delay
+  expect [delay.screening, delay.class, delay.mentoring] == Step.all.map(step => model.delay(step))
+
+  worst = Step.all.sorted_by(step => -model.delay(step))[0]
+  expect report.bottleneck == if model.delay(worst) == 0 { none } else { some(worst) }
+  report
+}
+
+fn compare_a_season(edit rng: random.Rng, scale: Scale) {
+  plan = random_plan(edit rng, scale)
   var warehouse = Warehouse.new(plan), model = Model.new(plan)
-  for _ in 0..25 {
+  for _ in 0..scale.days {
     arrivals = List.filled_by(rng.below(4), _ => {
-      Applicants { crew: rng.below(plan.crews.size), count: draw(edit rng, 0, 5) }
+      Applicants { crew: rng.below(plan.crews.size), count: draw(edit rng, 0, scale.applicants) }
     })
 
-    report = warehouse.run_day(arrivals)
-    roster = warehouse.roster()
-    newcomers = roster[model.people.size..]
-    expect newcomers.map(newcomer => newcomer.crew).sorted()
-      == arrivals.flat_map(group => List.filled(group.count, group.crew)).sorted()
-
-    shifts = model.run_day(newcomers)
-    expect roster == model.people.map(person => person.facts)
-    expect report.day == model.day and report.shifts == shifts
-    expect report.net_output == shifts.sum(shift => shift.net_output)
-    delay = report.delay
-    expect [delay.screening, delay.class, delay.mentoring]
-      == Step.all.map(step => model.delay(step))
-
-    worst = Step.all.sorted_by(step => -model.delay(step))[0]
-    expect report.bottleneck == if model.days_lost.is_empty() { none } else { some(worst) }
+    _ = compare_a_day(edit warehouse, edit model, arrivals)
   }
 }
 
 test "each day of a random season agrees with the model" (seed: u64) {
   var rng = random.new(seed)
-  for _ in 0..5 { compare_a_season(edit rng) }
+  for _ in 0..5 { compare_a_season(edit rng, cramped) }
+}
+
+test "so does each day of a full-size season" (seed: u64) {
+  set_time_limit(120s)
+  var rng = random.new(seed)
+  compare_a_season(edit rng, full_size)
+}
+
+test "so does each day of a long, slow one" (seed: u64) {
+  set_time_limit(120s)
+  var rng = random.new(seed)
+  compare_a_season(edit rng, drawn_out)
+}
+
+test "so does a surge that swamps every step" {
+  set_time_limit(120s)
+  skill = Skill {
+    ..picking(),
+    class_size: 20,
+    class_days: 5,
+    supervised_shifts: 8,
+    learning_curve: List.filled_by(45, at => u32(2 * at)),
+  }
+
+  plan = Plan {
+    ..small_plan(),
+    skills: [skill, Skill { ..skill, class_days: 7, supervised_shifts: 12 }],
+    crews: List.filled_by(4, at => Crew {
+      shift: at / 2,
+      skill: at % 2,
+      experienced: 60,
+      mentors: 12,
+    }),
+    screenings_per_day: 60,
+    pass_percent: 80,
+    trainers: 6,
+    patience: Patience { min_days: 10, max_days: 40 },
+  }
+
+  var warehouse = Warehouse.new(plan), model = Model.new(plan)
+  surge = List.filled_by(4, crew => Applicants { crew, count: 400 })
+  var report = compare_a_day(edit warehouse, edit model, surge)
+  while report.day < 90 { report = compare_a_day(edit warehouse, edit model, []) }
+
+  // The season has to get this far, or it wouldn't try long queues and the end of the curve.
+  roster = warehouse.roster()
+  for step in Step.all {
+    expect model.delay(step) > 6000 and roster.any(each => each.stage == :left(:gave_up(step)))
+  }
+
+  expect roster.any(each => each.solo_shifts > skill.learning_curve.size)
 }
