@@ -3,7 +3,7 @@
 import random
 import ./plan { Plan }
 import ./recruit { Day, Recruit }
-import ./rules { is_new }
+import ./rules { applicants_to, fits_the_odds, is_new, join_their_crews }
 
 // Some of a day's applicants.
 pub data Applicants {
@@ -22,9 +22,18 @@ pub fn admit(edit recruits: List<Recruit>, plan: Plan, arrivals: [Applicants], t
       and recruits[at].stage is :waiting(:screening)
       and recruits[at].since == today
       and recruits[at].crew < plan.crews.size
+      and fits_the_odds(recruits[at], plan)
   }
 
-  for crew in line_up(plan, arrivals, today) {
+  claim join_their_crews(recruits[(old recruits).size..], arrivals)
+
+  crews = line_up(plan, arrivals, today)
+  for at, crew in crews {
+    invariant every wanted: Size {
+      recruits[(old recruits).size..].count(each => each.crew == wanted)
+        == crews[..at].count_of(wanted)
+    }
+
     recruits.push(invent(plan, recruits.size, crew, today))
   }
 }
@@ -34,9 +43,14 @@ fn line_up(plan: Plan, arrivals: [Applicants], today: Day) -> List<Size> {
   require every applicants in arrivals { applicants.crew < plan.crews.size }
   claim result.size == arrivals.sum(applicants => applicants.count)
   claim every crew in result { crew < plan.crews.size }
+  claim every crew: Size { result.count_of(crew) == applicants_to(crew, arrivals) }
 
   var crews = List<Size>()
-  for applicants in arrivals { crews.grow_by(applicants.count, applicants.crew) }
+  for at, applicants in arrivals {
+    invariant every crew: Size { crews.count_of(crew) == applicants_to(crew, arrivals[..at]) }
+
+    crews.grow_by(applicants.count, applicants.crew)
+  }
 
   // Without this, the crew that's listed first would take every place during a surge. The streams
   // from 0 up belong to the applicants.

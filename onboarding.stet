@@ -8,8 +8,8 @@ import ./plan { BadPlan, CheckedPlan, Plan, check }
 import ./recruit { Day, Recruit, finish_day, start_day }
 import ./report { DayReport, count_pipeline }
 import ./rules {
-  accounts_for, has_suitable_mentor, is_bottleneck, is_a_day_later, is_new, is_trained_if_alone,
-  keeps_trainee_limits, limits_survive,
+  accounts_for, fits_the_odds, join_their_crews, has_suitable_mentor, is_bottleneck, is_a_day_later,
+  is_new, is_trained_if_alone, keeps_trainee_limits, limits_survive,
 }
 
 // Some applicants named a crew that isn't in the plan.
@@ -28,6 +28,7 @@ pub type Warehouse {
 }
   claim every recruit in @recruits { is_trained_if_alone(recruit, @plan) }
   claim every recruit in @recruits { has_suitable_mentor(recruit, @plan) }
+  claim every recruit in @recruits { fits_the_odds(recruit, @plan) }
   claim keeps_trainee_limits(@recruits, @plan)
   claim every method { @plan == old @plan }
 
@@ -50,6 +51,10 @@ export fn Warehouse.run_day(edit self, arrivals: [Applicants]) -> DayReport fail
     @recruits.size == (old @recruits).size + arrivals.sum(applicants => applicants.count)
       and (every at, before in old @recruits { is_a_day_later(before, @recruits[at]) })
       and every at in (old @recruits).size..@recruits.size { is_new(@recruits[at], @day) }
+  }
+
+  claim if succeeds {
+    join_their_crews(@recruits[(old @recruits).size..], arrivals)
   }
 
   claim if succeeds {

@@ -71,6 +71,41 @@ test "the invented applicants follow the plan's odds, and its seed" {
   expect surge.traits() == waves.traits() and surge.traits() != reseeded.traits()
 }
 
+test "the share who pass is the plan's, to within half a percent" {
+  pass_percent: u8 = each(0, 1, 50, 80, 99, 100)
+  var warehouse = Warehouse.new(Plan { ..small_plan(), pass_percent })
+  _ = warehouse.hire(200_000)
+
+  // Half a percent is over four standard deviations.
+  passes = warehouse.roster().count(recruit => recruit.passes_screening)
+  slack = if pass_percent is 0 | 100 { 0 } else { 1000 }
+  expect (passes - 2000 * Int(pass_percent)).abs() <= slack
+}
+
+test "each patience in the range is as likely, for those who pass and those who fail" {
+  plan = Plan { ..small_plan(), pass_percent: 50, patience: Patience { min_days: 4, max_days: 43 } }
+  var warehouse = Warehouse.new(plan)
+  _ = warehouse.hire(80_000)
+
+  var people = Map<(u32, Bool), Int>()
+  for traits in warehouse.traits() { people.increment(traits) }
+  expect people.size == 80 and people.all((_, count) => 860 <= count <= 1140)
+}
+
+test "applicants are the same people, however late they come and whichever crew they join" {
+  var plan = Plan {
+    ..small_plan(),
+    pass_percent: 50,
+    patience: Patience { min_days: 0, max_days: 30 },
+  }
+
+  plan.crews.push(Crew { shift: 1, skill: 1, experienced: 1, mentors: 1 })
+  var surge = Warehouse.new(plan), trickle = Warehouse.new(plan)
+  _ = surge.hire(800)
+  for _ in 0..400 { _ = trickle.hire(2, crew: 1) }
+  expect surge.traits() == trickle.traits()
+}
+
 fn Warehouse.traits(self) -> List<(u32, Bool)> {
   @roster().map(recruit => (recruit.patience, recruit.passes_screening))
 }

@@ -1,7 +1,8 @@
 // The terms that the claims use. They're written from the spec, and share no code with the library.
 
+import ./applicants { Applicants }
 import ./delay { Delay }
-import ./plan { CheckedPlan }
+import ./plan { CheckedPlan, Plan }
 import ./recruit { Mentor, Recruit, Step }
 import ./report { Pipeline }
 
@@ -55,6 +56,23 @@ pub spec fn is_new(recruit: Recruit, today: Int) -> Bool {
     and recruit.supervised_shifts == 0
     and recruit.solo_shifts == 0
     and recruit.stage is :waiting(:screening) | :in_screening | :left(:gave_up(:screening))
+}
+
+// An invented applicant is one that the plan's odds allow.
+pub spec fn fits_the_odds(recruit: Recruit, plan: Plan) -> Bool {
+  plan.patience.min_days <= recruit.patience <= plan.patience.max_days
+    and if recruit.passes_screening { plan.pass_percent > 0 } else { plan.pass_percent < 100 }
+}
+
+pub spec fn applicants_to(crew: Size, arrivals: [Applicants]) -> Int {
+  arrivals.sum(applicants => if applicants.crew == crew { Int(applicants.count) } else { 0 })
+}
+
+// Each crew has exactly the newcomers who applied to it.
+pub spec fn join_their_crews(newcomers: [Recruit], arrivals: [Applicants]) -> Bool {
+  every crew: Size {
+    newcomers.count(each => each.crew == crew) == applicants_to(crew, arrivals)
+  }
 }
 
 // Each headcount is right, and together they count every applicant once.
