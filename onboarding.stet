@@ -8,8 +8,9 @@ import ./plan { BadPlan, CheckedPlan, Plan, check }
 import ./recruit { Day, Recruit, finish_day, start_day }
 import ./report { DayReport, count_pipeline }
 import ./rules {
-  accounts_for, fits_the_odds, join_their_crews, has_suitable_mentor, is_bottleneck, is_a_day_later,
-  is_new, is_trained_if_alone, keeps_trainee_limits, limits_survive,
+  accounts_for, fits_the_odds, follows_in_order, has_suitable_mentor, is_a_day_later, is_bottleneck,
+  is_new, is_placed_or_held, is_trained_if_alone, join_their_crews, keeps_time,
+  keeps_trainee_limits, limits_survive, respects_screening, skill_for,
 }
 
 // Some applicants named a crew that isn't in the plan.
@@ -29,6 +30,10 @@ pub type Warehouse {
   claim every recruit in @recruits { is_trained_if_alone(recruit, @plan) }
   claim every recruit in @recruits { has_suitable_mentor(recruit, @plan) }
   claim every recruit in @recruits { fits_the_odds(recruit, @plan) }
+  claim every recruit in @recruits { respects_screening(recruit) }
+  claim every recruit in @recruits {
+    recruit.crew < @plan.crews.size and keeps_time(recruit, skill_for(recruit, @plan), @day)
+  }
   claim keeps_trainee_limits(@recruits, @plan)
   claim every method { @plan == old @plan }
 
@@ -55,6 +60,19 @@ export fn Warehouse.run_day(edit self, arrivals: [Applicants]) -> DayReport fail
 
   claim if succeeds {
     join_their_crews(@recruits[(old @recruits).size..], arrivals)
+  }
+
+  // Everyone goes through the stages in order, and leaves only for the reason that's recorded.
+  claim if succeeds {
+    every at, before in old @recruits {
+      follows_in_order(before, @recruits[at], skill_for(before, @plan), @day)
+    }
+  }
+
+  claim if succeeds {
+    every at in (old @recruits).size..@recruits.size {
+      is_placed_or_held(@recruits[at], :screening, @day, @day)
+    }
   }
 
   claim if succeeds {

@@ -69,7 +69,18 @@ pub fn start_day(edit recruits: [Recruit], plan: CheckedPlan, today: Day) {
     if is_trained_if_alone(before, plan) { is_trained_if_alone(recruits[at], plan) }
   }
 
+  claim every at, before in old recruits {
+    recruits[at] == moved_on(before, plan.skill_of(before.crew), today)
+  }
+
   for edit recruit in recruits { recruit.move_on(plan.skill_of(recruit.crew), today) }
+}
+
+// Shows `run_day`'s proof what `move_on` does. The rule that it's held to is `follows_in_order`.
+pub spec fn moved_on(recruit: Recruit, skill: Skill, today: Day) -> Recruit {
+  var after = recruit
+  after.move_on(skill, today)
+  after
 }
 
 fn Recruit.move_on(edit self, skill: Skill, today: Day) {
@@ -90,8 +101,11 @@ pub fn finish_day(edit recruits: [Recruit], today: Day) {
   claim every at, before in old recruits {
     after = recruits[at]
     is_a_day_later(before, after)
-      and (after.stage == before.stage
-        or (before.stage is :waiting(step) and after.stage == :left(:gave_up(step))))
+      and if before.stage is :waiting(step) and today >= before.since + before.patience {
+        after.stage == :left(:gave_up(step)) and after.since == today
+      } else {
+        after.stage == before.stage and after.since == before.since
+      }
   }
 
   for edit recruit in recruits { recruit.spend_day(today) }

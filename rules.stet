@@ -1,10 +1,18 @@
 // The terms that the claims use. They're written from the spec, and share no code with the library.
 
+part rules/stages
+
 import ./applicants { Applicants }
 import ./delay { Delay }
-import ./plan { CheckedPlan, Plan }
+import ./plan { CheckedPlan, Plan, Skill }
 import ./recruit { Mentor, Recruit, Step }
 import ./report { Pipeline }
+
+pub spec fn skill_for(recruit: Recruit, plan: CheckedPlan) -> Skill {
+  require recruit.crew < plan.crews.size
+
+  plan.skills[plan.crews[recruit.crew].skill]
+}
 
 // Nobody works alone, or ever has, without the supervised shifts that their skill requires.
 pub spec fn is_trained_if_alone(recruit: Recruit, plan: CheckedPlan) -> Bool {
