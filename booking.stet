@@ -2,7 +2,7 @@
 
 import ./plan { CheckedPlan }
 import ./recruit { Day, Mentor, Recruit, Step }
-import ./rules { has_suitable_mentor, keeps_trainee_limits, trainee_count }
+import ./rules { has_suitable_mentor, keeps_trainee_limits, limits_survive, trainee_count }
 
 // A booking changes nothing but the stage of someone who was waiting for that step.
 pub spec fn is_booked_or_same(before: Recruit, after: Recruit, step: Step, today: Day) -> Bool {
@@ -18,7 +18,30 @@ pub spec fn is_booked_or_same(before: Recruit, after: Recruit, step: Step, today
       and after == Recruit { ..before, stage: after.stage, since: today })
 }
 
-pub fn book_screenings(edit recruits: [Recruit], plan: CheckedPlan, today: Day) {
+// Whoever was waiting may have been booked into that step, and everyone else is as they were.
+pub spec fn is_offered_a_place(before: Recruit, after: Recruit, today: Day) -> Bool {
+  if before.stage is :waiting(step) {
+    is_booked_or_same(before, after, step, today)
+  } else {
+    after == before
+  }
+}
+
+pub fn book_places(edit recruits: [Recruit], plan: CheckedPlan, today: Day) {
+  claim every at, before in old recruits { is_offered_a_place(before, recruits[at], today) }
+  claim every at, before in old recruits {
+    if has_suitable_mentor(before, plan) { has_suitable_mentor(recruits[at], plan) }
+  }
+
+  claim if keeps_trainee_limits(old recruits, plan) { keeps_trainee_limits(recruits, plan) }
+
+  book_screenings(edit recruits, plan, today)
+  book_classes(edit recruits, plan, today)
+  proof if keeps_trainee_limits(old recruits, plan) { limits_survive(old recruits, recruits, plan) }
+  book_mentors(edit recruits, plan, today)
+}
+
+fn book_screenings(edit recruits: [Recruit], plan: CheckedPlan, today: Day) {
   claim every at, before in old recruits {
     is_booked_or_same(before, recruits[at], :screening, today)
   }
@@ -38,7 +61,7 @@ type NewClass { trainer: Size, free_seats: u32 }
 
 // A free trainer starts a class for whoever is first in line, however few will join them, and
 // nobody joins after its first day.
-pub fn book_classes(edit recruits: [Recruit], plan: CheckedPlan, today: Day) {
+fn book_classes(edit recruits: [Recruit], plan: CheckedPlan, today: Day) {
   claim every at, before in old recruits { is_booked_or_same(before, recruits[at], :class, today) }
 
   var busy = Set<Size>()
@@ -66,7 +89,7 @@ pub fn book_classes(edit recruits: [Recruit], plan: CheckedPlan, today: Day) {
 }
 
 // A recruit goes to the first mentor in their crew who has room, and stays with them.
-pub fn book_mentors(edit recruits: [Recruit], plan: CheckedPlan, today: Day) {
+fn book_mentors(edit recruits: [Recruit], plan: CheckedPlan, today: Day) {
   claim every at, before in old recruits {
     is_booked_or_same(before, recruits[at], :mentoring, today)
   }

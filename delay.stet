@@ -1,6 +1,7 @@
 // Finds the step that holds people up the most.
 
 import ./recruit { Recruit, Step }
+import ./rules { delay_at }
 
 // For each step, the days on which someone was ready for it and got no place, added up over
 // everyone. That includes the day on which they gave up.
@@ -8,6 +9,11 @@ pub data Delay { screening: Size = 0, class: Size = 0, mentoring: Size = 0 }
 
 // Adds a day for everyone who is waiting.
 pub fn Delay.add_day(edit self, recruits: [Recruit]) {
+  claim every step: Step {
+    delay_at(step, self)
+      == delay_at(step, old self) + recruits.count(each => each.stage == :waiting(step))
+  }
+
   for recruit in recruits {
     :waiting(step) = recruit.stage else continue
     match step {

@@ -1,16 +1,18 @@
 // Moves invented warehouse recruits through screening, classes and mentoring, a day at a time.
 
+part proofs/one_day
+
 import ./applicants { Applicants, admit }
-import ./booking { book_classes, book_mentors, book_screenings }
+import ./booking { book_places, is_offered_a_place }
 import ./delay { Delay }
 import ./floor { report_shifts }
-import ./plan { BadPlan, CheckedPlan, Plan, check }
-import ./recruit { Day, Recruit, finish_day, start_day }
+import ./plan { BadPlan, CheckedPlan, Plan, Skill, check }
+import ./recruit { Day, Recruit, finish_day, moved_on, spends_the_day, start_day }
 import ./report { DayReport, count_pipeline }
 import ./rules {
-  accounts_for, fits_the_odds, follows_in_order, has_suitable_mentor, is_a_day_later, is_bottleneck,
-  is_new, is_placed_or_held, is_trained_if_alone, join_their_crews, keeps_time,
-  keeps_trainee_limits, limits_survive, respects_screening, skill_for,
+  accounts_for, adds_todays_delay, fits_the_odds, follows_in_order, has_suitable_mentor,
+  is_a_day_later, is_bottleneck, is_new, is_placed_or_held, is_trained_if_alone, join_their_crews,
+  keeps_time, keeps_trainee_limits, limits_survive, respects_screening, skill_for,
 }
 
 // Some applicants named a crew that isn't in the plan.
@@ -40,7 +42,10 @@ pub type Warehouse {
 // Returns a warehouse that has its experienced workers, and no applicants yet.
 export fn Warehouse.new(plan: Plan) -> Warehouse fails BadPlan {
   claim if succeeds {
-    result.plan == plan and result.day == 0 and result.recruits.is_empty()
+    result.plan == plan
+      and result.day == 0
+      and result.recruits.is_empty()
+      and result.delay == Delay { screening: 0, class: 0, mentoring: 0 }
   }
 
   Warehouse { plan: check(plan) }
@@ -75,6 +80,13 @@ export fn Warehouse.run_day(edit self, arrivals: [Applicants]) -> DayReport fail
     }
   }
 
+  // The report tells the truth about the day.
+  claim if succeeds {
+    result.day == @day
+      and result.delay == @delay
+      and adds_todays_delay(old @delay, @delay, @recruits, @day)
+  }
+
   claim if succeeds {
     accounts_for(result.pipeline, @recruits) and is_bottleneck(result.bottleneck, result.delay)
   }
@@ -86,14 +98,22 @@ export fn Warehouse.run_day(edit self, arrivals: [Applicants]) -> DayReport fail
   @day += 1
   start_day(edit @recruits, @plan, @day)
   admit(edit @recruits, @plan, arrivals, @day)
-  book_screenings(edit @recruits, @plan, @day)
-  book_classes(edit @recruits, @plan, @day)
   proof limits_survive(old @recruits, @recruits, @plan)
-  book_mentors(edit @recruits, @plan, @day)
+  book_places(edit @recruits, @plan, @day)
   spec booked = @recruits
   @delay.add_day(@recruits)
+  prove every recruit in @recruits {
+    if recruit.stage is :left(:gave_up(_)) { recruit.since < @day }
+  }
+
   finish_day(edit @recruits, @day)
   proof limits_survive(booked, @recruits, @plan)
+  prove every at, before in old @recruits {
+    follows_in_order(before, @recruits[at], skill_for(before, @plan), @day)
+      and keeps_time(@recruits[at], skill_for(before, @plan), @day)
+  } by {
+    takes_the_day_in_order(before, booked[at], @recruits[at], skill_for(before, @plan), @day)
+  }
 
   shifts = report_shifts(@recruits, @plan)
   DayReport {

@@ -1,7 +1,7 @@
 // One invented person's way from applying to working alone.
 
 import ./plan { CheckedPlan, Skill }
-import ./rules { is_a_day_later, is_trained_if_alone }
+import ./rules { is_a_day_later, is_trained_if_alone, same_count, went_without }
 
 // A working day. The first is day 1.
 pub type Day = Int where it >= 0
@@ -96,16 +96,29 @@ fn Recruit.move_on(edit self, skill: Skill, today: Day) {
   }
 }
 
+// Spending the day changes nobody's stage, unless their patience runs out.
+pub spec fn spends_the_day(before: Recruit, after: Recruit, today: Day) -> Bool {
+  is_a_day_later(before, after)
+    and if before.stage is :waiting(step) and today >= before.since + before.patience {
+      after.stage == :left(:gave_up(step)) and after.since == today
+    } else {
+      after.stage == before.stage and after.since == before.since
+    }
+}
+
 // Has everyone spend the day in the stage that the bookings left them in.
 pub fn finish_day(edit recruits: [Recruit], today: Day) {
-  claim every at, before in old recruits {
-    after = recruits[at]
-    is_a_day_later(before, after)
-      and if before.stage is :waiting(step) and today >= before.since + before.patience {
-        after.stage == :left(:gave_up(step)) and after.since == today
-      } else {
-        after.stage == before.stage and after.since == before.since
-      }
+  claim every at, before in old recruits { spends_the_day(before, recruits[at], today) }
+  claim every step: Step {
+    recruits.count(each => went_without(each, step, today))
+      == (old recruits).count(each => went_without(each, step, today))
+  } by {
+    same_count(
+      old recruits,
+      each => went_without(each, step, today),
+      recruits,
+      each => went_without(each, step, today),
+    )
   }
 
   for edit recruit in recruits { recruit.spend_day(today) }

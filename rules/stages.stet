@@ -5,6 +5,7 @@ part of rules
 // `after` is where `before` has to be on the next day, which is `today`. All that's left open is
 // whether someone who is ready for a step gets a place in it, and which.
 pub spec fn follows_in_order(before: Recruit, after: Recruit, skill: Skill, today: Int) -> Bool {
+  opaque
   stays = after.stage == before.stage and after.since == before.since
   goes_solo = after.stage is :working_alone and after.since == today
   match before.stage {
