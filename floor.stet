@@ -2,6 +2,10 @@
 
 import ./plan { CheckedPlan, Skill, Units }
 import ./recruit { Mentor, Recruit }
+import ./rules {
+  baseline_of, baseline_on, describes_the_floor, experienced_on, tallies, total_output,
+  trainee_count,
+}
 
 // One shift's day. Output is in the plan's units, and is wide enough that no plan overflows it.
 pub data ShiftReport {
@@ -24,15 +28,32 @@ pub data ShiftReport {
 
 // Returns a report for each of the plan's shifts, once the recruits have spent the day.
 pub fn report_shifts(recruits: [Recruit], plan: CheckedPlan) -> List<ShiftReport> {
+  claim describes_the_floor(result, recruits, plan)
+  claim result.sum(shift => shift.net_output) == total_output(recruits, plan)
+
   var shifts = List.filled(plan.shifts.size, ShiftReport {})
-  for crew in plan.crews {
+  for at, crew in plan.crews {
+    invariant every number, shift in shifts {
+      shift.capable == experienced_on(number, plan.crews[..at])
+        and shift.baseline_output == baseline_on(number, plan.crews[..at], plan)
+    }
+
+    invariant shifts.sum(gross_less_cost) == plan.crews[..at].sum(each => baseline_of(each, plan))
+
     edit shift = shifts[crew.shift]
     shift.capable += crew.experienced
     shift.baseline_output += i128(crew.experienced) * plan.skills[crew.skill].experienced_rate
   }
 
   var busy = Set<Mentor>()
-  for recruit in recruits {
+  for at, recruit in recruits {
+    invariant every mentor: Mentor {
+      busy.has(mentor) == (trainee_count(recruits[..at], mentor) > 0)
+    }
+
+    invariant every number, shift in shifts { tallies(shift, number, recruits[..at], plan) }
+    invariant shifts.sum(gross_less_cost) == total_output(recruits[..at], plan)
+
     skill = plan.skill_of(recruit.crew)
     edit shift = shifts[plan.crews[recruit.crew].shift]
     match recruit.stage {
@@ -63,4 +84,8 @@ pub fn report_shifts(recruits: [Recruit], plan: CheckedPlan) -> List<ShiftReport
 fn latest_output(recruit: Recruit, skill: Skill) -> Units {
   shifts_worked = recruit.supervised_shifts + recruit.solo_shifts
   skill.learning_curve[min(shifts_worked, skill.learning_curve.size) - 1]
+}
+
+spec fn gross_less_cost(shift: ShiftReport) -> Int {
+  shift.baseline_output - shift.lost_to_mentoring + shift.recruit_output
 }

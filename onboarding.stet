@@ -10,9 +10,10 @@ import ./plan { BadPlan, CheckedPlan, Plan, Skill, check }
 import ./recruit { Day, Recruit, finish_day, moved_on, spends_the_day, start_day }
 import ./report { DayReport, count_pipeline }
 import ./rules {
-  accounts_for, adds_todays_delay, fits_the_odds, follows_in_order, has_suitable_mentor,
-  is_a_day_later, is_bottleneck, is_new, is_placed_or_held, is_trained_if_alone, join_their_crews,
-  keeps_time, keeps_trainee_limits, limits_survive, respects_screening, skill_for,
+  accounts_for, adds_todays_delay, describes_the_floor, fits_the_odds, follows_in_order,
+  has_suitable_mentor, is_a_day_later, is_bottleneck, is_new, is_placed_or_held,
+  is_trained_if_alone, join_their_crews, keeps_time, keeps_trainee_limits, limits_survive,
+  respects_screening, skill_for, total_output,
 }
 
 // Some applicants named a crew that isn't in the plan.
@@ -85,6 +86,11 @@ export fn Warehouse.run_day(edit self, arrivals: [Applicants]) -> DayReport fail
     result.day == @day
       and result.delay == @delay
       and adds_todays_delay(old @delay, @delay, @recruits, @day)
+  }
+
+  claim if succeeds {
+    describes_the_floor(result.shifts, @recruits, @plan)
+      and result.net_output == total_output(@recruits, @plan)
   }
 
   claim if succeeds {

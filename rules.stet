@@ -4,7 +4,8 @@ part proofs/counting, rules/answers, rules/stages
 
 import ./applicants { Applicants }
 import ./delay { Delay }
-import ./plan { CheckedPlan, Plan, Skill }
+import ./floor { ShiftReport }
+import ./plan { CheckedPlan, Crew, Plan, Skill }
 import ./recruit { Mentor, Recruit, Step }
 import ./report { Pipeline }
 
