@@ -11,7 +11,7 @@ import ./recruit { Day, Recruit, finish_day, moved_on, spends_the_day, start_day
 import ./report { DayReport, count_pipeline }
 import ./rules {
   accounts_for, adds_todays_delay, describes_the_floor, fits_the_odds, follows_in_order,
-  has_suitable_mentor, is_a_day_later, is_bottleneck, is_new, is_placed_or_held,
+  has_suitable_mentor, is_a_day_later, is_bottleneck, is_new, is_placed_or_held, is_sound,
   is_trained_if_alone, join_their_crews, keeps_time, keeps_trainee_limits, limits_survive,
   respects_screening, skill_for, total_output,
 }
@@ -30,6 +30,7 @@ pub type Warehouse {
   recruits: List<Recruit> = [],
   delay: Delay = Delay {},
 }
+  claim is_sound(@plan)
   claim every recruit in @recruits { is_trained_if_alone(recruit, @plan) }
   claim every recruit in @recruits { has_suitable_mentor(recruit, @plan) }
   claim every recruit in @recruits { fits_the_odds(recruit, @plan) }
@@ -42,6 +43,7 @@ pub type Warehouse {
 
 // Returns a warehouse that has its experienced workers, and no applicants yet.
 export fn Warehouse.new(plan: Plan) -> Warehouse fails BadPlan {
+  claim succeeds == is_sound(plan)
   claim if succeeds {
     result.plan == plan
       and result.day == 0

@@ -1,6 +1,8 @@
 // What the planner tells the library about a warehouse. It has no room for anything about a real
 // person: staff are headcounts, and applicants are invented from the seed.
 
+import ./rules { has_distinct_crews, is_sound }
+
 // Whole units of work, such as parcels, that one person gets through in one shift.
 pub type Units = u32
 
@@ -88,6 +90,7 @@ pub type CheckedPlan = Plan
   }
 
 pub fn check(plan: Plan) -> CheckedPlan fails BadPlan {
+  claim succeeds == is_sound(plan)
   claim if succeeds { result == plan }
 
   for at, skill in plan.skills {
@@ -98,6 +101,17 @@ pub fn check(plan: Plan) -> CheckedPlan fails BadPlan {
 
   var seen = Set<(Size, Size)>()
   for at, crew in plan.crews {
+    invariant has_distinct_crews(plan.crews[..at])
+    invariant every earlier in 0..at {
+      seen.has((plan.crews[earlier].shift, plan.crews[earlier].skill))
+    }
+
+    invariant every pair in seen {
+      any earlier in 0..at {
+        pair == (plan.crews[earlier].shift, plan.crews[earlier].skill)
+      }
+    }
+
     if crew.shift >= plan.shifts.size { fail :unknown_shift(at) }
     if crew.skill >= plan.skills.size { fail :unknown_skill(at) }
     if crew.mentors > crew.experienced { fail :more_mentors_than_workers(at) }

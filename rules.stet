@@ -9,6 +9,27 @@ import ./plan { CheckedPlan, Crew, Plan, Skill }
 import ./recruit { Mentor, Recruit, Step }
 import ./report { Pipeline }
 
+// The plans that have to be accepted, which are also the only ones that may be.
+pub spec fn is_sound(plan: Plan) -> Bool {
+  (every skill in plan.skills {
+    skill.trainee_limit * skill.mentoring_cost <= skill.experienced_rate
+  })
+    and (every crew in plan.crews {
+      crew.shift < plan.shifts.size
+        and crew.skill < plan.skills.size
+        and crew.mentors <= crew.experienced
+    })
+    and has_distinct_crews(plan.crews)
+}
+
+pub spec fn has_distinct_crews(crews: [Crew]) -> Bool {
+  every at, crew in crews {
+    every earlier in 0..at {
+      crews[earlier].shift != crew.shift or crews[earlier].skill != crew.skill
+    }
+  }
+}
+
 pub spec fn skill_for(recruit: Recruit, plan: CheckedPlan) -> Skill {
   require recruit.crew < plan.crews.size
 
