@@ -2,7 +2,10 @@
 
 import ./plan { CheckedPlan }
 import ./recruit { Day, Mentor, Recruit, Step }
-import ./rules { has_suitable_mentor, keeps_trainee_limits, limits_survive, trainee_count }
+import ./rules {
+  fills_mentors, fills_screenings, has_distinct_crews, nobody_gave_up_yet, screening_count,
+  screenings_stay_filled, has_suitable_mentor, keeps_trainee_limits, limits_survive, trainee_count,
+}
 
 // A booking changes nothing but the stage of someone who was waiting for that step.
 pub spec fn is_booked_or_same(before: Recruit, after: Recruit, step: Step, today: Day) -> Bool {
@@ -28,6 +31,9 @@ pub spec fn is_offered_a_place(before: Recruit, after: Recruit, today: Day) -> B
 }
 
 pub fn book_places(edit recruits: [Recruit], plan: CheckedPlan, today: Day) {
+  proved require nobody_gave_up_yet(recruits, today), has_distinct_crews(plan.crews)
+  proved require every recruit in recruits { recruit.stage is not :in_screening }
+  claim fills_screenings(recruits, plan, today) and fills_mentors(recruits, plan, today)
   claim every at, before in old recruits { is_offered_a_place(before, recruits[at], today) }
   claim every at, before in old recruits {
     if has_suitable_mentor(before, plan) { has_suitable_mentor(recruits[at], plan) }
@@ -36,18 +42,26 @@ pub fn book_places(edit recruits: [Recruit], plan: CheckedPlan, today: Day) {
   claim if keeps_trainee_limits(old recruits, plan) { keeps_trainee_limits(recruits, plan) }
 
   book_screenings(edit recruits, plan, today)
+  spec screened = recruits
   book_classes(edit recruits, plan, today)
   proof if keeps_trainee_limits(old recruits, plan) { limits_survive(old recruits, recruits, plan) }
   book_mentors(edit recruits, plan, today)
+  proof screenings_stay_filled(screened, recruits, plan, today)
 }
 
 fn book_screenings(edit recruits: [Recruit], plan: CheckedPlan, today: Day) {
+  proved require nobody_gave_up_yet(recruits, today)
+  proved require every recruit in recruits { recruit.stage is not :in_screening }
+  claim fills_screenings(recruits, plan, today)
   claim every at, before in old recruits {
     is_booked_or_same(before, recruits[at], :screening, today)
   }
 
   var places = plan.screenings_per_day
-  for edit recruit in recruits {
+  for at, edit recruit in recruits {
+    invariant screening_count(recruits) + places == plan.screenings_per_day
+    invariant every done in 0..at { recruits[done].stage is not :waiting(:screening) }
+
     if places == 0 { return }
     if recruit.stage is :waiting(:screening) {
       recruit.enter(:in_screening, today)
@@ -90,6 +104,8 @@ fn book_classes(edit recruits: [Recruit], plan: CheckedPlan, today: Day) {
 
 // A recruit goes to the first mentor in their crew who has room, and stays with them.
 fn book_mentors(edit recruits: [Recruit], plan: CheckedPlan, today: Day) {
+  proved require nobody_gave_up_yet(recruits, today), has_distinct_crews(plan.crews)
+  claim fills_mentors(recruits, plan, today)
   claim every at, before in old recruits {
     is_booked_or_same(before, recruits[at], :mentoring, today)
   }
@@ -104,9 +120,22 @@ fn book_mentors(edit recruits: [Recruit], plan: CheckedPlan, today: Day) {
 
   // In each crew, the mentors before this number are known to be full.
   var first_open = List<Size>.filled(plan.crews.size, 0)
-  for edit recruit in recruits {
+  for at, edit recruit in recruits {
     invariant every mentor: Mentor {
       (trainees.get(mentor) else 0) == trainee_count(recruits, mentor)
+    }
+
+    invariant every mentor: Mentor {
+      if mentor.crew < plan.crews.size and mentor.number < first_open[mentor.crew] {
+        (trainees.get(mentor) else 0) >= plan.skill_of(mentor.crew).trainee_limit
+      }
+    }
+
+    invariant every done in 0..at {
+      crew = recruits[done].crew
+      if recruits[done].stage is :waiting(:mentoring) {
+        crew < plan.crews.size and first_open[crew] >= plan.crews[crew].mentors
+      }
     }
 
     if recruit.stage is not :waiting(:mentoring) { continue }

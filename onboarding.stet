@@ -10,7 +10,8 @@ import ./plan { BadPlan, CheckedPlan, Plan, Skill, check }
 import ./recruit { Day, Recruit, finish_day, moved_on, spends_the_day, start_day }
 import ./report { DayReport, count_pipeline }
 import ./rules {
-  accounts_for, adds_todays_delay, describes_the_floor, fits_the_odds, follows_in_order,
+  accounts_for, adds_todays_delay, describes_the_floor, fills_mentors, fills_screenings,
+  mentors_stay_filled, screenings_stay_filled, nobody_gave_up_yet, fits_the_odds, follows_in_order,
   has_suitable_mentor, is_a_day_later, is_bottleneck, is_new, is_placed_or_held, is_sound,
   is_trained_if_alone, join_their_crews, keeps_time, keeps_trainee_limits, limits_survive,
   respects_screening, skill_for, total_output,
@@ -39,6 +40,8 @@ pub type Warehouse {
     recruit.crew < @plan.crews.size and keeps_time(recruit, skill_for(recruit, @plan), @day)
   }
   claim keeps_trainee_limits(@recruits, @plan)
+  claim fills_screenings(@recruits, @plan, @day)
+  claim fills_mentors(@recruits, @plan, @day)
   claim every method { @plan == old @plan }
 
 // Returns a warehouse that has its experienced workers, and no applicants yet.
@@ -110,12 +113,11 @@ export fn Warehouse.run_day(edit self, arrivals: [Applicants]) -> DayReport fail
   book_places(edit @recruits, @plan, @day)
   spec booked = @recruits
   @delay.add_day(@recruits)
-  prove every recruit in @recruits {
-    if recruit.stage is :left(:gave_up(_)) { recruit.since < @day }
-  }
-
+  prove nobody_gave_up_yet(@recruits, @day)
   finish_day(edit @recruits, @day)
   proof limits_survive(booked, @recruits, @plan)
+  proof screenings_stay_filled(booked, @recruits, @plan, @day)
+  proof mentors_stay_filled(booked, @recruits, @plan, @day)
   prove every at, before in old @recruits {
     follows_in_order(before, @recruits[at], skill_for(before, @plan), @day)
       and keeps_time(@recruits[at], skill_for(before, @plan), @day)

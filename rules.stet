@@ -1,6 +1,6 @@
 // The terms that the claims use. They're written from the spec, and share no code with the library.
 
-part proofs/counting, rules/answers, rules/stages
+part proofs/counting, rules/answers, rules/places, rules/stages
 
 import ./applicants { Applicants }
 import ./delay { Delay }
@@ -46,13 +46,15 @@ pub spec fn is_trained_if_alone(recruit: Recruit, plan: CheckedPlan) -> Bool {
 
 // A trainee's mentor is one that the plan provides, on the trainee's shift and with their skill.
 pub spec fn has_suitable_mentor(recruit: Recruit, plan: CheckedPlan) -> Bool {
-  if recruit.stage is :supervised(mentor) {
-    recruit.crew < plan.crews.size
-      and mentor.crew < plan.crews.size
-      and mentor.number < plan.crews[mentor.crew].mentors
-      and plan.crews[mentor.crew].shift == plan.crews[recruit.crew].shift
-      and plan.crews[mentor.crew].skill == plan.crews[recruit.crew].skill
-  }
+  if recruit.stage is :supervised(mentor) { could_mentor(mentor, recruit, plan) }
+}
+
+pub spec fn could_mentor(mentor: Mentor, recruit: Recruit, plan: CheckedPlan) -> Bool {
+  recruit.crew < plan.crews.size
+    and mentor.crew < plan.crews.size
+    and mentor.number < plan.crews[mentor.crew].mentors
+    and plan.crews[mentor.crew].shift == plan.crews[recruit.crew].shift
+    and plan.crews[mentor.crew].skill == plan.crews[recruit.crew].skill
 }
 
 pub spec fn trainee_count(recruits: [Recruit], mentor: Mentor) -> Int {

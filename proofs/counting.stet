@@ -17,3 +17,55 @@ pub proof fn same_count(
     same_count(before[..last], was, after[..last], now)
   }
 }
+
+// A change that leaves a step's people where they were leaves its places as full as they were.
+pub proof fn screenings_stay_filled(
+  before: [Recruit],
+  after: [Recruit],
+  plan: CheckedPlan,
+  today: Int,
+) {
+  require before.size == after.size, fills_screenings(before, plan, today)
+  require every at, recruit in after {
+    (recruit.stage is :in_screening) == (before[at].stage is :in_screening)
+      and went_without(recruit, :screening, today) == went_without(before[at], :screening, today)
+  }
+
+  claim fills_screenings(after, plan, today)
+
+  same_count(
+    before,
+    each => each.stage is :in_screening,
+    after,
+    each => each.stage is :in_screening,
+  )
+}
+
+pub proof fn mentors_stay_filled(
+  before: [Recruit],
+  after: [Recruit],
+  plan: CheckedPlan,
+  today: Int,
+) {
+  require before.size == after.size, fills_mentors(before, plan, today)
+  require every at, recruit in after {
+    recruit.crew == before[at].crew
+      and (if recruit.stage is :supervised(_) or before[at].stage is :supervised(_) {
+        recruit.stage == before[at].stage
+      })
+      and went_without(recruit, :mentoring, today) == went_without(before[at], :mentoring, today)
+  }
+
+  claim fills_mentors(after, plan, today)
+
+  prove every mentor: Mentor {
+    trainee_count(after, mentor) == trainee_count(before, mentor)
+  } by {
+    same_count(
+      before,
+      each => each.stage == :supervised(mentor),
+      after,
+      each => each.stage == :supervised(mentor),
+    )
+  }
+}
