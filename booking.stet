@@ -3,8 +3,10 @@
 import ./plan { CheckedPlan }
 import ./recruit { Day, Mentor, Recruit, Step }
 import ./rules {
-  fills_mentors, fills_screenings, has_distinct_crews, nobody_gave_up_yet, screening_count,
-  screenings_stay_filled, has_suitable_mentor, keeps_trainee_limits, limits_survive, trainee_count,
+  class_limits_survive, classes_stay_filled, fills_classes, keeps_class_limits, skill_number,
+  skill_for, student_count, fills_mentors, fills_screenings, has_distinct_crews, nobody_gave_up_yet,
+  screening_count, screenings_stay_filled, has_suitable_mentor, keeps_trainee_limits,
+  limits_survive, trainee_count,
 }
 
 // A booking changes nothing but the stage of someone who was waiting for that step.
@@ -33,7 +35,9 @@ pub spec fn is_offered_a_place(before: Recruit, after: Recruit, today: Day) -> B
 pub fn book_places(edit recruits: [Recruit], plan: CheckedPlan, today: Day) {
   proved require nobody_gave_up_yet(recruits, today), has_distinct_crews(plan.crews)
   proved require every recruit in recruits { recruit.stage is not :in_screening }
+  proved require keeps_class_limits(recruits, plan), no_class_started_yet(recruits, today)
   claim fills_screenings(recruits, plan, today) and fills_mentors(recruits, plan, today)
+  claim keeps_class_limits(recruits, plan) and fills_classes(recruits, plan, today)
   claim every at, before in old recruits { is_offered_a_place(before, recruits[at], today) }
   claim every at, before in old recruits {
     if has_suitable_mentor(before, plan) { has_suitable_mentor(recruits[at], plan) }
@@ -43,9 +47,13 @@ pub fn book_places(edit recruits: [Recruit], plan: CheckedPlan, today: Day) {
 
   book_screenings(edit recruits, plan, today)
   spec screened = recruits
+  proof class_limits_survive(old recruits, recruits, plan)
   book_classes(edit recruits, plan, today)
+  spec seated = recruits
   proof if keeps_trainee_limits(old recruits, plan) { limits_survive(old recruits, recruits, plan) }
   book_mentors(edit recruits, plan, today)
+  proof class_limits_survive(seated, recruits, plan)
+  proof classes_stay_filled(seated, recruits, plan, today)
   proof screenings_stay_filled(screened, recruits, plan, today)
 }
 
@@ -73,19 +81,73 @@ fn book_screenings(edit recruits: [Recruit], plan: CheckedPlan, today: Day) {
 // A class that starts today.
 type NewClass { trainer: Size, free_seats: u32 }
 
+spec fn no_class_started_yet(recruits: [Recruit], today: Day) -> Bool {
+  every recruit in recruits {
+    if recruit.stage is :in_class(_) { recruit.since < today }
+  }
+}
+
 // A free trainer starts a class for whoever is first in line, however few will join them, and
 // nobody joins after its first day.
 fn book_classes(edit recruits: [Recruit], plan: CheckedPlan, today: Day) {
+  proved require nobody_gave_up_yet(recruits, today)
+  proved require keeps_class_limits(recruits, plan), no_class_started_yet(recruits, today)
+  claim keeps_class_limits(recruits, plan) and fills_classes(recruits, plan, today)
   claim every at, before in old recruits { is_booked_or_same(before, recruits[at], :class, today) }
 
   var busy = Set<Size>()
-  for recruit in recruits {
+  for at, recruit in recruits {
+    invariant every each: Size { busy.has(each) == (student_count(recruits[..at], each) > 0) }
+
     if recruit.stage is :in_class(trainer) { busy.add(trainer) }
   }
 
   var newest_by_skill = List.filled(plan.skills.size, NewClass { trainer: 0, free_seats: 0 })
   var trainer: Size = 0
-  for edit recruit in recruits {
+  for at, edit recruit in recruits {
+    invariant every each: Size { busy.has(each) == (student_count(recruits, each) > 0) }
+    invariant every each: Size {
+      if each < trainer { busy.has(each) }
+    }
+
+    invariant every other in recruits {
+      if other.stage is :in_class(each) { busy.has(each) }
+    }
+
+    invariant every number, newest in newest_by_skill {
+      if newest.free_seats > 0 {
+        newest.trainer < plan.trainers
+          and busy.has(newest.trainer)
+          and student_count(recruits, newest.trainer) + newest.free_seats
+            == plan.skills[number].class_size
+          and (every other in recruits {
+            if other.stage == :in_class(newest.trainer) {
+              skill_number(other, plan) == number and other.since == today
+            }
+          })
+          and every other_number, other in newest_by_skill {
+            if other.free_seats > 0 and other.trainer == newest.trainer { other_number == number }
+          }
+      }
+    }
+
+    invariant keeps_class_limits(recruits, plan)
+    invariant every other in recruits {
+      if other.stage is :in_class(each) and other.since == today {
+        newest = newest_by_skill[skill_number(other, plan)]
+        student_count(recruits, each) >= skill_for(other, plan).class_size
+          or (newest.trainer == each and newest.free_seats > 0)
+      }
+    }
+
+    invariant every done in 0..at {
+      if recruits[done].stage is :waiting(:class) {
+        recruits[done].crew < plan.crews.size
+          and trainer >= plan.trainers
+          and newest_by_skill[skill_number(recruits[done], plan)].free_seats == 0
+      }
+    }
+
     if recruit.stage is not :waiting(:class) { continue }
 
     skill = plan.crews[recruit.crew].skill

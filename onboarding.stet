@@ -10,11 +10,12 @@ import ./plan { BadPlan, CheckedPlan, Plan, Skill, check }
 import ./recruit { Day, Recruit, finish_day, moved_on, spends_the_day, start_day }
 import ./report { DayReport, count_pipeline }
 import ./rules {
-  accounts_for, adds_todays_delay, describes_the_floor, fills_mentors, fills_screenings,
-  mentors_stay_filled, screenings_stay_filled, nobody_gave_up_yet, fits_the_odds, follows_in_order,
-  has_suitable_mentor, is_a_day_later, is_bottleneck, is_new, is_placed_or_held, is_sound,
-  is_trained_if_alone, join_their_crews, keeps_time, keeps_trainee_limits, limits_survive,
-  respects_screening, skill_for, total_output,
+  accounts_for, adds_todays_delay, describes_the_floor, class_limits_survive, classes_stay_filled,
+  fills_classes, keeps_class_limits, fills_mentors, fills_screenings, mentors_stay_filled,
+  screenings_stay_filled, nobody_gave_up_yet, fits_the_odds, follows_in_order, has_suitable_mentor,
+  is_a_day_later, is_bottleneck, is_new, is_placed_or_held, is_sound, is_trained_if_alone,
+  join_their_crews, keeps_time, keeps_trainee_limits, limits_survive, respects_screening, skill_for,
+  total_output,
 }
 
 // Some applicants named a crew that isn't in the plan.
@@ -41,6 +42,8 @@ pub type Warehouse {
   }
   claim keeps_trainee_limits(@recruits, @plan)
   claim fills_screenings(@recruits, @plan, @day)
+  claim keeps_class_limits(@recruits, @plan)
+  claim fills_classes(@recruits, @plan, @day)
   claim fills_mentors(@recruits, @plan, @day)
   claim every method { @plan == old @plan }
 
@@ -110,6 +113,7 @@ export fn Warehouse.run_day(edit self, arrivals: [Applicants]) -> DayReport fail
   start_day(edit @recruits, @plan, @day)
   admit(edit @recruits, @plan, arrivals, @day)
   proof limits_survive(old @recruits, @recruits, @plan)
+  proof class_limits_survive(old @recruits, @recruits, @plan)
   book_places(edit @recruits, @plan, @day)
   spec booked = @recruits
   @delay.add_day(@recruits)
@@ -117,6 +121,8 @@ export fn Warehouse.run_day(edit self, arrivals: [Applicants]) -> DayReport fail
   finish_day(edit @recruits, @day)
   proof limits_survive(booked, @recruits, @plan)
   proof screenings_stay_filled(booked, @recruits, @plan, @day)
+  proof class_limits_survive(booked, @recruits, @plan)
+  proof classes_stay_filled(booked, @recruits, @plan, @day)
   proof mentors_stay_filled(booked, @recruits, @plan, @day)
   prove every at, before in old @recruits {
     follows_in_order(before, @recruits[at], skill_for(before, @plan), @day)

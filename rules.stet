@@ -6,7 +6,7 @@ import ./applicants { Applicants }
 import ./delay { Delay }
 import ./floor { ShiftReport }
 import ./plan { CheckedPlan, Crew, Plan, Skill }
-import ./recruit { Mentor, Recruit, Step }
+import ./recruit { Mentor, Recruit, Stage, Step }
 import ./report { Pipeline }
 
 // The plans that have to be accepted, which are also the only ones that may be.
@@ -143,32 +143,4 @@ pub spec fn is_bottleneck(step: Step?, delay: Delay) -> Bool {
     and most >= delay.class
     and most >= delay.mentoring
     and (step is none) == (most == 0)
-}
-
-// A change that gives nobody a new mentor can't break a limit.
-pub proof fn limits_survive(before: [Recruit], after: [Recruit], plan: CheckedPlan) {
-  require keeps_trainee_limits(before, plan), no_new_mentors(before, after)
-  claim keeps_trainee_limits(after, plan)
-
-  prove every mentor: Mentor {
-    trainee_count(after, mentor) <= trainee_count(before, mentor)
-  } by {
-    no_more_trainees(before, after, mentor)
-  }
-}
-
-pub spec fn no_new_mentors(before: [Recruit], after: [Recruit]) -> Bool {
-  every at, recruit in after {
-    if recruit.stage is :supervised(_) { at < before.size and before[at].stage == recruit.stage }
-  }
-}
-
-proof fn no_more_trainees(before: [Recruit], after: [Recruit], mentor: Mentor) {
-  require no_new_mentors(before, after)
-  claim trainee_count(after, mentor) <= trainee_count(before, mentor)
-
-  if after.size > 0 {
-    last = after.size - 1
-    no_more_trainees(before[..min(last, before.size)], after[..last], mentor)
-  }
 }

@@ -69,3 +69,79 @@ pub proof fn mentors_stay_filled(
     )
   }
 }
+
+pub proof fn classes_stay_filled(
+  before: [Recruit],
+  after: [Recruit],
+  plan: CheckedPlan,
+  today: Int,
+) {
+  require before.size == after.size, fills_classes(before, plan, today)
+  require every at, recruit in after {
+    recruit.crew == before[at].crew
+      and (if recruit.stage is :in_class(_) or before[at].stage is :in_class(_) {
+        recruit.stage == before[at].stage and recruit.since == before[at].since
+      })
+      and went_without(recruit, :class, today) == went_without(before[at], :class, today)
+  }
+
+  claim fills_classes(after, plan, today)
+
+  prove every trainer: Size {
+    student_count(after, trainer) == student_count(before, trainer)
+  } by {
+    same_count(
+      before,
+      each => each.stage == :in_class(trainer),
+      after,
+      each => each.stage == :in_class(trainer),
+    )
+  }
+}
+
+// A change that puts nobody new in a class can't break its limits.
+pub proof fn class_limits_survive(before: [Recruit], after: [Recruit], plan: CheckedPlan) {
+  require keeps_class_limits(before, plan)
+  require every at, recruit in after {
+    if recruit.stage is :in_class(_) { at < before.size and before[at] == recruit }
+  }
+
+  claim keeps_class_limits(after, plan)
+
+  prove every trainer: Size {
+    student_count(after, trainer) <= student_count(before, trainer)
+  } by {
+    no_more_in(:in_class(trainer), before, after)
+  }
+}
+
+// A change that gives nobody a new mentor can't break a limit.
+pub proof fn limits_survive(before: [Recruit], after: [Recruit], plan: CheckedPlan) {
+  require keeps_trainee_limits(before, plan), no_new_mentors(before, after)
+  claim keeps_trainee_limits(after, plan)
+
+  prove every mentor: Mentor {
+    trainee_count(after, mentor) <= trainee_count(before, mentor)
+  } by {
+    no_more_in(:supervised(mentor), before, after)
+  }
+}
+
+pub spec fn no_new_mentors(before: [Recruit], after: [Recruit]) -> Bool {
+  every at, recruit in after {
+    if recruit.stage is :supervised(_) { at < before.size and before[at].stage == recruit.stage }
+  }
+}
+
+proof fn no_more_in(stage: Stage, before: [Recruit], after: [Recruit]) {
+  require every at, recruit in after {
+    if recruit.stage == stage { at < before.size and before[at].stage == stage }
+  }
+
+  claim after.count(each => each.stage == stage) <= before.count(each => each.stage == stage)
+
+  if after.size > 0 {
+    last = after.size - 1
+    no_more_in(stage, before[..min(last, before.size)], after[..last])
+  }
+}

@@ -34,3 +34,49 @@ pub spec fn fills_mentors(recruits: [Recruit], plan: CheckedPlan, today: Int) ->
     }
   }
 }
+
+pub spec fn student_count(recruits: [Recruit], trainer: Size) -> Int {
+  recruits.count(recruit => recruit.stage == :in_class(trainer))
+}
+
+pub spec fn skill_number(recruit: Recruit, plan: CheckedPlan) -> Int {
+  if recruit.crew < plan.crews.size { plan.crews[recruit.crew].skill } else { -1 }
+}
+
+// Each class has one of the plan's trainers, and a seat for each student. A trainer's students all
+// have one skill, and started on the same day.
+pub spec fn keeps_class_limits(recruits: [Recruit], plan: CheckedPlan) -> Bool {
+  every recruit in recruits {
+    if recruit.stage is :in_class(trainer) {
+      trainer < plan.trainers
+        and recruit.crew < plan.crews.size
+        and student_count(recruits, trainer) <= skill_for(recruit, plan).class_size
+        and every other in recruits {
+          if other.stage == recruit.stage {
+            skill_number(other, plan) == skill_number(recruit, plan)
+              and other.since == recruit.since
+          }
+        }
+    }
+  }
+}
+
+// Someone goes without a class only if every trainer is teaching, and each class in their skill
+// that started today is full.
+pub spec fn fills_classes(recruits: [Recruit], plan: CheckedPlan, today: Int) -> Bool {
+  every recruit in recruits {
+    if went_without(recruit, :class, today) {
+      recruit.crew < plan.crews.size
+        and (every trainer: Size {
+          if trainer < plan.trainers { student_count(recruits, trainer) > 0 }
+        })
+        and every other in recruits {
+          if other.stage is :in_class(trainer)
+              and other.since == today
+              and skill_number(other, plan) == skill_number(recruit, plan) {
+            student_count(recruits, trainer) >= skill_for(recruit, plan).class_size
+          }
+        }
+    }
+  }
+}
