@@ -12,10 +12,10 @@ import ./report { DayReport, count_pipeline }
 import ./rules {
   accounts_for, adds_todays_delay, describes_the_floor, class_limits_survive, classes_stay_filled,
   fills_classes, keeps_class_limits, fills_mentors, fills_screenings, mentors_stay_filled,
-  screenings_stay_filled, nobody_gave_up_yet, fits_the_odds, follows_in_order, has_suitable_mentor,
-  is_a_day_later, is_bottleneck, is_new, is_placed_or_held, is_sound, is_trained_if_alone,
-  join_their_crews, keeps_time, keeps_trainee_limits, limits_survive, respects_screening, skill_for,
-  total_output,
+  screenings_stay_filled, nobody_gave_up_yet, fits_the_odds, floor_is_believable, follows_in_order,
+  is_believable, has_suitable_mentor, is_a_day_later, is_bottleneck, is_new, is_placed_or_held,
+  is_sound, is_trained_if_alone, join_their_crews, keeps_time, keeps_trainee_limits, limits_survive,
+  respects_screening, skill_for, total_output,
 }
 
 // Some applicants named a crew that isn't in the plan.
@@ -102,6 +102,10 @@ export fn Warehouse.run_day(edit self, arrivals: [Applicants]) -> DayReport fail
   }
 
   claim if succeeds {
+    every shift, report in result.shifts { is_believable(report, shift, @plan) }
+  }
+
+  claim if succeeds {
     accounts_for(result.pipeline, @recruits) and is_bottleneck(result.bottleneck, result.delay)
   }
 
@@ -132,6 +136,7 @@ export fn Warehouse.run_day(edit self, arrivals: [Applicants]) -> DayReport fail
   }
 
   shifts = report_shifts(@recruits, @plan)
+  proof floor_is_believable(shifts, @recruits, @plan)
   DayReport {
     day: @day,
     pipeline: count_pipeline(@recruits),

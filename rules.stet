@@ -1,6 +1,6 @@
 // The terms that the claims use. They're written from the spec, and share no code with the library.
 
-part proofs/counting, rules/answers, rules/places, rules/stages
+part proofs/counting, proofs/output, rules/answers, rules/places, rules/stages
 
 import ./applicants { Applicants }
 import ./delay { Delay }

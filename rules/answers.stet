@@ -123,3 +123,11 @@ pub spec fn total_output(recruits: [Recruit], plan: CheckedPlan) -> Int {
   plan.crews.sum(crew => baseline_of(crew, plan))
     + recruits.sum(each => made_by(each, plan) - cost_of(each, plan))
 }
+
+// However many are hired, a shift doesn't lose its experienced workers, isn't charged more for
+// mentoring than they make, and never makes less than nothing.
+pub spec fn is_believable(report: ShiftReport, shift: Int, plan: CheckedPlan) -> Bool {
+  report.capable >= experienced_on(shift, plan.crews)
+    and 0 <= report.lost_to_mentoring <= report.baseline_output
+    and report.net_output >= report.recruit_output >= 0
+}

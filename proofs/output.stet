@@ -1,0 +1,88 @@
+// Why mentoring can't cost a shift more than it makes: each crew has only so many trainees.
+
+part of rules
+
+pub proof fn floor_is_believable(reports: [ShiftReport], recruits: [Recruit], plan: CheckedPlan) {
+  require is_sound(plan), keeps_trainee_limits(recruits, plan)
+  require every recruit in recruits { has_suitable_mentor(recruit, plan) }
+  require describes_the_floor(reports, recruits, plan)
+  claim every shift, report in reports { is_believable(report, shift, plan) } by {
+    crews_cover_their_cost(shift, plan.crews.size, recruits, plan)
+  }
+}
+
+// This is about the first `crews` of the plan's crews.
+proof fn crews_cover_their_cost(shift: Int, crews: Int, recruits: [Recruit], plan: CheckedPlan) {
+  require 0 <= crews <= plan.crews.size, is_sound(plan), keeps_trainee_limits(recruits, plan)
+  require every recruit in recruits { has_suitable_mentor(recruit, plan) }
+  claim recruits.sum(each => if each.crew < crews and is_on(shift, each, plan) {
+    cost_of(each, plan)
+  } else {
+    0
+  }) <= baseline_on(shift, plan.crews[..crews], plan)
+
+  if crews > 0 {
+    last = crews - 1
+    crews_cover_their_cost(shift, last, recruits, plan)
+    crew_covers_its_cost(last, recruits, plan)
+  }
+}
+
+proof fn crew_covers_its_cost(crew: Size, recruits: [Recruit], plan: CheckedPlan) {
+  require crew < plan.crews.size, is_sound(plan), keeps_trainee_limits(recruits, plan)
+  require every recruit in recruits { has_suitable_mentor(recruit, plan) }
+  claim recruits.sum(each => if each.crew == crew { cost_of(each, plan) } else { 0 })
+    <= baseline_of(plan.crews[crew], plan)
+
+  skill = plan.skills[plan.crews[crew].skill]
+  mentors = plan.crews[crew].mentors
+  trainees = recruits.count(each => is_with_first(mentors, crew, each))
+  mentors_have_room(mentors, crew, recruits, plan)
+  prove every each in recruits {
+    (each.crew == crew and each.stage is :supervised(_)) == is_with_first(mentors, crew, each)
+  }
+
+  each_costs_the_same(
+    recruits,
+    each => if each.crew == crew { cost_of(each, plan) } else { 0 },
+    each => is_with_first(mentors, crew, each),
+    skill.mentoring_cost,
+  )
+  prove trainees * skill.mentoring_cost <= mentors * (skill.trainee_limit * skill.mentoring_cost)
+}
+
+// They're with one of the crew's first `mentors` mentors.
+spec fn is_with_first(mentors: Int, crew: Size, recruit: Recruit) -> Bool {
+  recruit.stage is :supervised(mentor) and mentor.crew == crew and mentor.number < mentors
+}
+
+proof fn mentors_have_room(mentors: Size, crew: Size, recruits: [Recruit], plan: CheckedPlan) {
+  require crew < plan.crews.size, keeps_trainee_limits(recruits, plan)
+  claim recruits.count(each => is_with_first(mentors, crew, each))
+    <= mentors * plan.skills[plan.crews[crew].skill].trainee_limit
+
+  if mentors > 0 {
+    number = mentors - 1
+    mentors_have_room(number, crew, recruits, plan)
+    prove recruits.count(each => is_with_first(mentors, crew, each))
+      == recruits.count(each => is_with_first(number, crew, each))
+        + trainee_count(recruits, Mentor { crew, number })
+  }
+}
+
+proof fn each_costs_the_same(
+  recruits: [Recruit],
+  cost: fn(Recruit) -> Int,
+  pays: fn(Recruit) -> Bool,
+  price: Int,
+) {
+  require every recruit in recruits {
+    cost(recruit) == if pays(recruit) { price } else { 0 }
+  }
+
+  claim recruits.sum(cost) == recruits.count(pays) * price
+
+  if recruits.size > 0 {
+    each_costs_the_same(recruits[..recruits.size - 1], cost, pays, price)
+  }
+}
