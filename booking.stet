@@ -5,8 +5,8 @@ import ./recruit { Day, Mentor, Recruit, Step }
 import ./rules {
   class_limits_survive, classes_stay_filled, fills_classes, keeps_class_limits, skill_number,
   skill_for, student_count, fills_mentors, fills_screenings, has_distinct_crews, nobody_gave_up_yet,
-  screening_count, screenings_stay_filled, has_suitable_mentor, keeps_trainee_limits,
-  limits_survive, trainee_count,
+  nobody_started_yet, serves_in_order, screening_count, screenings_stay_filled, has_suitable_mentor,
+  keeps_trainee_limits, limits_survive, trainee_count,
 }
 
 // A booking changes nothing but the stage of someone who was waiting for that step.
@@ -35,7 +35,9 @@ pub spec fn is_offered_a_place(before: Recruit, after: Recruit, today: Day) -> B
 pub fn book_places(edit recruits: [Recruit], plan: CheckedPlan, today: Day) {
   proved require nobody_gave_up_yet(recruits, today), has_distinct_crews(plan.crews)
   proved require every recruit in recruits { recruit.stage is not :in_screening }
-  proved require keeps_class_limits(recruits, plan), no_class_started_yet(recruits, today)
+  proved require keeps_class_limits(recruits, plan), nobody_started_yet(:class, recruits, today)
+  proved require nobody_started_yet(:mentoring, recruits, today)
+  claim every step: Step { serves_in_order(step, recruits, plan, today) }
   claim fills_screenings(recruits, plan, today) and fills_mentors(recruits, plan, today)
   claim keeps_class_limits(recruits, plan) and fills_classes(recruits, plan, today)
   claim every at, before in old recruits { is_offered_a_place(before, recruits[at], today) }
@@ -61,6 +63,7 @@ fn book_screenings(edit recruits: [Recruit], plan: CheckedPlan, today: Day) {
   proved require nobody_gave_up_yet(recruits, today)
   proved require every recruit in recruits { recruit.stage is not :in_screening }
   claim fills_screenings(recruits, plan, today)
+    and serves_in_order(:screening, recruits, plan, today)
   claim every at, before in old recruits {
     is_booked_or_same(before, recruits[at], :screening, today)
   }
@@ -81,18 +84,13 @@ fn book_screenings(edit recruits: [Recruit], plan: CheckedPlan, today: Day) {
 // A class that starts today.
 type NewClass { trainer: Size, free_seats: u32 }
 
-spec fn no_class_started_yet(recruits: [Recruit], today: Day) -> Bool {
-  every recruit in recruits {
-    if recruit.stage is :in_class(_) { recruit.since < today }
-  }
-}
-
 // A free trainer starts a class for whoever is first in line, however few will join them, and
 // nobody joins after its first day.
 fn book_classes(edit recruits: [Recruit], plan: CheckedPlan, today: Day) {
   proved require nobody_gave_up_yet(recruits, today)
-  proved require keeps_class_limits(recruits, plan), no_class_started_yet(recruits, today)
+  proved require keeps_class_limits(recruits, plan), nobody_started_yet(:class, recruits, today)
   claim keeps_class_limits(recruits, plan) and fills_classes(recruits, plan, today)
+  claim serves_in_order(:class, recruits, plan, today)
   claim every at, before in old recruits { is_booked_or_same(before, recruits[at], :class, today) }
 
   var busy = Set<Size>()
@@ -132,6 +130,7 @@ fn book_classes(edit recruits: [Recruit], plan: CheckedPlan, today: Day) {
     }
 
     invariant keeps_class_limits(recruits, plan)
+    invariant serves_in_order(:class, recruits, plan, today)
     invariant every other in recruits {
       if other.stage is :in_class(each) and other.since == today {
         newest = newest_by_skill[skill_number(other, plan)]
@@ -167,7 +166,8 @@ fn book_classes(edit recruits: [Recruit], plan: CheckedPlan, today: Day) {
 // A recruit goes to the first mentor in their crew who has room, and stays with them.
 fn book_mentors(edit recruits: [Recruit], plan: CheckedPlan, today: Day) {
   proved require nobody_gave_up_yet(recruits, today), has_distinct_crews(plan.crews)
-  claim fills_mentors(recruits, plan, today)
+  proved require nobody_started_yet(:mentoring, recruits, today)
+  claim fills_mentors(recruits, plan, today) and serves_in_order(:mentoring, recruits, plan, today)
   claim every at, before in old recruits {
     is_booked_or_same(before, recruits[at], :mentoring, today)
   }
@@ -199,6 +199,8 @@ fn book_mentors(edit recruits: [Recruit], plan: CheckedPlan, today: Day) {
         crew < plan.crews.size and first_open[crew] >= plan.crews[crew].mentors
       }
     }
+
+    invariant serves_in_order(:mentoring, recruits, plan, today)
 
     if recruit.stage is not :waiting(:mentoring) { continue }
 

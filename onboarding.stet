@@ -7,7 +7,7 @@ import ./booking { book_places, is_offered_a_place }
 import ./delay { Delay }
 import ./floor { report_shifts }
 import ./plan { BadPlan, CheckedPlan, Plan, Skill, check }
-import ./recruit { Day, Recruit, finish_day, moved_on, spends_the_day, start_day }
+import ./recruit { Day, Recruit, Step, finish_day, moved_on, spends_the_day, start_day }
 import ./report { DayReport, count_pipeline }
 import ./rules {
   accounts_for, adds_todays_delay, describes_the_floor, class_limits_survive, classes_stay_filled,
@@ -15,7 +15,7 @@ import ./rules {
   screenings_stay_filled, nobody_gave_up_yet, fits_the_odds, floor_is_believable, follows_in_order,
   is_believable, has_suitable_mentor, is_a_day_later, is_bottleneck, is_new, is_placed_or_held,
   is_sound, is_trained_if_alone, join_their_crews, keeps_time, keeps_trainee_limits, limits_survive,
-  respects_screening, skill_for, total_output,
+  respects_screening, serves_in_order, skill_for, total_output,
 }
 
 // Some applicants named a crew that isn't in the plan.
@@ -45,6 +45,7 @@ pub type Warehouse {
   claim keeps_class_limits(@recruits, @plan)
   claim fills_classes(@recruits, @plan, @day)
   claim fills_mentors(@recruits, @plan, @day)
+  claim every step: Step { serves_in_order(step, @recruits, @plan, @day) }
   claim every method { @plan == old @plan }
 
 // Returns a warehouse that has its experienced workers, and no applicants yet.

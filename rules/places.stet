@@ -80,3 +80,39 @@ pub spec fn fills_classes(recruits: [Recruit], plan: CheckedPlan, today: Int) ->
     }
   }
 }
+
+pub spec fn starts_today(recruit: Recruit, step: Step, today: Int) -> Bool {
+  is_in_step = match step {
+    :screening => recruit.stage is :in_screening
+    :class => recruit.stage is :in_class(_)
+    :mentoring => recruit.stage is :supervised(_)
+  }
+
+  is_in_step and recruit.since == today
+}
+
+// Nobody gets a place while someone who applied before them goes without one that would have
+// done: any screening, a seat in their skill, or a mentor in their crew.
+pub spec fn serves_in_order(
+  step: Step,
+  recruits: [Recruit],
+  plan: CheckedPlan,
+  today: Int,
+) -> Bool {
+  every at, later in recruits {
+    every ahead in 0..at {
+      earlier = recruits[ahead]
+      if starts_today(later, step, today) and went_without(earlier, step, today) {
+        match step {
+          :screening => false
+          :class => skill_number(earlier, plan) != skill_number(later, plan)
+          :mentoring => earlier.crew != later.crew
+        }
+      }
+    }
+  }
+}
+
+pub spec fn nobody_started_yet(step: Step, recruits: [Recruit], today: Int) -> Bool {
+  every recruit in recruits { not starts_today(recruit, step, today) }
+}
