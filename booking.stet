@@ -196,7 +196,9 @@ fn book_mentors(edit recruits: [Recruit], plan: CheckedPlan, today: Day) {
     invariant every done in 0..at {
       crew = recruits[done].crew
       if recruits[done].stage is :waiting(:mentoring) {
-        crew < plan.crews.size and first_open[crew] >= plan.crews[crew].mentors
+        crew < plan.crews.size
+          and (first_open[crew] >= plan.crews[crew].mentors
+            or plan.skill_of(crew).trainee_limit == 0)
       }
     }
 
@@ -205,6 +207,10 @@ fn book_mentors(edit recruits: [Recruit], plan: CheckedPlan, today: Day) {
     if recruit.stage is not :waiting(:mentoring) { continue }
 
     limit = plan.skill_of(recruit.crew).trainee_limit
+
+    // The search would go through all the crew's mentors, and find that each is full.
+    if limit == 0 { continue }
+
     mentors = plan.crews[recruit.crew].mentors
     var mentor = Mentor { crew: recruit.crew, number: first_open[recruit.crew] }
     while mentor.number < mentors and (trainees.get(mentor) else 0) >= limit { mentor.number += 1 }

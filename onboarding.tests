@@ -265,3 +265,14 @@ test "a step that loses everyone at once is still the bottleneck" {
   expect report.pipeline == Pipeline { gave_up: 5 }
   expect report.delay == Delay { class: 5 } and report.bottleneck == :class
 }
+
+test "mentors who may take no trainees don't slow the day down, however many there are" {
+  most = u32.max_value()
+  var plan = Plan { ..small_plan(), patience: patience(3) }
+  plan.skills[0].trainee_limit = 0
+  plan.crews[0] = Crew { shift: 0, skill: 0, experienced: most, mentors: most }
+  var warehouse = Warehouse.new(plan)
+  _ = warehouse.hire(1)
+  warehouse.run_until(7)
+  expect warehouse.stages() == [:left(:gave_up(:mentoring))]
+}
