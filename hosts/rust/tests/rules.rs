@@ -1,17 +1,19 @@
 //! Audits the built library from outside, by what its daily rosters show.
-use planner::{warehouse_plan, Campaign, ALL_AT_ONCE, PEAK_DAY, RUSHED, STEADY};
+use planner::{capable_recruits, warehouse_plan, Campaign, ALL_AT_ONCE, PEAK_DAY, RUSHED, STEADY};
 use std::collections::HashMap;
-use stet_onboarding::{Plan, Reason, Recruit, Stage, Step, Warehouse};
+use stet_onboarding::{DayReport, Plan, Reason, Recruit, Stage, Step, Warehouse};
 
 fn audit(plan: &Plan, campaign: Campaign) {
     let mut warehouse = Warehouse::new(plan).unwrap();
     let mut applied = 0;
     // The audit keeps its own count, and doesn't rely on the one in the roster.
     let mut days_with_mentor = Vec::new();
+    let mut delay = [0; 3];
     for day in 1..=PEAK_DAY {
         let arrivals = campaign.arrivals(plan, day);
         applied += arrivals.iter().map(|applicants| applicants.count as usize).sum::<usize>();
-        let people = warehouse.run_day(&arrivals).unwrap().pipeline;
+        let report = warehouse.run_day(&arrivals).unwrap();
+        let people = &report.pipeline;
         let roster = warehouse.roster().unwrap();
 
         let waiting =
@@ -24,6 +26,8 @@ fn audit(plan: &Plan, campaign: Campaign) {
 
         days_with_mentor.resize(applied, 0);
         audit_roster(plan, &roster, &mut days_with_mentor);
+        audit_delay(&roster, &report, &mut delay);
+        audit_floor(plan, &roster, &report);
     }
 }
 
@@ -59,6 +63,48 @@ fn audit_roster(plan: &Plan, roster: &[Recruit], days_with_mentor: &mut [u32]) {
             Stage::Waiting(_) | Stage::InScreening => {}
         }
     }
+}
+
+fn audit_delay(roster: &[Recruit], report: &DayReport, delay: &mut [usize; 3]) {
+    for recruit in roster {
+        let step = match &recruit.stage {
+            Stage::Waiting(step) => step,
+            Stage::Left(Reason::GaveUp(step)) if recruit.since == report.day => step,
+            _ => continue,
+        };
+        delay[match step {
+            Step::Screening => 0,
+            Step::Class => 1,
+            Step::Mentoring => 2,
+        }] += 1;
+    }
+    assert_eq!([report.delay.screening, report.delay.class, report.delay.mentoring], *delay);
+}
+
+fn audit_floor(plan: &Plan, roster: &[Recruit], report: &DayReport) {
+    let mut capable = vec![0; plan.shifts.len()];
+    let mut output = 0;
+    for crew in &plan.crews {
+        capable[crew.shift] += crew.experienced as usize;
+        output += i128::from(crew.experienced * plan.skills[crew.skill].experienced_rate);
+    }
+
+    let experienced: usize = capable.iter().sum();
+    for recruit in roster {
+        let crew = &plan.crews[recruit.crew];
+        let skill = &plan.skills[crew.skill];
+        let shifts = recruit.supervised_shifts + recruit.solo_shifts;
+        let Some(&made) = skill.learning_curve.iter().take(shifts).last() else { continue };
+        output += i128::from(made);
+        if matches!(recruit.stage, Stage::Supervised(_)) {
+            output -= i128::from(skill.mentoring_cost);
+        } else if made >= skill.capable_rate {
+            capable[crew.shift] += 1;
+        }
+    }
+    assert_eq!(report.net_output, output);
+    assert_eq!(report.shifts.iter().map(|shift| shift.capable).collect::<Vec<_>>(), capable);
+    assert_eq!(capable_recruits(report), capable.iter().sum::<usize>() - experienced);
 }
 
 #[test]
