@@ -3,10 +3,10 @@
 import ./plan { CheckedPlan }
 import ./recruit { Day, Mentor, Recruit, Step }
 import ./rules {
-  class_limits_survive, classes_stay_filled, fills_classes, keeps_class_limits, skill_number,
-  skill_for, student_count, fills_mentors, fills_screenings, has_distinct_crews, nobody_gave_up_yet,
-  nobody_started_yet, serves_in_order, screening_count, screenings_stay_filled, has_suitable_mentor,
-  keeps_trainee_limits, limits_survive, trainee_count,
+  class_limits_survive, classes_stay_filled, fills_classes, fills_mentors, fills_screenings,
+  has_distinct_crews, has_suitable_mentor, keeps_class_limits, keeps_trainee_limits, limits_survive,
+  nobody_gave_up_yet, nobody_started_yet, screening_count, screenings_stay_filled, serves_in_order,
+  skill_for, skill_number, student_count, trainee_count,
 }
 
 // A booking changes nothing but the stage of someone who was waiting for that step.
@@ -54,7 +54,6 @@ pub fn book_places(edit recruits: [Recruit], plan: CheckedPlan, today: Day) {
   spec seated = recruits
   proof if keeps_trainee_limits(old recruits, plan) { limits_survive(old recruits, recruits, plan) }
   book_mentors(edit recruits, plan, today)
-  proof class_limits_survive(seated, recruits, plan)
   proof classes_stay_filled(seated, recruits, plan, today)
   proof screenings_stay_filled(screened, recruits, plan, today)
 }
@@ -69,9 +68,8 @@ fn book_screenings(edit recruits: [Recruit], plan: CheckedPlan, today: Day) {
   }
 
   var places = plan.screenings_per_day
-  for at, edit recruit in recruits {
+  for edit recruit in recruits {
     invariant screening_count(recruits) + places == plan.screenings_per_day
-    invariant every done in 0..at { recruits[done].stage is not :waiting(:screening) }
 
     if places == 0 { return }
     if recruit.stage is :waiting(:screening) {
@@ -112,6 +110,7 @@ fn book_classes(edit recruits: [Recruit], plan: CheckedPlan, today: Day) {
       if other.stage is :in_class(each) { busy.has(each) }
     }
 
+    // A class with a free seat started today, and its trainer has no other students.
     invariant every number, newest in newest_by_skill {
       if newest.free_seats > 0 {
         newest.trainer < plan.trainers
@@ -131,6 +130,8 @@ fn book_classes(edit recruits: [Recruit], plan: CheckedPlan, today: Day) {
 
     invariant keeps_class_limits(recruits, plan)
     invariant serves_in_order(:class, recruits, plan, today)
+
+    // Of today's classes in a skill, only the newest can have a free seat.
     invariant every other in recruits {
       if other.stage is :in_class(each) and other.since == today {
         newest = newest_by_skill[skill_number(other, plan)]
@@ -139,6 +140,7 @@ fn book_classes(edit recruits: [Recruit], plan: CheckedPlan, today: Day) {
       }
     }
 
+    // Someone is passed over only once the trainers and their skill's seats have run out.
     invariant every done in 0..at {
       if recruits[done].stage is :waiting(:class) {
         recruits[done].crew < plan.crews.size

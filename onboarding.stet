@@ -10,12 +10,12 @@ import ./plan { BadPlan, CheckedPlan, Plan, Skill, check }
 import ./recruit { Day, Recruit, Step, finish_day, moved_on, spends_the_day, start_day }
 import ./report { DayReport, count_pipeline }
 import ./rules {
-  accounts_for, adds_todays_delay, describes_the_floor, class_limits_survive, classes_stay_filled,
-  fills_classes, keeps_class_limits, fills_mentors, fills_screenings, mentors_stay_filled,
-  screenings_stay_filled, nobody_gave_up_yet, fits_the_odds, floor_is_believable, follows_in_order,
-  is_believable, has_suitable_mentor, is_a_day_later, is_bottleneck, is_new, is_placed_or_held,
-  is_sound, is_trained_if_alone, join_their_crews, keeps_time, keeps_trainee_limits, limits_survive,
-  respects_screening, serves_in_order, skill_for, total_output,
+  accounts_for, adds_todays_delay, class_limits_survive, classes_stay_filled, describes_the_floor,
+  fills_classes, fills_mentors, fills_screenings, fits_the_odds, floor_is_believable,
+  follows_in_order, has_suitable_mentor, is_a_day_later, is_believable, is_bottleneck, is_new,
+  is_placed_or_held, is_sound, is_trained_if_alone, join_their_crews, keeps_class_limits,
+  keeps_time, keeps_trainee_limits, limits_survive, mentors_stay_filled, nobody_gave_up_yet,
+  respects_screening, screenings_stay_filled, serves_in_order, skill_for, total_output,
 }
 
 // Some applicants named a crew that isn't in the plan.
@@ -124,7 +124,6 @@ export fn Warehouse.run_day(edit self, arrivals: [Applicants]) -> DayReport fail
   @delay.add_day(@recruits)
   prove nobody_gave_up_yet(@recruits, @day)
   finish_day(edit @recruits, @day)
-  proof limits_survive(booked, @recruits, @plan)
   proof screenings_stay_filled(booked, @recruits, @plan, @day)
   proof class_limits_survive(booked, @recruits, @plan)
   proof classes_stay_filled(booked, @recruits, @plan, @day)

@@ -102,9 +102,6 @@ pub fn check(plan: Plan) -> CheckedPlan fails BadPlan {
   var seen = Set<(Size, Size)>()
   for at, crew in plan.crews {
     invariant has_distinct_crews(plan.crews[..at])
-    invariant every earlier in 0..at {
-      seen.has((plan.crews[earlier].shift, plan.crews[earlier].skill))
-    }
 
     invariant every pair in seen {
       any earlier in 0..at {

@@ -1,7 +1,7 @@
 // One invented person's way from applying to working alone.
 
 import ./plan { CheckedPlan, Skill }
-import ./rules { is_a_day_later, is_trained_if_alone, same_count, went_without }
+import ./rules { is_a_day_later, is_trained_if_alone, went_without }
 
 // A working day. The first is day 1.
 pub type Day = Int where it >= 0
@@ -112,13 +112,6 @@ pub fn finish_day(edit recruits: [Recruit], today: Day) {
   claim every step: Step {
     recruits.count(each => went_without(each, step, today))
       == (old recruits).count(each => went_without(each, step, today))
-  } by {
-    same_count(
-      old recruits,
-      each => went_without(each, step, today),
-      recruits,
-      each => went_without(each, step, today),
-    )
   }
 
   for edit recruit in recruits { recruit.spend_day(today) }

@@ -1,4 +1,5 @@
 // The terms that the claims use. They're written from the spec, and share no code with the library.
+// More of them are in rules/, and the lemmas about them are in proofs/.
 
 part proofs/counting, proofs/output, rules/answers, rules/places, rules/stages
 

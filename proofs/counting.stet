@@ -2,22 +2,6 @@
 
 part of rules
 
-// If each person passes `now` afterward exactly if they passed `was` before, the counts agree.
-pub proof fn same_count(
-  before: [Recruit],
-  was: fn(Recruit) -> Bool,
-  after: [Recruit],
-  now: fn(Recruit) -> Bool,
-) {
-  require before.size == after.size, every at, recruit in after { now(recruit) == was(before[at]) }
-  claim after.count(now) == before.count(was)
-
-  if after.size > 0 {
-    last = after.size - 1
-    same_count(before[..last], was, after[..last], now)
-  }
-}
-
 // A change that leaves a step's people where they were leaves its places as full as they were.
 pub proof fn screenings_stay_filled(
   before: [Recruit],
@@ -32,13 +16,6 @@ pub proof fn screenings_stay_filled(
   }
 
   claim fills_screenings(after, plan, today)
-
-  same_count(
-    before,
-    each => each.stage is :in_screening,
-    after,
-    each => each.stage is :in_screening,
-  )
 }
 
 pub proof fn mentors_stay_filled(
@@ -57,17 +34,6 @@ pub proof fn mentors_stay_filled(
   }
 
   claim fills_mentors(after, plan, today)
-
-  prove every mentor: Mentor {
-    trainee_count(after, mentor) == trainee_count(before, mentor)
-  } by {
-    same_count(
-      before,
-      each => each.stage == :supervised(mentor),
-      after,
-      each => each.stage == :supervised(mentor),
-    )
-  }
 }
 
 pub proof fn classes_stay_filled(
@@ -86,17 +52,6 @@ pub proof fn classes_stay_filled(
   }
 
   claim fills_classes(after, plan, today)
-
-  prove every trainer: Size {
-    student_count(after, trainer) == student_count(before, trainer)
-  } by {
-    same_count(
-      before,
-      each => each.stage == :in_class(trainer),
-      after,
-      each => each.stage == :in_class(trainer),
-    )
-  }
 }
 
 // A change that puts nobody new in a class can't break its limits.

@@ -38,10 +38,6 @@ proof fn crew_covers_its_cost(crew: Size, recruits: [Recruit], plan: CheckedPlan
   mentors = plan.crews[crew].mentors
   trainees = recruits.count(each => is_with_first(mentors, crew, each))
   mentors_have_room(mentors, crew, recruits, plan)
-  prove every each in recruits {
-    (each.crew == crew and each.stage is :supervised(_)) == is_with_first(mentors, crew, each)
-  }
-
   each_costs_the_same(
     recruits,
     each => if each.crew == crew { cost_of(each, plan) } else { 0 },
