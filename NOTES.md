@@ -12,6 +12,8 @@
 4. Every applicant is in exactly one stage, or has a recorded reason for leaving. Nobody vanishes, and nobody who left comes back.
 5. No more people are screened or taught than the plan has room for, and nobody waits while there's a place for them.
 6. A day's report tells the truth about that day: its staff, its output and its delays.
+7. People go through the stages in order, only those who passed the screening go further, and a recorded reason for leaving is the true one.
+8. Mentoring never costs a shift more than its experienced workers make.
 
 ## Other rules
 - Every day is a working day. There are no weekends or absences, and nobody leaves except by failing the screening or giving up in a line.

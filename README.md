@@ -70,19 +70,40 @@ The bottleneck is the step with the most delay since day 1.
 The planner's 90 days take about 3 ms, and took 38 s and 340 MB with 4 million applicants. The library sets no limit on applicants, so if the counts aren't your own, call it inside `stet::Limits::new().memory(…)`.
 
 ## What's proved
-For every plan and every flow of applicants, after each day:
+These hold after each day, for every plan and every flow of applicants. The claims are in onboarding.stet, and their terms are in rules.stet and rules/.
+
+**People**
+- Every applicant has one record, in the crew that they applied to, with one stage or a reason for leaving. It never changes once they've left.
+- Everyone goes through screening, class, supervised shifts and working alone, in that order, and each stage lasts exactly as long as it should. Mentoring is skipped only in a skill that has no supervised shifts.
+- Only those who pass the screening go further, and only those who fail it are recorded as failing. Someone gives up on exactly the day that their patience runs out with no place, and the record names the step that they were waiting for.
 - Nobody works alone, or ever has, without their skill's supervised shifts. A supervised shift is credited exactly when the day was spent with a mentor.
-- A trainee's mentor is one that the plan provides, with the trainee's shift and skill. No mentor has more trainees than the limit.
-- Every applicant has one record, with one stage or a reason for leaving, and it never changes once they've left. The report's headcounts match the records, and add up to everyone who has applied.
-- No step has more of the reported delay than the bottleneck. Adding up that delay is only tested.
+- Each applicant's patience is in the plan's range. Nobody passes at 0%, and everyone does at 100%. The odds in between are only tested.
+
+**Places**
+- A trainee's mentor is one that the plan provides, with the trainee's shift and skill, and stays the same throughout. No mentor has more trainees than the limit.
+- No more people are screened in a day than the plan allows. Each class has one of the plan's trainers, one skill and one first day, and is within its size.
+- Someone goes without a screening only if the day's are all taken, and without a mentor only if all those with their shift and skill are at the limit. They go without a class only if every trainer is teaching, and each class in their skill that started that day is full.
+- Nobody is given a screening, a seat in a skill or a mentor in a crew while an earlier applicant goes without the same.
+
+**The report**
+- The headcounts match the records, and add up to everyone who has applied.
+- Each shift's capable staff, learners, trainees and busy mentors are what the plan and the records give. So are its output and the warehouse's: what the experienced workers make, less the cost of each trainee, plus the learning curve's value for each recruit on the floor.
+- Mentoring never costs a shift more than its experienced workers make, so output is never negative.
+- A step's delay starts at 0, and grows each day by the number who went without it, including those who gave up that day. No step has more delay than the bottleneck, and there's a bottleneck whenever there's any delay.
+
+**Refusals**
+- A plan is refused exactly when a crew names an unknown shift or skill, or it has one of the three faults that NOTES.md lists.
 - A day is refused exactly when its applicants name an unknown crew, and then nothing changes.
 
-## What's only tested
-Random seasons are compared with a plain model (tests/model.tests), and the built crate is audited from Rust (test/hosts.sh). With the example tests, they cover:
-- that people do move on, in order, to the crew that they applied to, and never wait while there's a place
-- the limits on screenings, trainers and class sizes
-- when people give up, and that the recorded reason is the true one
-- capable staff, output and delay
-- the invented applicants' odds, which plans are refused, and the Rust planner
+The proofs are about calls that return, and end where the answers are handed to Rust.
 
+## What's only tested
+- The share who pass the screening, the spread of patience, the shuffling of a day's applicants, and that a seed invents the same people under any schedule.
+- Which free trainer or mentor is used, and which skill a free trainer teaches when several are waiting.
+- Which step is the bottleneck in a tie, and which fault a refusal names.
+- That the answers reach Rust unchanged, and the Rust planner.
+
+Besides the examples, each day of many seasons is compared with a plain model (tests/model.tests). There are small ones, full-size ones of 90 days, slow ones of 400 days, and a surge of 1,600 applicants. The model is told who applied, so it doesn't check the odds. The built crate is audited from Rust, with up to 80,000 applicants (test/hosts.sh).
+
+## What's checked at run time
 The ranges in a plan are checked as it's passed in. Indexes and sums that aren't proved safe are checked at run time, where a failure would end the call with an error.
