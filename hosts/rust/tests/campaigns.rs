@@ -48,6 +48,13 @@ fn a_campaign_brings_all_its_applicants_within_its_days() {
 }
 
 #[test]
+fn ninety_applicants_over_ninety_days_come_one_a_day() {
+    let (plan, campaign) = (warehouse_plan(), Campaign { applicants: 90, days: 90 });
+    let on_day = |day| campaign.arrivals(&plan, day).iter().map(|a| a.count).sum::<u32>();
+    assert_eq!((1..=90).map(on_day).collect::<Vec<_>>(), [1; 90]);
+}
+
+#[test]
 fn the_command_compares_its_campaigns_or_runs_the_one_it_is_given() {
     let all = String::from_utf8(planner(&[]).stdout).unwrap();
     assert!(all.contains("79 short on day 90.") && all.contains("capable on day 58."), "{all}");
