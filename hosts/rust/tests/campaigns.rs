@@ -54,6 +54,52 @@ fn ninety_applicants_over_ninety_days_come_one_a_day() {
     assert_eq!((1..=90).map(on_day).collect::<Vec<_>>(), [1; 90]);
 }
 
+/// Campaigns with fewer applicants than days or crews, real ones, and the largest.
+fn many_campaigns() -> impl Iterator<Item = Campaign> {
+    let sizes = (0..=120).chain([799, 800, 900, 80_000, u32::MAX]);
+    sizes.flat_map(|applicants| {
+        [1, 2, 3, 7, 10, 25, 40, 90, 200].map(|days| Campaign { applicants, days })
+    })
+}
+
+#[test]
+fn every_campaign_keeps_an_even_pace() {
+    let plan = warehouse_plan();
+    for campaign in many_campaigns() {
+        let pace = f64::from(campaign.applicants) / f64::from(campaign.days);
+        let mut so_far = 0.0;
+        for day in 1..=campaign.days {
+            let today: f64 = campaign.arrivals(&plan, day).iter().map(|a| f64::from(a.count)).sum();
+            so_far += today;
+            assert!((today - pace).abs() < 1.0, "{campaign:?} has {today} on day {day}");
+            let due = pace * f64::from(day);
+            assert!((so_far - due).abs() < 1.0, "{campaign:?} has {so_far} by day {day}");
+        }
+    }
+}
+
+#[test]
+fn every_crew_gets_its_share_throughout_a_campaign() {
+    let plan = warehouse_plan();
+    let staff: f64 = plan.crews.iter().map(|crew| f64::from(crew.experienced)).sum();
+    for campaign in many_campaigns() {
+        let mut so_far = vec![0.0; plan.crews.len()];
+        for day in 1..=campaign.days {
+            for applicants in campaign.arrivals(&plan, day) {
+                so_far[applicants.crew] += f64::from(applicants.count);
+            }
+
+            // A crew's total is rounded to a whole person, and so is its part of that so far.
+            let slack = if day == campaign.days { 1.0 } else { 2.0 };
+            let due = f64::from(campaign.applicants) * f64::from(day) / f64::from(campaign.days);
+            for (crew, got) in plan.crews.iter().zip(&so_far) {
+                let share = due * f64::from(crew.experienced) / staff;
+                assert!((got - share).abs() < slack, "{campaign:?} gives {so_far:?} by day {day}");
+            }
+        }
+    }
+}
+
 #[test]
 fn the_command_compares_its_campaigns_or_runs_the_one_it_is_given() {
     let all = String::from_utf8(planner(&[]).stdout).unwrap();
