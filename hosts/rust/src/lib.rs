@@ -96,20 +96,46 @@ pub const STEADY: Campaign = Campaign { applicants: 800, days: 40 };
 impl Campaign {
     /// Returns who applies on `day`. Crews get applicants in proportion to their size.
     pub fn arrivals(self, plan: &Plan, day: u32) -> Vec<Applicants> {
+        // The day's total comes first. Crews that were paced apart would round up on the same days.
+        let totals = self.crew_totals(plan);
+        let by_day = |day: u32| {
+            deal(share(self.applicants.into(), day.into(), self.days.into()), &totals).into_iter()
+        };
+        let counts = by_day(day).zip(by_day(day - 1)).map(|(now, before)| (now - before) as u32);
+        counts.enumerate().map(|(crew, count)| Applicants { crew, count }).collect()
+    }
+
+    /// Returns how many apply to each crew over the whole campaign.
+    fn crew_totals(self, plan: &Plan) -> Vec<u64> {
         // Rounding running totals, and not each share, means that nobody is rounded away.
-        let share = |total: u64, part: u64, whole: u64| total * part.min(whole) / whole;
         let staff = plan.crews.iter().map(|crew| u64::from(crew.experienced)).sum();
         let mut staff_so_far = 0;
-        let mut arrivals = Vec::new();
-        for (at, crew) in plan.crews.iter().enumerate() {
+        let mut totals = Vec::new();
+        for crew in &plan.crews {
             let before = share(self.applicants.into(), staff_so_far, staff);
             staff_so_far += u64::from(crew.experienced);
-            let total = share(self.applicants.into(), staff_so_far, staff) - before;
-            let by_day = |day: u32| share(total, day.into(), self.days.into());
-            arrivals.push(Applicants { crew: at, count: (by_day(day) - by_day(day - 1)) as u32 });
+            totals.push(share(self.applicants.into(), staff_so_far, staff) - before);
         }
-        arrivals
+        totals
     }
+}
+
+fn share(total: u64, part: u64, whole: u64) -> u64 {
+    total * part.min(whole) / whole
+}
+
+/// Splits the first `people` of a campaign among the crews, in proportion to the crews' `totals`.
+/// Each crew takes its part of whoever is left, so more people never means fewer for any crew.
+fn deal(mut people: u64, totals: &[u64]) -> Vec<u64> {
+    let mut rest: u64 = totals.iter().sum();
+    let mut counts = Vec::new();
+    for &total in totals {
+        let count = if total == 0 { 0 } else { (people * total + rest / 2) / rest };
+        counts.push(count);
+        people -= count;
+        rest -= total;
+    }
+    counts
 }
 
 /// The reports from day 1 to the peak.
