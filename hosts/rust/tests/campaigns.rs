@@ -2,6 +2,7 @@
 use planner::{capable_recruits, output_change, warehouse_plan, Campaign, Season};
 use planner::{ALL_AT_ONCE, PEAK_DAY, STEADY, TARGET};
 use std::process::{Command, Output};
+use std::{ffi::OsStr, os::unix::ffi::OsStrExt};
 use stet_onboarding::Step;
 
 fn season(campaign: Campaign) -> Season {
@@ -111,4 +112,12 @@ fn the_command_compares_its_campaigns_or_runs_the_one_it_is_given() {
     for args in [&["800"][..], &["800", "0"], &["-1", "5"]] {
         assert_eq!(planner(args).status.code(), Some(2));
     }
+}
+
+#[test]
+fn an_argument_that_is_not_text_gets_the_usage() {
+    let args = [OsStr::from_bytes(b"800\xa0"), OsStr::new("5")];
+    let output = Command::new(env!("CARGO_BIN_EXE_planner")).args(args).output().unwrap();
+    assert_eq!(output.status.code(), Some(2));
+    assert!(output.stderr.starts_with(b"usage:"));
 }
