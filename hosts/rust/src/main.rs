@@ -5,7 +5,8 @@ use std::{error::Error, io::Write, process::ExitCode};
 use stet_onboarding::{DayReport, Plan, Step};
 
 fn main() -> ExitCode {
-    let args: Vec<String> = std::env::args().skip(1).collect();
+    let args = std::env::args_os().skip(1);
+    let args: Vec<String> = args.map(|arg| arg.to_string_lossy().into_owned()).collect();
     let Some(campaigns) = parse_campaigns(&args) else {
         eprintln!("usage: planner [APPLICANTS DAYS], where DAYS is at least 1");
         return ExitCode::from(2);
