@@ -1,5 +1,8 @@
 // Moves invented warehouse recruits through screening, classes and mentoring, a day at a time.
 
+// A panic would close the caller's warehouse, so each index and sum has to be proved.
+must only panic explicitly
+
 part proofs/one_day
 
 import ./applicants { Applicants, admit }
