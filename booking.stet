@@ -6,7 +6,7 @@ import ./rules {
   class_limits_survive, classes_stay_filled, fills_classes, fills_mentors, fills_screenings,
   has_distinct_crews, has_suitable_mentor, keeps_class_limits, keeps_trainee_limits, limits_survive,
   nobody_gave_up_yet, nobody_started_yet, screening_count, screenings_stay_filled, serves_in_order,
-  skill_for, skill_number, student_count, trainee_count,
+  skill_for, skill_number, student_count, trainee_count, went_without,
 }
 
 // A booking changes nothing but the stage of someone who was waiting for that step.
@@ -33,6 +33,7 @@ pub spec fn is_offered_a_place(before: Recruit, after: Recruit, today: Day) -> B
 }
 
 pub fn book_places(edit recruits: [Recruit], plan: CheckedPlan, today: Day) {
+  proved require every recruit in recruits { recruit.crew < plan.crews.size }
   proved require nobody_gave_up_yet(recruits, today), has_distinct_crews(plan.crews)
   proved require every recruit in recruits { recruit.stage is not :in_screening }
   proved require keeps_class_limits(recruits, plan), nobody_started_yet(:class, recruits, today)
@@ -85,6 +86,7 @@ type NewClass { trainer: Size, free_seats: u32 }
 // A free trainer starts a class for whoever is first in line, however few will join them, and
 // nobody joins after its first day.
 fn book_classes(edit recruits: [Recruit], plan: CheckedPlan, today: Day) {
+  proved require every recruit in recruits { recruit.crew < plan.crews.size }
   proved require nobody_gave_up_yet(recruits, today)
   proved require keeps_class_limits(recruits, plan), nobody_started_yet(:class, recruits, today)
   claim keeps_class_limits(recruits, plan) and fills_classes(recruits, plan, today)
@@ -167,6 +169,7 @@ fn book_classes(edit recruits: [Recruit], plan: CheckedPlan, today: Day) {
 
 // A recruit goes to the first mentor in their crew who has room, and stays with them.
 fn book_mentors(edit recruits: [Recruit], plan: CheckedPlan, today: Day) {
+  proved require every recruit in recruits { recruit.crew < plan.crews.size }
   proved require nobody_gave_up_yet(recruits, today), has_distinct_crews(plan.crews)
   proved require nobody_started_yet(:mentoring, recruits, today)
   claim fills_mentors(recruits, plan, today) and serves_in_order(:mentoring, recruits, plan, today)
@@ -219,6 +222,10 @@ fn book_mentors(edit recruits: [Recruit], plan: CheckedPlan, today: Day) {
     first_open[recruit.crew] = mentor.number
 
     if mentor.number < mentors {
+      prove every done in 0..at {
+        if went_without(recruits[done], :mentoring, today) { recruits[done].crew != recruit.crew }
+      }
+
       trainees.increment(mentor)
       recruit.enter(:supervised(mentor), today)
     }

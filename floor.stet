@@ -7,10 +7,10 @@ import ./rules {
   trainee_count,
 }
 
-// One shift's day. Output is in the plan's units, and is wide enough that no plan overflows it.
+// One shift's day. Output is in the plan's units. It and `capable` are wide enough for any plan.
 pub data ShiftReport {
   // Experienced workers, and recruits who work alone at the skill's capable rate or better.
-  capable: Size = 0,
+  capable: i128 = 0,
   // Recruits who work alone, but below the capable rate.
   learning: Size = 0,
   // Recruits who work with a mentor.
@@ -28,8 +28,12 @@ pub data ShiftReport {
 
 // Returns a report for each of the plan's shifts, once the recruits have spent the day.
 pub fn report_shifts(recruits: [Recruit], plan: CheckedPlan) -> List<ShiftReport> {
+  proved require every recruit in recruits { can_be_on_the_floor(recruit, plan) }
   claim describes_the_floor(result, recruits, plan)
   claim result.sum(shift => shift.net_output) == total_output(recruits, plan)
+
+  // So the caller can add them up in an i128.
+  claim result.sum(shift => shift.net_output) <= 1 << 121
 
   var shifts = List.filled(plan.shifts.size, ShiftReport {})
   for at, crew in plan.crews {
@@ -38,6 +42,8 @@ pub fn report_shifts(recruits: [Recruit], plan: CheckedPlan) -> List<ShiftReport
         and shift.baseline_output == baseline_on(number, plan.crews[..at], plan)
     }
 
+    invariant every shift in shifts { shift.baseline_output <= at * (1 << 64) }
+    invariant shifts.sum(gross_less_cost) <= at * (1 << 64)
     invariant shifts.sum(gross_less_cost) == plan.crews[..at].sum(each => baseline_of(each, plan))
 
     edit shift = shifts[crew.shift]
@@ -53,6 +59,12 @@ pub fn report_shifts(recruits: [Recruit], plan: CheckedPlan) -> List<ShiftReport
 
     invariant every number, shift in shifts { tallies(shift, number, recruits[..at], plan) }
     invariant shifts.sum(gross_less_cost) == total_output(recruits[..at], plan)
+    invariant shifts.sum(gross_less_cost) <= (1 << 120) + at * (1 << 32)
+    invariant every shift in shifts {
+      0 <= shift.baseline_output <= 1 << 120
+        and 0 <= shift.lost_to_mentoring <= at * (1 << 32)
+        and 0 <= shift.recruit_output <= at * (1 << 32)
+    }
 
     skill = plan.skill_of(recruit.crew)
     edit shift = shifts[plan.crews[recruit.crew].shift]
@@ -82,8 +94,18 @@ pub fn report_shifts(recruits: [Recruit], plan: CheckedPlan) -> List<ShiftReport
 
 // Returns what a recruit made on the last shift that they worked.
 fn latest_output(recruit: Recruit, skill: Skill) -> Units {
+  proved require recruit.supervised_shifts + recruit.solo_shifts >= 1
+
   shifts_worked = recruit.supervised_shifts + recruit.solo_shifts
   skill.learning_curve[min(shifts_worked, skill.learning_curve.size) - 1]
+}
+
+// Their crew is the plan's, and if they worked today, they've been credited with it.
+spec fn can_be_on_the_floor(recruit: Recruit, plan: CheckedPlan) -> Bool {
+  recruit.crew < plan.crews.size
+    and if recruit.stage is :supervised(_) | :working_alone {
+      recruit.supervised_shifts + recruit.solo_shifts >= 1
+    }
 }
 
 spec fn gross_less_cost(shift: ShiftReport) -> Int {

@@ -31,7 +31,7 @@ UnknownCrew is Shown {
 // A warehouse partway through its hiring.
 pub type Warehouse {
   plan: CheckedPlan,
-  day: Day = 0,
+  day: Size = 0,
   recruits: List<Recruit> = [],
   delay: Delay = Delay {},
 }

@@ -121,4 +121,8 @@ pub fn check(plan: Plan) -> CheckedPlan fails BadPlan {
   plan
 }
 
-pub fn Plan.skill_of(self, crew: Size) -> read Skill { @skills[@crews[crew].skill] }
+pub fn Plan.skill_of(self, crew: Size) -> read Skill {
+  proved require crew < @crews.size and @crews[crew].skill < @skills.size
+
+  @skills[@crews[crew].skill]
+}

@@ -57,6 +57,7 @@ fn Recruit.may_work_alone(self, skill: Skill) -> Bool {
 
 // Starts the day, by moving on everyone who finished a stage yesterday.
 pub fn start_day(edit recruits: [Recruit], plan: CheckedPlan, today: Day) {
+  proved require every recruit in recruits { recruit.crew < plan.crews.size }
   claim every at, before in old recruits {
     after = recruits[at]
     after == before

@@ -85,11 +85,11 @@ fn audit_floor(plan: &Plan, roster: &[Recruit], report: &DayReport) {
     let mut capable = vec![0; plan.shifts.len()];
     let mut output = 0;
     for crew in &plan.crews {
-        capable[crew.shift] += crew.experienced as usize;
+        capable[crew.shift] += i128::from(crew.experienced);
         output += i128::from(crew.experienced * plan.skills[crew.skill].experienced_rate);
     }
 
-    let experienced: usize = capable.iter().sum();
+    let experienced: i128 = capable.iter().sum();
     for recruit in roster {
         let crew = &plan.crews[recruit.crew];
         let skill = &plan.skills[crew.skill];
@@ -104,7 +104,7 @@ fn audit_floor(plan: &Plan, roster: &[Recruit], report: &DayReport) {
     }
     assert_eq!(report.net_output, output);
     assert_eq!(report.shifts.iter().map(|shift| shift.capable).collect::<Vec<_>>(), capable);
-    assert_eq!(capable_recruits(report), capable.iter().sum::<usize>() - experienced);
+    assert_eq!(capable_recruits(report) as i128, capable.iter().sum::<i128>() - experienced);
 }
 
 #[test]
