@@ -5,8 +5,9 @@ import ./recruit { Day, Mentor, Recruit, Step }
 import ./rules {
   class_limits_survive, classes_stay_filled, fills_classes, fills_mentors, fills_screenings,
   has_distinct_crews, has_suitable_mentor, keeps_class_limits, keeps_trainee_limits, limits_survive,
-  nobody_gave_up_yet, nobody_started_yet, screening_count, screenings_stay_filled, serves_in_order,
-  skill_for, skill_number, student_count, trainee_count, went_without,
+  nobody_gave_up_yet, nobody_started_yet, opens_classes_in_order, packs_classes, screening_count,
+  screenings_stay_filled, serves_in_order, skill_for, skill_number, starts_today, student_count,
+  trainee_count, went_without,
 }
 
 // A booking changes nothing but the stage of someone who was waiting for that step.
@@ -41,6 +42,7 @@ pub fn book_places(edit recruits: [Recruit], plan: CheckedPlan, today: Day) {
   claim every step: Step { serves_in_order(step, recruits, plan, today) }
   claim fills_screenings(recruits, plan, today) and fills_mentors(recruits, plan, today)
   claim keeps_class_limits(recruits, plan) and fills_classes(recruits, plan, today)
+  claim packs_classes(recruits, plan, today) and opens_classes_in_order(recruits, today)
   claim every at, before in old recruits { is_offered_a_place(before, recruits[at], today) }
   claim every at, before in old recruits {
     if has_suitable_mentor(before, plan) { has_suitable_mentor(recruits[at], plan) }
@@ -90,6 +92,7 @@ fn book_classes(edit recruits: [Recruit], plan: CheckedPlan, today: Day) {
   proved require nobody_gave_up_yet(recruits, today)
   proved require keeps_class_limits(recruits, plan), nobody_started_yet(:class, recruits, today)
   claim keeps_class_limits(recruits, plan) and fills_classes(recruits, plan, today)
+  claim packs_classes(recruits, plan, today) and opens_classes_in_order(recruits, today)
   claim serves_in_order(:class, recruits, plan, today)
   claim every at, before in old recruits { is_booked_or_same(before, recruits[at], :class, today) }
 
@@ -141,6 +144,10 @@ fn book_classes(edit recruits: [Recruit], plan: CheckedPlan, today: Day) {
           or (newest.trainer == each and newest.free_seats > 0)
       }
     }
+
+    // Today's classes hold only people whose turn has come.
+    invariant opens_classes_in_order(recruits[..at], today)
+    invariant every later in at..recruits.size { not starts_today(recruits[later], :class, today) }
 
     // Someone is passed over only once the trainers and their skill's seats have run out.
     invariant every done in 0..at {

@@ -18,7 +18,8 @@ import ./rules {
   follows_in_order, has_suitable_mentor, is_a_day_later, is_believable, is_bottleneck, is_new,
   is_placed_or_held, is_sound, is_trained_if_alone, join_their_crews, keeps_class_limits,
   keeps_time, keeps_trainee_limits, limits_survive, mentors_stay_filled, nobody_gave_up_yet,
-  respects_screening, screenings_stay_filled, serves_in_order, skill_for, total_output,
+  opens_classes_in_order, packs_classes, respects_screening, screenings_stay_filled,
+  serves_in_order, skill_for, total_output,
 }
 
 // Some applicants named a crew that isn't in the plan.
@@ -47,6 +48,8 @@ pub type Warehouse {
   claim fills_screenings(@recruits, @plan, @day)
   claim keeps_class_limits(@recruits, @plan)
   claim fills_classes(@recruits, @plan, @day)
+  claim packs_classes(@recruits, @plan, @day)
+  claim opens_classes_in_order(@recruits, @day)
   claim fills_mentors(@recruits, @plan, @day)
   claim every step: Step { serves_in_order(step, @recruits, @plan, @day) }
   claim every method { @plan == old @plan }

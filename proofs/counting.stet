@@ -43,6 +43,7 @@ pub proof fn classes_stay_filled(
   today: Int,
 ) {
   require before.size == after.size, fills_classes(before, plan, today)
+  require packs_classes(before, plan, today), opens_classes_in_order(before, today)
   require every at, recruit in after {
     recruit.crew == before[at].crew
       and (if recruit.stage is :in_class(_) or before[at].stage is :in_class(_) {
@@ -52,6 +53,7 @@ pub proof fn classes_stay_filled(
   }
 
   claim fills_classes(after, plan, today)
+  claim packs_classes(after, plan, today) and opens_classes_in_order(after, today)
 }
 
 // A change that puts nobody new in a class can't break its limits.

@@ -81,6 +81,44 @@ pub spec fn fills_classes(recruits: [Recruit], plan: CheckedPlan, today: Int) ->
   }
 }
 
+// No trainer is tied up with people who had seats in another class: of the classes that start
+// today in one skill, all but one are full.
+pub spec fn packs_classes(recruits: [Recruit], plan: CheckedPlan, today: Int) -> Bool {
+  every one in recruits {
+    every other in recruits {
+      if starts_with_free_seats(one, recruits, plan, today)
+          and starts_with_free_seats(other, recruits, plan, today)
+          and skill_number(one, plan) == skill_number(other, plan) {
+        one.stage == other.stage
+      }
+    }
+  }
+}
+
+spec fn starts_with_free_seats(
+  recruit: Recruit,
+  recruits: [Recruit],
+  plan: CheckedPlan,
+  today: Int,
+) -> Bool {
+  recruit.stage is :in_class(trainer)
+    and recruit.since == today
+    and recruit.crew < plan.crews.size
+    and student_count(recruits, trainer) < skill_for(recruit, plan).class_size
+}
+
+// No skill is passed over: whoever goes without a class applied later than someone in each of the
+// classes that start today.
+pub spec fn opens_classes_in_order(recruits: [Recruit], today: Int) -> Bool {
+  every at, recruit in recruits {
+    every student in recruits {
+      if went_without(recruit, :class, today) and starts_today(student, :class, today) {
+        any ahead in 0..at { recruits[ahead].stage == student.stage }
+      }
+    }
+  }
+}
+
 pub spec fn starts_today(recruit: Recruit, step: Step, today: Int) -> Bool {
   is_in_step = match step {
     :screening => recruit.stage is :in_screening
