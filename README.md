@@ -95,13 +95,14 @@ These hold after each day, for every plan and every flow of applicants. The clai
 **Refusals**
 - A plan is refused exactly when a crew names an unknown shift or skill, or it has one of the three faults that NOTES.md lists.
 - A day is refused exactly when its applicants name an unknown crew, and then nothing changes.
+- The fault that a refusal names is really there, in the crew or the skill that it names.
 
 The proofs are about calls that return, and end where the answers are handed to Rust.
 
 ## What's only tested
 - The share who pass the screening, the spread of patience, the shuffling of a day's applicants, and that a seed invents the same people under any schedule.
 - Which free trainer or mentor is used.
-- Which step is the bottleneck in a tie, and which fault a refusal names.
+- Which step is the bottleneck in a tie, and the wording of a refusal.
 - That the answers reach Rust unchanged, and the Rust planner.
 
 Besides the examples, each day of many seasons is compared with a plain model (tests/model.tests). There are small ones, full-size ones of 90 days, slow ones of 400 days, and a surge of 1,600 applicants. The model is told who applied, so it doesn't check the odds. The built crate is audited from Rust, with up to 80,000 applicants (test/hosts.sh).

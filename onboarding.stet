@@ -15,8 +15,8 @@ import ./report { DayReport, count_pipeline }
 import ./rules {
   accounts_for, adds_todays_delay, class_limits_survive, classes_stay_filled, describes_the_floor,
   fills_classes, fills_mentors, fills_screenings, fits_the_odds, floor_is_believable,
-  follows_in_order, has_suitable_mentor, is_a_day_later, is_believable, is_bottleneck, is_new,
-  is_placed_or_held, is_sound, is_trained_if_alone, join_their_crews, keeps_class_limits,
+  follows_in_order, has_fault, has_suitable_mentor, is_a_day_later, is_believable, is_bottleneck,
+  is_new, is_placed_or_held, is_sound, is_trained_if_alone, join_their_crews, keeps_class_limits,
   keeps_time, keeps_trainee_limits, limits_survive, mentors_stay_filled, nobody_gave_up_yet,
   opens_classes_in_order, packs_classes, respects_screening, screenings_stay_filled,
   serves_in_order, skill_for, total_output,
@@ -57,6 +57,7 @@ pub type Warehouse {
 // Returns a warehouse that has its experienced workers, and no applicants yet.
 export fn Warehouse.new(plan: Plan) -> Warehouse fails BadPlan {
   claim succeeds == is_sound(plan)
+  claim if fails BadPlan(fault) { has_fault(plan, fault) }
   claim if succeeds {
     result.plan == plan
       and result.day == 0
@@ -70,6 +71,10 @@ export fn Warehouse.new(plan: Plan) -> Warehouse fails BadPlan {
 // Runs the next day, on which `arrivals` apply. If it fails, the day hasn't been run.
 export fn Warehouse.run_day(edit self, arrivals: [Applicants]) -> DayReport fails UnknownCrew {
   claim fails == arrivals.any(applicants => applicants.crew >= @plan.crews.size)
+  claim if fails UnknownCrew { crew } {
+    crew >= @plan.crews.size and arrivals.any(applicants => applicants.crew == crew)
+  }
+
   claim if fails { identical(self, old self) } else { @day == old @day + 1 }
 
   // Every applicant gets a record, and keeps it.

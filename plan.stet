@@ -1,7 +1,7 @@
 // What the planner tells the library about a warehouse. It has no room for anything about a real
 // person: staff are headcounts, and applicants are invented from the seed.
 
-import ./rules { has_distinct_crews, is_sound }
+import ./rules { has_distinct_crews, has_fault, is_sound }
 
 // Whole units of work, such as parcels, that one person gets through in one shift.
 pub type Units = u32
@@ -91,6 +91,7 @@ pub type CheckedPlan = Plan
 
 pub fn check(plan: Plan) -> CheckedPlan fails BadPlan {
   claim succeeds == is_sound(plan)
+  claim if fails BadPlan(fault) { has_fault(plan, fault) }
   claim if succeeds { result == plan }
 
   for at, skill in plan.skills {

@@ -6,7 +6,7 @@ part proofs/counting, proofs/output, rules/answers, rules/places, rules/stages
 import ./applicants { Applicants }
 import ./delay { Delay }
 import ./floor { ShiftReport }
-import ./plan { CheckedPlan, Crew, Plan, Skill }
+import ./plan { BadPlan, CheckedPlan, Crew, Plan, Skill }
 import ./recruit { Mentor, Recruit, Stage, Step }
 import ./report { Pipeline }
 
@@ -21,6 +21,21 @@ pub spec fn is_sound(plan: Plan) -> Bool {
         and crew.mentors <= crew.experienced
     })
     and has_distinct_crews(plan.crews)
+}
+
+// The plan really has this fault, in the crew or the skill that it names.
+pub spec fn has_fault(plan: Plan, fault: BadPlan) -> Bool {
+  match fault {
+    :unknown_shift(at) => plan.crews.get(at) is some(crew) and crew.shift >= plan.shifts.size
+    :unknown_skill(at) => plan.crews.get(at) is some(crew) and crew.skill >= plan.skills.size
+    :duplicate_crew(at) => plan.crews.get(at) is some(crew) and any earlier in 0..at {
+      plan.crews[earlier].shift == crew.shift and plan.crews[earlier].skill == crew.skill
+    }
+    :more_mentors_than_workers(at) =>
+      plan.crews.get(at) is some(crew) and crew.mentors > crew.experienced
+    :mentoring_exceeds_shift(at) => plan.skills.get(at) is some(skill)
+      and skill.trainee_limit * skill.mentoring_cost > skill.experienced_rate
+  }
 }
 
 pub spec fn has_distinct_crews(crews: [Crew]) -> Bool {
