@@ -22,7 +22,7 @@
 - A screening takes one day, and someone who fails it leaves the next morning.
 - Patience starts again at each step. Someone whose patience is n days can still get a place on day n + 1 of their wait.
 - A class teaches one skill, to recruits from any shift. It starts as soon as a trainer is free, however few are waiting, and nobody joins after its first day.
-- One mentor is filled before the next is used, and a trainee keeps the same mentor throughout.
+- A trainee goes to their crew's lowest-numbered mentor who has room, and keeps that mentor throughout. So more mentors can be busy than the trainees need, which doesn't change output.
 - In a skill with no supervised shifts, recruits work alone straight after class.
 - A learning curve may dip, so a recruit who was capable on one day may not be on the next.
 - Time in a screening, a class or mentoring isn't delay. Of steps that tie for the most delay, the earliest is the bottleneck.

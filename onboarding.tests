@@ -186,6 +186,16 @@ test "one mentor is filled before the next is used" {
   expect warehouse.stages() == [with_mentor(0), with_mentor(0), with_mentor(1)]
 }
 
+test "a trainee goes to the first mentor with room, even if a later one is only part full" {
+  var plan = Plan { ..small_plan(), trainers: 3 }
+  plan.crews[0].mentors = 2
+  var warehouse = Warehouse.new(plan)
+  for count in [u32(2), 1, 1] { _ = warehouse.hire(count) }
+  warehouse.run_until(5)
+  expect warehouse.hire(0).shifts[0].busy_mentors == 2
+  expect warehouse.stages() == [:working_alone, :working_alone, with_mentor(1), with_mentor(0)]
+}
+
 test "free mentors on another shift, or with another skill, are no help" {
   var plan = Plan { ..small_plan(), patience: patience(3) }
   plan.crews.push(Crew { shift: 1, skill: 1, experienced: 5, mentors: 0 })
