@@ -1,9 +1,10 @@
 # Notes
 
 ## Open questions
-- **Do trainers come off the floor?** The spec says that a surge ties up experienced workers, and that it swamps the trainers. Here the trainers are classroom staff who make nothing, so only mentoring costs output.
-- **May a recruit become a mentor?** Here they never do, however long the run. That understates mentoring capacity once the first recruits are seasoned.
-- **What is "capable"?** Here it's an experienced worker, or a recruit who works alone and makes at least the skill's `capable_rate`. A rate of 0 counts all who work alone.
+- **Do trainers come off the floor?** The spec says that a surge ties up experienced workers, and that it swamps the trainers. Here the trainers are classroom staff who make nothing, so only mentoring costs output. If the planner's six were pickers, a day on which they all teach would cost another 0.8%.
+- **May a recruit become a mentor?** Here they never do, however long the run. That understates mentoring capacity once the first recruits are seasoned. It matters little in the planner's campaigns: even with five times the mentors, at most 17 more recruits are capable at the peak.
+- **What is "capable"?** Here it's an experienced worker, or a recruit who works alone and makes at least the skill's `capable_rate`. A rate of 0 counts all who work alone, and the steady campaign then reaches its target on day 50 and not day 58. A shift's count adds up its skills, so it can hide a shortage in one of them.
+- **Should there be a limit on applicants?** Here there's none. Each takes about 80 bytes, so a mistyped count can use up the machine's memory and end the caller. The alternative is a limit in the plan, with a day that would pass it refused.
 
 ## Rules that must always hold
 1. Nobody works alone before finishing the required supervised shifts, and a shift counts as supervised only if it was worked with a mentor.
@@ -27,4 +28,5 @@
 - A learning curve may dip, so a recruit who was capable on one day may not be on the next.
 - Time in a screening, a class or mentoring isn't delay. Of steps that tie for the most delay, the earliest is the bottleneck.
 - Output adds up across skills, so the planner has to give them all in one unit.
+- The planner spreads a campaign evenly, so no two of its days differ by more than one applicant. Of a campaign that runs past the peak, it reports only on those who have applied by then.
 - A plan is refused if two crews have the same shift and skill, a crew has more mentors than workers, or a full set of trainees would cost more than their mentor makes.

@@ -67,7 +67,9 @@ Each call of `run_day` does this:
 
 The bottleneck is the step with the most delay since day 1.
 
-The planner's 90 days take about 3 ms, and took 38 s and 340 MB with 4 million applicants. The library sets no limit on applicants, so if the counts aren't your own, call it inside `stet::Limits::new().memory(…)`.
+The planner's 90 days take about 3 ms, and took 38 s and 340 MB with 4 million applicants. Each day goes through everyone who has ever applied, so a steady flow for twice as long takes four times as long to run.
+
+Neither the library nor the planner limits applicants, so if the counts aren't your own, cap their running total. `stet::Limits::new().memory(…)` isn't enough alone: it limits what one day adds and not what the warehouse holds, and a day that goes over it closes the warehouse, whose season is then lost.
 
 ## What's proved
 These hold after each day, for every plan and every flow of applicants. The claims are in onboarding.stet, and their terms are in rules.stet and rules/.
@@ -108,4 +110,4 @@ The proofs are about calls that return, and end where the answers are handed to 
 Besides the examples, each day of many seasons is compared with a plain model (tests/model.tests). There are small ones, full-size ones of 90 days, slow ones of 400 days, and a surge of 1,600 applicants. The model is told who applied, so it doesn't check the odds. The built crate is audited from Rust, with up to 80,000 applicants (test/hosts.sh).
 
 ## What's checked at run time
-The ranges in a plan are checked as it's passed in. Indexes and sums that aren't proved safe are checked at run time, where a failure would end the call with an error.
+The ranges in a plan are checked as it's passed in. The library's own indexes and sums are proved safe, apart from running totals that grow by one person or one day, which have room for at least 2^56. Those are checked at run time. A failure there, or a memory limit, ends the call with an error and closes the warehouse.

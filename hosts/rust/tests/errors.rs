@@ -44,10 +44,11 @@ fn a_refused_day_can_be_run_again() {
 }
 
 #[test]
-fn a_memory_limit_stops_an_absurd_number_of_applicants() {
+fn a_memory_limit_stops_an_absurd_number_of_applicants_and_closes_the_warehouse() {
     let mut warehouse = Warehouse::new(&warehouse_plan()).unwrap();
     let flood = [Applicants { crew: 0, count: u32::MAX }];
     let result = stet::Limits::new().memory(64 << 20).run(|| warehouse.run_day(&flood));
     let Err(stet::Error::Call(error)) = result else { panic!("got {result:?}") };
     assert_eq!(error.kind, stet::ErrorKind::TooLarge);
+    assert_eq!(warehouse.roster().unwrap_err().kind, stet::ErrorKind::HandleClosed);
 }
