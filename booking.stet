@@ -3,9 +3,9 @@
 import ./plan { CheckedPlan }
 import ./recruit { Day, Mentor, Recruit, Step }
 import ./rules {
-  class_limits_survive, classes_stay_filled, fills_classes, fills_mentors, fills_screenings,
-  has_distinct_crews, has_suitable_mentor, keeps_class_limits, keeps_trainee_limits, limits_survive,
-  nobody_gave_up_yet, nobody_started_yet, opens_classes_in_order, packs_classes, screening_count,
+  classes_stay_filled, fills_classes, fills_mentors, fills_screenings, has_distinct_crews,
+  has_suitable_mentor, keeps_class_limits, keeps_trainee_limits, limits_survive, nobody_gave_up_yet,
+  nobody_started_yet, opens_classes_in_order, packs_classes, screening_count,
   screenings_stay_filled, serves_in_order, skill_for, skill_number, starts_today, student_count,
   trainee_count, went_without,
 }
@@ -52,7 +52,6 @@ pub fn book_places(edit recruits: [Recruit], plan: CheckedPlan, today: Day) {
 
   book_screenings(edit recruits, plan, today)
   spec screened = recruits
-  proof class_limits_survive(old recruits, recruits, plan)
   book_classes(edit recruits, plan, today)
   spec seated = recruits
   proof if keeps_trainee_limits(old recruits, plan) { limits_survive(old recruits, recruits, plan) }

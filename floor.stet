@@ -42,9 +42,11 @@ pub fn report_shifts(recruits: [Recruit], plan: CheckedPlan) -> List<ShiftReport
         and shift.baseline_output == baseline_on(number, plan.crews[..at], plan)
     }
 
+    invariant shifts.sum(gross_less_cost) == plan.crews[..at].sum(each => baseline_of(each, plan))
+
+    // A crew makes less than 2^64, and there are at most 2^56 crews.
     invariant every shift in shifts { shift.baseline_output <= at * (1 << 64) }
     invariant shifts.sum(gross_less_cost) <= at * (1 << 64)
-    invariant shifts.sum(gross_less_cost) == plan.crews[..at].sum(each => baseline_of(each, plan))
 
     edit shift = shifts[crew.shift]
     shift.capable += crew.experienced
@@ -59,6 +61,8 @@ pub fn report_shifts(recruits: [Recruit], plan: CheckedPlan) -> List<ShiftReport
 
     invariant every number, shift in shifts { tallies(shift, number, recruits[..at], plan) }
     invariant shifts.sum(gross_less_cost) == total_output(recruits[..at], plan)
+
+    // A recruit makes less than 2^32, and costs less than that.
     invariant shifts.sum(gross_less_cost) <= (1 << 120) + at * (1 << 32)
     invariant every shift in shifts {
       0 <= shift.baseline_output <= 1 << 120
