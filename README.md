@@ -85,7 +85,7 @@ These hold after each day, for every plan and every flow of applicants. The clai
 - A trainee's mentor is one that the plan provides, with the trainee's shift and skill, and stays the same throughout. No mentor has more trainees than the limit.
 - No more people are screened in a day than the plan allows. Each class has one of the plan's trainers, one skill and one first day, and is within its size.
 - Someone goes without a screening only if the day's are all taken, and without a mentor only if all those with their shift and skill are at the limit. They go without a class only if every trainer is teaching, and each class in their skill that started that day is full.
-- Of the classes that start on one day in one skill, all but one are full. Each class that starts has someone who applied before everyone who goes without a class that day, in any skill.
+- Of the classes that start on one day in one skill, at most one has a free seat. Each class that starts has someone who applied before everyone who goes without a class that day, in any skill.
 - Nobody is given a screening, a seat in a skill or a mentor in a crew while an earlier applicant goes without the same.
 
 **The report**

@@ -82,7 +82,7 @@ pub spec fn fills_classes(recruits: [Recruit], plan: CheckedPlan, today: Int) ->
 }
 
 // No trainer is tied up with people who had seats in another class: of the classes that start
-// today in one skill, all but one are full.
+// today in one skill, at most one has a free seat.
 pub spec fn packs_classes(recruits: [Recruit], plan: CheckedPlan, today: Int) -> Bool {
   every one in recruits {
     every other in recruits {
