@@ -1,32 +1,42 @@
 # Notes
 
 ## Open questions
-- **Do trainers come off the floor?** The spec says that a surge ties up experienced workers, and that it swamps the trainers. Here the trainers are classroom staff who make nothing, so only mentoring costs output. If the planner's six were pickers, a day on which they all teach would cost another 0.8%.
-- **May a recruit become a mentor?** Here they never do, however long the run. That understates mentoring capacity once the first recruits are seasoned. It matters little in the planner's campaigns: even with five times the mentors, at most 17 more recruits are capable at the peak.
-- **What is "capable"?** Here it's an experienced worker, or a recruit who works alone and makes at least the skill's `capable_rate`. A rate of 0 counts all who work alone, and the steady campaign then reaches its target on day 50 and not day 58. A shift's count adds up its skills, so it can hide a shortage in one of them.
-- **Should there be a limit on applicants?** Here there's none. Each takes about 80 bytes, so a mistyped count can use up the machine's memory and end the caller. The alternative is a limit in the plan, with a day that would pass it refused.
+- **Which day should the planner's "Capable staff at the peak" be for, with `--rotas`?** It's still day 90, which is a Saturday, so it counts only the Wednesday-to-Sunday crews. The shortfalls cover the whole last week.
 
 ## Rules that must always hold
 1. Nobody works alone before finishing the required supervised shifts, and a shift counts as supervised only if it was worked with a mentor.
-2. A mentor has the same shift and skill as the trainee.
+2. A mentor is from the trainee's own crew, and so has the same shift and skill.
 3. No mentor has more trainees than the limit.
 4. Every applicant is in exactly one stage, or has a recorded reason for leaving. Nobody vanishes, and nobody who left comes back.
-5. No more people are screened or taught than the plan has room for, and nobody waits while there's a place for them.
-6. A day's report tells the truth about that day: its staff, its output and its delays.
+5. No more people are screened or taught than the plan has room for, and nobody waits while a step is open to them and has a place for them.
+6. A day's report tells the truth about that day: its staff, its output, its shortfalls and its delays.
 7. People go through the stages in order, only those who passed the screening go further, and a recorded reason for leaving is the true one.
 8. Mentoring never costs a shift more than its experienced workers make.
+9. Nobody is screened, taught or given a mentor on a day when that step is closed to them, or works or earns a shift on their day off.
+10. The crews' headcounts add up to the warehouse's.
+11. With all seven days open and worked, every figure is what it was before there were rotas.
 
 ## Other rules
-- Every day is a working day. There are no weekends or absences, and nobody leaves except by failing the screening or giving up in a line.
+- Day 1 is a Monday, and every week is the same. There are no holidays or absences, and nobody leaves except by failing the screening or giving up in a line.
+- Screening is closed except on screening days, classes except on teaching days, and mentoring except on the working days of the recruit's crew. A step that's open with no places isn't closed.
+- People apply, move on from a finished stage, use up patience and give up on any day, closed or not.
+- A class is taught on teaching days, whatever its recruits' working days, and only those count towards its length. In between, it keeps its trainer and its recruits.
+- Trainers are classroom staff who make nothing, and recruits never become mentors.
+- "Capable" means an experienced worker, or a recruit who works alone and makes at least the skill's `capable_rate`. On a day off, a recruit is judged by what they would have made that day.
+- A shift's figures and a need's count only the crews at work that day. Headcounts by stage, and a crew's capable recruits, count everyone.
+- There's no limit on applicants.
 - An applicant applies to one crew, and never changes it. A day's applicants are lined up in an order that the seed shuffles.
 - The nth applicant has the same patience and screening result under any schedule, if the seed and the odds are the same.
 - A screening takes one day, and someone who fails it leaves the next morning.
 - Patience starts again at each step. Someone whose patience is n days can still get a place on day n + 1 of their wait.
 - A class teaches one skill, to recruits from any shift. It starts as soon as a trainer is free, however few are waiting, and nobody joins after its first day.
-- A trainee goes to their crew's lowest-numbered mentor who has room, and keeps that mentor throughout. So more mentors can be busy than the trainees need, which doesn't change output.
+- A trainee goes to their crew's lowest-numbered mentor who has room, and keeps that mentor throughout, days off included. So more mentors can be busy than the trainees need, which doesn't change output.
 - In a skill with no supervised shifts, recruits work alone straight after class.
 - A learning curve may dip, so a recruit who was capable on one day may not be on the next.
 - Time in a screening, a class or mentoring isn't delay. Of steps that tie for the most delay, the earliest is the bottleneck.
+- Delay falls on a closed day if the step was closed to that person, even if it would have had no place for them had it been open.
 - Output adds up across skills, so the planner has to give them all in one unit.
 - The planner spreads a campaign evenly, so no two of its days differ by more than one applicant. Of a campaign that runs past the peak, it reports only on those who have applied by then.
-- A plan is refused if two crews have the same shift and skill, a crew has more mentors than workers, or a full set of trainees would cost more than their mentor makes.
+- With `--rotas`, applicants still come on all seven days, and the two halves of a crew get equal shares of them, apart from rounding.
+- The planner's 600 counts capable recruits at work or not. Its worst day is the lowest in percent against that day's output without hiring, or the earliest of those that tie.
+- A plan is refused if two crews have the same shift, skill and working days, a crew has no working day or more mentors than workers, a full set of trainees would cost more than their mentor makes, or two needs have the same shift and skill. One with no screening days or no teaching days is accepted, and so is a need that no crew serves, which is wholly short.
