@@ -115,6 +115,11 @@ fn the_command_compares_its_campaigns_or_runs_the_one_it_is_given() {
 }
 
 #[test]
+fn a_seven_day_warehouse_prints_what_it_did_before_there_were_rotas() {
+    assert_eq!(String::from_utf8(planner(&[]).stdout).unwrap(), include_str!("seven_days.txt"));
+}
+
+#[test]
 fn an_argument_that_is_not_text_gets_the_usage() {
     let args = [OsStr::from_bytes(b"800\xa0"), OsStr::new("5")];
     let output = Command::new(env!("CARGO_BIN_EXE_planner")).args(args).output().unwrap();
