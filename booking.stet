@@ -7,8 +7,9 @@ import ./rules {
   has_suitable_mentor, keeps_class_limits, keeps_trainee_limits, limits_survive, nobody_gave_up_yet,
   nobody_started_yet, opens_classes_in_order, packs_classes, screening_count,
   screenings_stay_filled, serves_in_order, skill_for, skill_number, starts_today, student_count,
-  trainee_count, went_without,
+  trainee_count, went_without, started_while_open,
 }
+import ./week { falls_on }
 
 // A booking changes nothing but the stage of someone who was waiting for that step.
 pub spec fn is_booked_or_same(before: Recruit, after: Recruit, step: Step, today: Day) -> Bool {
@@ -48,6 +49,10 @@ pub fn book_places(edit recruits: [Recruit], plan: CheckedPlan, today: Day) {
     if has_suitable_mentor(before, plan) { has_suitable_mentor(recruits[at], plan) }
   }
 
+  claim every at, before in old recruits {
+    if started_while_open(before, plan) { started_while_open(recruits[at], plan) }
+  }
+
   claim if keeps_trainee_limits(old recruits, plan) { keeps_trainee_limits(recruits, plan) }
 
   book_screenings(edit recruits, plan, today)
@@ -68,6 +73,12 @@ fn book_screenings(edit recruits: [Recruit], plan: CheckedPlan, today: Day) {
   claim every at, before in old recruits {
     is_booked_or_same(before, recruits[at], :screening, today)
   }
+
+  claim every at, before in old recruits {
+    if started_while_open(before, plan) { started_while_open(recruits[at], plan) }
+  }
+
+  if not falls_on(today, plan.screening_days) { return }
 
   var places = plan.screenings_per_day
   for edit recruit in recruits {

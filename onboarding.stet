@@ -19,7 +19,7 @@ import ./rules {
   is_new, is_placed_or_held, is_sound, is_trained_if_alone, join_their_crews, keeps_class_limits,
   keeps_time, keeps_trainee_limits, limits_survive, mentors_stay_filled, nobody_gave_up_yet,
   opens_classes_in_order, packs_classes, respects_screening, screenings_stay_filled,
-  serves_in_order, skill_for, total_output,
+  serves_in_order, skill_for, started_while_open, total_output,
 }
 
 // Some applicants named a crew that isn't in the plan.
@@ -41,6 +41,7 @@ pub type Warehouse {
   claim every recruit in @recruits { has_suitable_mentor(recruit, @plan) }
   claim every recruit in @recruits { fits_the_odds(recruit, @plan) }
   claim every recruit in @recruits { respects_screening(recruit) }
+  claim every recruit in @recruits { started_while_open(recruit, @plan) }
   claim every recruit in @recruits {
     recruit.crew < @plan.crews.size and keeps_time(recruit, skill_for(recruit, @plan), @day)
   }

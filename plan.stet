@@ -2,6 +2,7 @@
 // person: staff are headcounts, and applicants are invented from the seed.
 
 import ./rules { has_distinct_crews, has_fault, is_sound }
+import ./week { Weekdays, every_day }
 
 // Whole units of work, such as parcels, that one person gets through in one shift.
 pub type Units = u32
@@ -54,6 +55,8 @@ pub data Plan {
   skills: List<Skill>,
   crews: List<Crew>,
   screenings_per_day: u32,
+  // The weekdays on which screenings are held, from Monday to Sunday.
+  screening_days: Weekdays = every_day,
   // Each applicant's chance of passing the screening.
   pass_percent: Percent,
   // Each trainer teaches one class at a time, in any skill.

@@ -3,7 +3,7 @@
 import ./plan { CheckedPlan, Skill }
 import ./rules { is_a_day_later, is_trained_if_alone, went_without }
 
-// A working day. The first is day 1.
+// The first day is day 1, which is a Monday.
 pub type Day = Int where it >= 0
 
 // What a recruit has to be given a place in, in order.

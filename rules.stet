@@ -1,7 +1,7 @@
 // The terms that the claims use. They're written from the spec, and share no code with the library.
 // More of them are in rules/, and the lemmas about them are in proofs/.
 
-part proofs/counting, proofs/output, rules/answers, rules/places, rules/stages
+part proofs/counting, proofs/output, rules/answers, rules/places, rules/rotas, rules/stages
 
 import ./applicants { Applicants }
 import ./delay { Delay }
@@ -9,6 +9,7 @@ import ./floor { ShiftReport }
 import ./plan { BadPlan, CheckedPlan, Crew, Plan, Skill }
 import ./recruit { Mentor, Recruit, Stage, Step }
 import ./report { Pipeline }
+import ./week { Weekdays }
 
 // The plans that have to be accepted, which are also the only ones that may be.
 pub spec fn is_sound(plan: Plan) -> Bool {

@@ -1,6 +1,9 @@
 // Small plans for the tests to vary.
 
 import ./plan { Crew, Patience, Plan, Skill }
+import ./week { Weekdays }
+
+pub const monday_to_friday: Weekdays = [true, true, true, true, true, false, false]
 
 pub fn picking() -> Skill {
   Skill {

@@ -13,11 +13,15 @@ pub spec fn nobody_gave_up_yet(recruits: [Recruit], today: Int) -> Bool {
   }
 }
 
-// No more are screened than the plan allows, and no fewer if anyone went without.
+pub spec fn screenings_on(day: Int, plan: CheckedPlan) -> Int {
+  if is_open(plan.screening_days, day) { plan.screenings_per_day } else { 0 }
+}
+
+// No more are screened than the plan allows that day, and no fewer if anyone went without.
 pub spec fn fills_screenings(recruits: [Recruit], plan: CheckedPlan, today: Int) -> Bool {
-  screening_count(recruits) <= plan.screenings_per_day and every recruit in recruits {
+  screening_count(recruits) <= screenings_on(today, plan) and every recruit in recruits {
     if went_without(recruit, :screening, today) {
-      screening_count(recruits) == plan.screenings_per_day
+      screening_count(recruits) == screenings_on(today, plan)
     }
   }
 }

@@ -10,6 +10,7 @@ import /plan { Crew, Patience, Plan, Skill }
 import /recruit { Mentor, Recruit, Stage, Step }
 import /report { DayReport }
 import /samples { picking, small_plan }
+import /week { Weekdays }
 
 type Person { facts: Recruit, days_waited: Int = 0, shifts_worked: Int = 0 }
 type Classroom { skill: Size = 0, days_left: Int = 0, students: List<Size> = [] }
@@ -21,6 +22,8 @@ type Model {
   rooms: List<Classroom>,
   coaches: List<Coach>,
   day: Size = 0,
+  // Monday is 0, and the day before day 1 is a Sunday.
+  weekday: Size = 6,
   people: List<Person> = [],
   queues: Map<Step, List<Size>> = Map.of(Step.all, step => (step, List<Size>())),
   being_screened: List<Size> = [],
@@ -71,7 +74,8 @@ fn Model.finish_yesterday(edit self) {
 }
 
 fn Model.book(edit self) {
-  @being_screened = copy @queues[:screening].first_items(@plan.screenings_per_day)
+  screenings = if @plan.screening_days[@weekday] { @plan.screenings_per_day } else { 0 }
+  @being_screened = copy @queues[:screening].first_items(screenings)
   for who in copy @being_screened { @put(who, :in_screening) }
 
   for at in 0..@rooms.size {
@@ -147,6 +151,7 @@ fn Model.work(edit self, shift: Size) -> ShiftReport {
 
 fn Model.run_day(edit self, newcomers: [Recruit]) -> List<ShiftReport> {
   @day += 1
+  @weekday = if @weekday == 6 { 0 } else { @weekday + 1 }
   @finish_yesterday()
   for newcomer in newcomers {
     facts = Recruit { ..newcomer, applied_on: @day, supervised_shifts: 0, solo_shifts: 0 }
@@ -264,6 +269,16 @@ fn random_plan(edit rng: random.Rng, scale: Scale) -> Plan {
   }
 }
 
+// Most weeks have a few days off, and some have none or seven.
+fn random_days(edit rng: random.Rng) -> Weekdays {
+  odds = rng.between(2, 8)
+  var days = [false; 7]
+  for edit is_open in days { is_open = rng.below(8) < odds }
+  days
+}
+
+fn add_rotas(edit plan: Plan, edit rng: random.Rng) { plan.screening_days = random_days(edit rng) }
+
 // Runs a day on both, and returns the library's report.
 fn compare_a_day(
   edit warehouse: Warehouse,
@@ -288,8 +303,15 @@ fn compare_a_day(
   report
 }
 
+// Tries a random plan with all seven days open and worked, and then with rotas.
 fn compare_a_season(edit rng: random.Rng, scale: Scale) {
-  plan = random_plan(edit rng, scale)
+  var plan = random_plan(edit rng, scale)
+  compare_each_day(plan, edit rng, scale)
+  add_rotas(edit plan, edit rng)
+  compare_each_day(plan, edit rng, scale)
+}
+
+fn compare_each_day(plan: Plan, edit rng: random.Rng, scale: Scale) {
   var warehouse = Warehouse.new(plan), model = Model.new(plan)
   for _ in 0..scale.days {
     arrivals = List.filled_by(rng.below(4), _ => {

@@ -15,6 +15,8 @@ const PICKING: usize = 0;
 const PACKING: usize = 1;
 const FORKLIFT: usize = 2;
 
+const EVERY_DAY: [bool; 7] = [true; 7];
+
 /// A learning curve that starts at `first`, and closes a tenth of the gap to `best` each shift.
 fn learning_curve(first: u32, best: u32) -> Vec<u32> {
     let next = |&rate: &u32| (rate < best).then(|| rate + (best - rate).div_ceil(10));
@@ -74,6 +76,7 @@ pub fn warehouse_plan() -> Plan {
             crew(NIGHT, FORKLIFT, 20),
         ],
         screenings_per_day: 120,
+        screening_days: EVERY_DAY,
         pass_percent: 80,
         trainers: 6,
         patience: Patience { min_days: 4, max_days: 14 },
