@@ -105,6 +105,11 @@ fn book_classes(edit recruits: [Recruit], plan: CheckedPlan, today: Day) {
   claim packs_classes(recruits, plan, today) and opens_classes_in_order(recruits, today)
   claim serves_in_order(:class, recruits, plan, today)
   claim every at, before in old recruits { is_booked_or_same(before, recruits[at], :class, today) }
+  claim every at, before in old recruits {
+    if started_while_open(before, plan) { started_while_open(recruits[at], plan) }
+  }
+
+  if not falls_on(today, plan.teaching_days) { return }
 
   var busy = Set<Size>()
   for at, recruit in recruits {

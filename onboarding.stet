@@ -9,7 +9,7 @@ import ./applicants { Applicants, admit }
 import ./booking { book_places, is_offered_a_place }
 import ./delay { Delay }
 import ./floor { report_shifts }
-import ./plan { BadPlan, CheckedPlan, Plan, Skill, check }
+import ./plan { BadPlan, CheckedPlan, Plan, check }
 import ./recruit { Day, Recruit, Step, finish_day, moved_on, spends_the_day, start_day }
 import ./report { DayReport, count_pipeline }
 import ./rules {
@@ -43,7 +43,7 @@ pub type Warehouse {
   claim every recruit in @recruits { respects_screening(recruit) }
   claim every recruit in @recruits { started_while_open(recruit, @plan) }
   claim every recruit in @recruits {
-    recruit.crew < @plan.crews.size and keeps_time(recruit, skill_for(recruit, @plan), @day)
+    recruit.crew < @plan.crews.size and keeps_time(recruit, @plan, @day)
   }
   claim keeps_trainee_limits(@recruits, @plan)
   claim fills_screenings(@recruits, @plan, @day)
@@ -81,7 +81,7 @@ export fn Warehouse.run_day(edit self, arrivals: [Applicants]) -> DayReport fail
   // Every applicant gets a record, and keeps it.
   claim if succeeds {
     @recruits.size == (old @recruits).size + arrivals.sum(applicants => applicants.count)
-      and (every at, before in old @recruits { is_a_day_later(before, @recruits[at]) })
+      and (every at, before in old @recruits { is_a_day_later(before, @recruits[at], @plan, @day) })
       and every at in (old @recruits).size..@recruits.size { is_new(@recruits[at], @day) }
   }
 
@@ -135,16 +135,16 @@ export fn Warehouse.run_day(edit self, arrivals: [Applicants]) -> DayReport fail
   spec booked = @recruits
   @delay.add_day(@recruits)
   prove nobody_gave_up_yet(@recruits, @day)
-  finish_day(edit @recruits, @day)
+  finish_day(edit @recruits, @plan, @day)
   proof screenings_stay_filled(booked, @recruits, @plan, @day)
   proof class_limits_survive(booked, @recruits, @plan)
   proof classes_stay_filled(booked, @recruits, @plan, @day)
   proof mentors_stay_filled(booked, @recruits, @plan, @day)
   prove every at, before in old @recruits {
     follows_in_order(before, @recruits[at], skill_for(before, @plan), @day)
-      and keeps_time(@recruits[at], skill_for(before, @plan), @day)
+      and keeps_time(@recruits[at], @plan, @day)
   } by {
-    takes_the_day_in_order(before, booked[at], @recruits[at], skill_for(before, @plan), @day)
+    takes_the_day_in_order(before, booked[at], @recruits[at], @plan, @day)
   }
 
   shifts = report_shifts(@recruits, @plan)

@@ -19,6 +19,7 @@ pub data Skill {
   name: Text,
   // The most recruits in one class.
   class_size: Positive,
+  // How many days a class has to be taught on.
   class_days: Positive,
   // How many shifts a recruit has to work with a mentor before working alone.
   supervised_shifts: u32,
@@ -61,6 +62,8 @@ pub data Plan {
   pass_percent: Percent,
   // Each trainer teaches one class at a time, in any skill.
   trainers: u32,
+  // The weekdays on which classes start and are taught, from Monday to Sunday.
+  teaching_days: Weekdays = every_day,
   patience: Patience,
   // The same seed invents the same applicants.
   seed: u64,

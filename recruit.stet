@@ -2,6 +2,7 @@
 
 import ./plan { CheckedPlan, Skill }
 import ./rules { is_a_day_later, is_trained_if_alone, went_without }
+import ./week { falls_on }
 
 // The first day is day 1, which is a Monday.
 pub type Day = Int where it >= 0
@@ -42,6 +43,8 @@ pub data Recruit {
   stage: Stage,
   // The day that the stage began, or that they left.
   since: Day,
+  // The days on which their class has been taught.
+  days_taught: Size = 0,
   supervised_shifts: Size = 0,
   solo_shifts: Size = 0,
 }
@@ -89,7 +92,7 @@ fn Recruit.move_on(edit self, skill: Skill, today: Day) {
     :in_screening => {
       @enter(if @passes_screening { :waiting(:class) } else { :left(:failed_screening) }, today)
     }
-    :in_class(_) => if today - @since >= skill.class_days {
+    :in_class(_) => if @days_taught >= skill.class_days {
       @enter(if @may_work_alone(skill) { :working_alone } else { :waiting(:mentoring) }, today)
     }
     :supervised(_) => if @may_work_alone(skill) { @enter(:working_alone, today) }
@@ -98,8 +101,8 @@ fn Recruit.move_on(edit self, skill: Skill, today: Day) {
 }
 
 // Spending the day changes nobody's stage, unless their patience runs out.
-pub spec fn spends_the_day(before: Recruit, after: Recruit, today: Day) -> Bool {
-  is_a_day_later(before, after)
+pub spec fn spends_the_day(before: Recruit, after: Recruit, plan: CheckedPlan, today: Day) -> Bool {
+  is_a_day_later(before, after, plan, today)
     and if before.stage is :waiting(step) and today >= before.since + before.patience {
       after.stage == :left(:gave_up(step)) and after.since == today
     } else {
@@ -108,21 +111,22 @@ pub spec fn spends_the_day(before: Recruit, after: Recruit, today: Day) -> Bool 
 }
 
 // Has everyone spend the day in the stage that the bookings left them in.
-pub fn finish_day(edit recruits: [Recruit], today: Day) {
-  claim every at, before in old recruits { spends_the_day(before, recruits[at], today) }
+pub fn finish_day(edit recruits: [Recruit], plan: CheckedPlan, today: Day) {
+  claim every at, before in old recruits { spends_the_day(before, recruits[at], plan, today) }
   claim every step: Step {
     recruits.count(each => went_without(each, step, today))
       == (old recruits).count(each => went_without(each, step, today))
   }
 
-  for edit recruit in recruits { recruit.spend_day(today) }
+  for edit recruit in recruits { recruit.spend_day(plan, today) }
 }
 
-fn Recruit.spend_day(edit self, today: Day) {
+fn Recruit.spend_day(edit self, plan: CheckedPlan, today: Day) {
   match @stage {
     :waiting(step) => if today - @since >= @patience { @enter(:left(:gave_up(step)), today) }
+    :in_class(_) => if falls_on(today, plan.teaching_days) { @days_taught += 1 }
     :supervised(_) => @supervised_shifts += 1
     :working_alone => @solo_shifts += 1
-    :in_screening | :in_class(_) | :left(_) => {}
+    :in_screening | :left(_) => {}
   }
 }

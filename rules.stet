@@ -87,13 +87,15 @@ pub spec fn keeps_trainee_limits(recruits: [Recruit], plan: CheckedPlan) -> Bool
   }
 }
 
-// `after` is the same person as `before`, a day later. They're credited with a shift exactly if
-// they worked one, and if they had left, their record stands.
-pub spec fn is_a_day_later(before: Recruit, after: Recruit) -> Bool {
+// `after` is the same person as `before`, a day later. They're credited with a day's teaching or a
+// shift exactly if they had one, and if they had left, their record stands.
+pub spec fn is_a_day_later(before: Recruit, after: Recruit, plan: CheckedPlan, today: Int) -> Bool {
+  was_taught = after.stage is :in_class(_) and is_open(plan.teaching_days, today)
   after.crew == before.crew
     and after.applied_on == before.applied_on
     and after.patience == before.patience
     and after.passes_screening == before.passes_screening
+    and after.days_taught == before.days_taught + Int(was_taught)
     and after.supervised_shifts == before.supervised_shifts + Int(after.stage is :supervised(_))
     and after.solo_shifts == before.solo_shifts + Int(after.stage is :working_alone)
     and if before.stage is :left(_) { after == before }
@@ -102,6 +104,7 @@ pub spec fn is_a_day_later(before: Recruit, after: Recruit) -> Bool {
 // Someone on their first day has worked no shifts, and has got no further than the screening.
 pub spec fn is_new(recruit: Recruit, today: Int) -> Bool {
   recruit.applied_on == today
+    and recruit.days_taught == 0
     and recruit.supervised_shifts == 0
     and recruit.solo_shifts == 0
     and recruit.stage is :waiting(:screening) | :in_screening | :left(:gave_up(:screening))

@@ -65,11 +65,11 @@ pub spec fn keeps_class_limits(recruits: [Recruit], plan: CheckedPlan) -> Bool {
   }
 }
 
-// Someone goes without a class only if every trainer is teaching, and each class in their skill
-// that started today is full.
+// On a teaching day, someone goes without a class only if every trainer is teaching, and each class
+// in their skill that started today is full.
 pub spec fn fills_classes(recruits: [Recruit], plan: CheckedPlan, today: Int) -> Bool {
   every recruit in recruits {
-    if went_without(recruit, :class, today) {
+    if went_without(recruit, :class, today) and is_open(plan.teaching_days, today) {
       recruit.crew < plan.crews.size
         and (every trainer: Size {
           if trainer < plan.trainers { student_count(recruits, trainer) > 0 }

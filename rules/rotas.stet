@@ -8,7 +8,19 @@ pub spec fn is_open(days: Weekdays, day: Int) -> Bool {
   days[(day + 6).floor_mod(7)]
 }
 
+// How many of the days from `first` to `last` are open.
+pub spec fn open_days(days: Weekdays, first: Int, last: Int) -> Int {
+  claim 0 <= result <= max(last - first + 1, 0)
+  decreases last - first + 1
+
+  if last < first { 0 } else { open_days(days, first, last - 1) + Int(is_open(days, last)) }
+}
+
 // Nobody was given their place on a day when its step was closed to them.
 pub spec fn started_while_open(recruit: Recruit, plan: CheckedPlan) -> Bool {
-  if recruit.stage is :in_screening { is_open(plan.screening_days, recruit.since) }
+  match recruit.stage {
+    :in_screening => is_open(plan.screening_days, recruit.since)
+    :in_class(_) => is_open(plan.teaching_days, recruit.since)
+    :supervised(_) | :waiting(_) | :working_alone | :left(_) => true
+  }
 }

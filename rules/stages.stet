@@ -15,7 +15,7 @@ pub spec fn follows_in_order(before: Recruit, after: Recruit, skill: Skill, toda
     } else {
       after.stage is :left(:failed_screening) and after.since == today
     }
-    :in_class(_) => if today < before.since + skill.class_days {
+    :in_class(_) => if before.days_taught < skill.class_days {
       stays
     } else if skill.supervised_shifts > 0 {
       is_placed_or_held(after, :mentoring, today, today)
@@ -58,7 +58,10 @@ pub spec fn respects_screening(recruit: Recruit) -> Bool {
 
 // Nobody has come further than the days since they applied allow, or been kept in a stage too long
 // or in a line for a mentor that they don't need.
-pub spec fn keeps_time(recruit: Recruit, skill: Skill, today: Int) -> Bool {
+pub spec fn keeps_time(recruit: Recruit, plan: CheckedPlan, today: Int) -> Bool {
+  require recruit.crew < plan.crews.size
+
+  skill = skill_for(recruit, plan)
   days_before = recruit.since - recruit.applied_on
   days_in_stage = today - recruit.since + 1
   shifts = recruit.supervised_shifts + recruit.solo_shifts
@@ -67,7 +70,10 @@ pub spec fn keeps_time(recruit: Recruit, skill: Skill, today: Int) -> Bool {
       and days_before >= days_to_reach(step, skill)
       and days_in_stage <= recruit.patience
     :in_screening => shifts == 0 and days_before >= 0 and days_in_stage == 1
-    :in_class(_) => shifts == 0 and days_before >= 1 and days_in_stage <= skill.class_days
+    :in_class(_) => shifts == 0
+      and days_before >= 1
+      and recruit.days_taught == open_days(plan.teaching_days, recruit.since, today)
+      and recruit.days_taught <= skill.class_days
     :supervised(_) => days_before >= 1 + skill.class_days
       and recruit.solo_shifts == 0
       and recruit.supervised_shifts == days_in_stage
@@ -81,7 +87,13 @@ pub spec fn keeps_time(recruit: Recruit, skill: Skill, today: Int) -> Bool {
   }
 
   waited_for_mentor = recruit.stage is :waiting(:mentoring) | :left(:gave_up(:mentoring))
-  days_in_stage >= 1 and is_possible and if waited_for_mentor { skill.supervised_shifts > 0 }
+  finished_class = waited_for_mentor or recruit.stage is :supervised(_) | :working_alone
+  days_in_stage >= 1
+    and is_possible
+    and (if waited_for_mentor { skill.supervised_shifts > 0 })
+    and if recruit.stage is not :in_class(_) {
+      recruit.days_taught == if finished_class { skill.class_days } else { 0 }
+    }
 }
 
 // The fewest days from applying to being ready for a step.

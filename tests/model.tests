@@ -57,7 +57,6 @@ fn Model.finish_yesterday(edit self) {
   }
 
   for at in 0..@rooms.size {
-    @rooms[at].days_left -= 1
     if @rooms[at].days_left > 0 { continue }
     for who in replace(edit @rooms[at].students, []) {
       needs_mentor = @skill(who).supervised_shifts > 0
@@ -79,6 +78,7 @@ fn Model.book(edit self) {
   for who in copy @being_screened { @put(who, :in_screening) }
 
   for at in 0..@rooms.size {
+    if not @plan.teaching_days[@weekday] { break }
     if not @rooms[at].students.is_empty() or @queues[:class].is_empty() { continue }
     skill = @crew(@queues[:class][0]).skill
     var students = @queues[:class].filter(who => @crew(who).skill == skill)
@@ -96,6 +96,14 @@ fn Model.book(edit self) {
         @put(who, :supervised(@coaches[at].id))
       }
     }
+  }
+}
+
+fn Model.teach(edit self) {
+  if not @plan.teaching_days[@weekday] { return }
+  for edit room in @rooms {
+    room.days_left -= 1
+    for who in room.students { @people[who].facts.days_taught += 1 }
   }
 }
 
@@ -154,12 +162,20 @@ fn Model.run_day(edit self, newcomers: [Recruit]) -> List<ShiftReport> {
   @weekday = if @weekday == 6 { 0 } else { @weekday + 1 }
   @finish_yesterday()
   for newcomer in newcomers {
-    facts = Recruit { ..newcomer, applied_on: @day, supervised_shifts: 0, solo_shifts: 0 }
+    facts = Recruit {
+      ..newcomer,
+      applied_on: @day,
+      days_taught: 0,
+      supervised_shifts: 0,
+      solo_shifts: 0,
+    }
+
     @people.push(Person { facts })
     @put(@people.size - 1, :waiting(:screening))
   }
 
   @book()
+  @teach()
   @wait()
   List.filled_by(@plan.shifts.size, shift => @work(shift))
 }
@@ -277,7 +293,10 @@ fn random_days(edit rng: random.Rng) -> Weekdays {
   days
 }
 
-fn add_rotas(edit plan: Plan, edit rng: random.Rng) { plan.screening_days = random_days(edit rng) }
+fn add_rotas(edit plan: Plan, edit rng: random.Rng) {
+  plan.screening_days = random_days(edit rng)
+  plan.teaching_days = random_days(edit rng)
+}
 
 // Runs a day on both, and returns the library's report.
 fn compare_a_day(

@@ -14,6 +14,7 @@ fn weekday_plan(patience: u32 = 10) -> Plan {
     shifts: ["day"],
     skills: [picking()],
     screening_days: monday_to_friday,
+    teaching_days: monday_to_friday,
     patience: Patience { min_days: patience, max_days: patience },
   }
 }
@@ -56,4 +57,28 @@ test "a plan with no screening days is accepted, and nobody is ever screened" {
   season = Season(Plan { ..weekday_plan(), screening_days: [false; 7] }, [1])
   expect season.reports.all(report => report.pipeline.in_screening == 0)
   expect season.stages(0, 10, 11) == [:waiting(:screening), :left(:gave_up(:screening))]
+}
+
+test "a class keeps its trainer and its recruits over the weekend" {
+  season = Season(weekday_plan(), [4, 5])
+  expect season.stages(0, 5, 8) == List.filled(4, Stage.in_class(0))
+  expect season.rosters[4..8].map(roster => roster[0].days_taught) == [1, 1, 1, 2]
+
+  line = Stage.waiting(:class)
+  expect season.stages(1, 5, 9) == [:in_screening, line, line, line, :in_class(0)]
+  expect season.on(21).delay == Delay { class: 3 }
+}
+
+test "a class that ends on Friday is over on Saturday, but the next doesn't start until Monday" {
+  var plan = weekday_plan()
+  plan.skills[0].supervised_shifts = 0
+  season = Season(plan, [3, 4])
+  expect season.stages(0, 5, 6) == [:in_class(0), :working_alone]
+  expect season.stages(1, 6, 8) == [:waiting(:class), :waiting(:class), :in_class(0)]
+}
+
+test "a plan with no teaching days is accepted, and no class ever starts" {
+  season = Season(Plan { ..weekday_plan(), teaching_days: [false; 7] }, [1])
+  expect season.reports.all(report => report.pipeline.in_class == 0)
+  expect season.stages(0, 11, 12) == [:waiting(:class), :left(:gave_up(:class))]
 }

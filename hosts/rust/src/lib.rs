@@ -79,6 +79,7 @@ pub fn warehouse_plan() -> Plan {
         screening_days: EVERY_DAY,
         pass_percent: 80,
         trainers: 6,
+        teaching_days: EVERY_DAY,
         patience: Patience { min_days: 4, max_days: 14 },
         seed: 2027,
     }
