@@ -3,11 +3,11 @@
 import ./plan { CheckedPlan }
 import ./recruit { Day, Mentor, Recruit, Step }
 import ./rules {
-  classes_stay_filled, fills_classes, fills_mentors, fills_screenings, has_distinct_crews,
-  has_suitable_mentor, keeps_class_limits, keeps_trainee_limits, limits_survive, nobody_gave_up_yet,
-  nobody_started_yet, opens_classes_in_order, packs_classes, screening_count,
-  screenings_stay_filled, serves_in_order, skill_for, skill_number, starts_today, student_count,
-  trainee_count, went_without, started_while_open,
+  classes_stay_filled, fills_classes, fills_mentors, fills_screenings, has_suitable_mentor,
+  keeps_class_limits, keeps_trainee_limits, limits_survive, nobody_gave_up_yet, nobody_started_yet,
+  opens_classes_in_order, packs_classes, screening_count, screenings_stay_filled, serves_in_order,
+  skill_for, skill_number, starts_today, student_count, trainee_count, went_without,
+  started_while_open,
 }
 import ./week { falls_on }
 
@@ -36,7 +36,7 @@ pub spec fn is_offered_a_place(before: Recruit, after: Recruit, today: Day) -> B
 
 pub fn book_places(edit recruits: [Recruit], plan: CheckedPlan, today: Day) {
   proved require every recruit in recruits { recruit.crew < plan.crews.size }
-  proved require nobody_gave_up_yet(recruits, today), has_distinct_crews(plan.crews)
+  proved require nobody_gave_up_yet(recruits, today)
   proved require every recruit in recruits { recruit.stage is not :in_screening }
   proved require keeps_class_limits(recruits, plan), nobody_started_yet(:class, recruits, today)
   proved require nobody_started_yet(:mentoring, recruits, today)
@@ -189,10 +189,10 @@ fn book_classes(edit recruits: [Recruit], plan: CheckedPlan, today: Day) {
   }
 }
 
-// A recruit goes to the first mentor in their crew who has room, and stays with them.
+// A recruit goes to the first mentor in their crew who has room, and stays with them over days off.
 fn book_mentors(edit recruits: [Recruit], plan: CheckedPlan, today: Day) {
   proved require every recruit in recruits { recruit.crew < plan.crews.size }
-  proved require nobody_gave_up_yet(recruits, today), has_distinct_crews(plan.crews)
+  proved require nobody_gave_up_yet(recruits, today)
   proved require nobody_started_yet(:mentoring, recruits, today)
   claim fills_mentors(recruits, plan, today) and serves_in_order(:mentoring, recruits, plan, today)
   claim every at, before in old recruits {
@@ -201,6 +201,10 @@ fn book_mentors(edit recruits: [Recruit], plan: CheckedPlan, today: Day) {
 
   claim every at, before in old recruits {
     if has_suitable_mentor(before, plan) { has_suitable_mentor(recruits[at], plan) }
+  }
+
+  claim every at, before in old recruits {
+    if started_while_open(before, plan) { started_while_open(recruits[at], plan) }
   }
 
   claim if keeps_trainee_limits(old recruits, plan) { keeps_trainee_limits(recruits, plan) }
@@ -225,13 +229,15 @@ fn book_mentors(edit recruits: [Recruit], plan: CheckedPlan, today: Day) {
       if recruits[done].stage is :waiting(:mentoring) {
         crew < plan.crews.size
           and (first_open[crew] >= plan.crews[crew].mentors
-            or plan.skill_of(crew).trainee_limit == 0)
+            or plan.skill_of(crew).trainee_limit == 0
+            or not plan.crews[crew].works_on(today))
       }
     }
 
     invariant serves_in_order(:mentoring, recruits, plan, today)
 
     if recruit.stage is not :waiting(:mentoring) { continue }
+    if not plan.crews[recruit.crew].works_on(today) { continue }
 
     limit = plan.skill_of(recruit.crew).trainee_limit
 

@@ -1,13 +1,14 @@
 // Adds up a day on the warehouse floor: who was there, and what they made.
 
 import ./plan { CheckedPlan, Skill, Units }
-import ./recruit { Mentor, Recruit }
+import ./recruit { Day, Mentor, Recruit }
 import ./rules {
-  baseline_of, baseline_on, describes_the_floor, experienced_on, tallies, total_output,
-  trainee_count,
+  baseline_on, describes_the_floor, experienced_on, has_suitable_mentor, is_at_work, tallies,
+  total_baseline, total_output, trainee_count,
 }
 
-// One shift's day. Output is in the plan's units. It and `capable` are wide enough for any plan.
+// One shift's day, which counts only the crews at work. Output is in the plan's units. It and
+// `capable` are wide enough for any plan.
 pub data ShiftReport {
   // Experienced workers, and recruits who work alone at the skill's capable rate or better.
   capable: i128 = 0,
@@ -27,10 +28,10 @@ pub data ShiftReport {
 }
 
 // Returns a report for each of the plan's shifts, once the recruits have spent the day.
-pub fn report_shifts(recruits: [Recruit], plan: CheckedPlan) -> List<ShiftReport> {
-  proved require every recruit in recruits { can_be_on_the_floor(recruit, plan) }
-  claim describes_the_floor(result, recruits, plan)
-  claim result.sum(shift => shift.net_output) == total_output(recruits, plan)
+pub fn report_shifts(recruits: [Recruit], plan: CheckedPlan, today: Day) -> List<ShiftReport> {
+  proved require every recruit in recruits { can_be_on_the_floor(recruit, plan, today) }
+  claim describes_the_floor(result, recruits, plan, today)
+  claim result.sum(shift => shift.net_output) == total_output(recruits, plan, today)
 
   // So the caller can add them up in an i128.
   claim result.sum(shift => shift.net_output) <= 1 << 121
@@ -38,15 +39,17 @@ pub fn report_shifts(recruits: [Recruit], plan: CheckedPlan) -> List<ShiftReport
   var shifts = List.filled(plan.shifts.size, ShiftReport {})
   for at, crew in plan.crews {
     invariant every number, shift in shifts {
-      shift.capable == experienced_on(number, plan.crews[..at])
-        and shift.baseline_output == baseline_on(number, plan.crews[..at], plan)
+      shift.capable == experienced_on(number, plan.crews[..at], today)
+        and shift.baseline_output == baseline_on(number, plan.crews[..at], plan, today)
     }
 
-    invariant shifts.sum(gross_less_cost) == plan.crews[..at].sum(each => baseline_of(each, plan))
+    invariant shifts.sum(gross_less_cost) == total_baseline(plan.crews[..at], plan, today)
 
     // A crew makes less than 2^64, and there are at most 2^56 crews.
     invariant every shift in shifts { shift.baseline_output <= at * (1 << 64) }
     invariant shifts.sum(gross_less_cost) <= at * (1 << 64)
+
+    if not crew.works_on(today) { continue }
 
     edit shift = shifts[crew.shift]
     shift.capable += crew.experienced
@@ -56,11 +59,13 @@ pub fn report_shifts(recruits: [Recruit], plan: CheckedPlan) -> List<ShiftReport
   var busy = Set<Mentor>()
   for at, recruit in recruits {
     invariant every mentor: Mentor {
-      busy.has(mentor) == (trainee_count(recruits[..at], mentor) > 0)
+      if mentor.crew < plan.crews.size and plan.crews[mentor.crew].works_on(today) {
+        busy.has(mentor) == (trainee_count(recruits[..at], mentor) > 0)
+      }
     }
 
-    invariant every number, shift in shifts { tallies(shift, number, recruits[..at], plan) }
-    invariant shifts.sum(gross_less_cost) == total_output(recruits[..at], plan)
+    invariant every number, shift in shifts { tallies(shift, number, recruits[..at], plan, today) }
+    invariant shifts.sum(gross_less_cost) == total_output(recruits[..at], plan, today)
 
     // A recruit makes less than 2^32, and costs less than that.
     invariant shifts.sum(gross_less_cost) <= (1 << 120) + at * (1 << 32)
@@ -70,8 +75,11 @@ pub fn report_shifts(recruits: [Recruit], plan: CheckedPlan) -> List<ShiftReport
         and 0 <= shift.recruit_output <= at * (1 << 32)
     }
 
+    crew = plan.crews[recruit.crew]
+    if not crew.works_on(today) { continue }
+
     skill = plan.skill_of(recruit.crew)
-    edit shift = shifts[plan.crews[recruit.crew].shift]
+    edit shift = shifts[crew.shift]
     match recruit.stage {
       :supervised(mentor) => {
         shift.trainees += 1
@@ -104,10 +112,12 @@ fn latest_output(recruit: Recruit, skill: Skill) -> Units {
   skill.learning_curve[min(shifts_worked, skill.learning_curve.size) - 1]
 }
 
-// Their crew is the plan's, and if they worked today, they've been credited with it.
-spec fn can_be_on_the_floor(recruit: Recruit, plan: CheckedPlan) -> Bool {
+// Their crew and any mentor are the plan's, and if they worked today, they've been credited with
+// it.
+spec fn can_be_on_the_floor(recruit: Recruit, plan: CheckedPlan, today: Day) -> Bool {
   recruit.crew < plan.crews.size
-    and if recruit.stage is :supervised(_) | :working_alone {
+    and has_suitable_mentor(recruit, plan)
+    and if is_at_work(recruit, plan, today) and recruit.stage is :supervised(_) | :working_alone {
       recruit.supervised_shifts + recruit.solo_shifts >= 1
     }
 }

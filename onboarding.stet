@@ -110,12 +110,12 @@ export fn Warehouse.run_day(edit self, arrivals: [Applicants]) -> DayReport fail
   }
 
   claim if succeeds {
-    describes_the_floor(result.shifts, @recruits, @plan)
-      and result.net_output == total_output(@recruits, @plan)
+    describes_the_floor(result.shifts, @recruits, @plan, @day)
+      and result.net_output == total_output(@recruits, @plan, @day)
   }
 
   claim if succeeds {
-    every shift, report in result.shifts { is_believable(report, shift, @plan) }
+    every shift, report in result.shifts { is_believable(report, shift, @plan, @day) }
   }
 
   claim if succeeds {
@@ -147,8 +147,8 @@ export fn Warehouse.run_day(edit self, arrivals: [Applicants]) -> DayReport fail
     takes_the_day_in_order(before, booked[at], @recruits[at], @plan, @day)
   }
 
-  shifts = report_shifts(@recruits, @plan)
-  proof floor_is_believable(shifts, @recruits, @plan)
+  shifts = report_shifts(@recruits, @plan, @day)
+  proof floor_is_believable(shifts, @recruits, @plan, @day)
   DayReport {
     day: @day,
     pipeline: count_pipeline(@recruits),

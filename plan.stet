@@ -1,8 +1,9 @@
 // What the planner tells the library about a warehouse. It has no room for anything about a real
 // person: staff are headcounts, and applicants are invented from the seed.
 
+import ./recruit { Day }
 import ./rules { has_distinct_crews, has_fault, is_sound }
-import ./week { Weekdays, every_day }
+import ./week { Weekdays, every_day, falls_on }
 
 // Whole units of work, such as parcels, that one person gets through in one shift.
 pub type Units = u32
@@ -34,7 +35,7 @@ pub data Skill {
   learning_curve: LearningCurve,
 }
 
-// The people who do one kind of work on one shift.
+// The people who do one kind of work on one shift, on the same days.
 pub data Crew {
   // A position in the plan's `shifts`.
   shift: Size,
@@ -43,7 +44,11 @@ pub data Crew {
   experienced: u32,
   // How many of the experienced workers may take trainees.
   mentors: u32,
+  // The weekdays on which they work, from Monday to Sunday.
+  working_days: Weekdays = every_day,
 }
+
+pub fn Crew.works_on(self, day: Day) -> Bool { falls_on(day, @working_days) }
 
 // How many days applicants will wait for any one step. Each gets a number from this range, which
 // includes both ends.
@@ -76,16 +81,19 @@ pub type BadPlan =
   | duplicate_crew(crew: Size)
   | more_mentors_than_workers(crew: Size)
   | mentoring_exceeds_shift(skill: Size)
+  | no_working_day(crew: Size)
 
 BadPlan is Shown {
   fn text(self) -> Text {
     match self {
       :unknown_shift(crew) => "crew {crew} has a shift that isn't in the plan"
       :unknown_skill(crew) => "crew {crew} has a skill that isn't in the plan"
-      :duplicate_crew(crew) => "crew {crew} has the same shift and skill as an earlier crew"
+      :duplicate_crew(crew) =>
+        "crew {crew} has the same shift, skill and working days as an earlier crew"
       :more_mentors_than_workers(crew) => "crew {crew} has more mentors than experienced workers"
       :mentoring_exceeds_shift(skill) =>
         "in skill {skill}, a full set of trainees would cost more than their mentor makes"
+      :no_working_day(crew) => "crew {crew} has no working day"
     }
   }
 }
@@ -106,23 +114,25 @@ pub fn check(plan: Plan) -> CheckedPlan fails BadPlan {
     }
   }
 
-  var seen = Set<(Size, Size)>()
+  var seen = Set<(Size, Size, Weekdays)>()
   for at, crew in plan.crews {
     invariant has_distinct_crews(plan.crews[..at])
 
-    invariant every pair in seen {
+    invariant every key in seen {
       any earlier in 0..at {
-        pair == (plan.crews[earlier].shift, plan.crews[earlier].skill)
+        other = plan.crews[earlier]
+        key == (other.shift, other.skill, other.working_days)
       }
     }
 
     if crew.shift >= plan.shifts.size { fail :unknown_shift(at) }
     if crew.skill >= plan.skills.size { fail :unknown_skill(at) }
     if crew.mentors > crew.experienced { fail :more_mentors_than_workers(at) }
+    if not crew.working_days.has(true) { fail :no_working_day(at) }
 
     // A trainee could wait in one such crew while the other had a suitable mentor free.
-    if seen.has((crew.shift, crew.skill)) { fail :duplicate_crew(at) }
-    seen.add((crew.shift, crew.skill))
+    if seen.has((crew.shift, crew.skill, crew.working_days)) { fail :duplicate_crew(at) }
+    seen.add((crew.shift, crew.skill, crew.working_days))
   }
 
   plan

@@ -1,4 +1,4 @@
-import ./samples { picking, small_plan }
+import ./samples { monday_to_friday, picking, small_plan, wednesday_to_sunday }
 
 fn with_crew(crew: Crew) -> Plan {
   var plan = small_plan()
@@ -6,7 +6,7 @@ fn with_crew(crew: Crew) -> Plan {
   plan
 }
 
-test "a crew needs a shift and a skill of the plan's, which no other crew has both of" {
+test "a crew needs a shift and a skill of the plan's, which no crew with its days has both of" {
   crew = Crew { shift: 1, skill: 1, experienced: 2, mentors: 2 }
   expect check(with_crew(crew)) succeeds
   expect check(with_crew(Crew { ..crew, shift: 0 })) succeeds
@@ -14,6 +14,24 @@ test "a crew needs a shift and a skill of the plan's, which no other crew has bo
   expect check(with_crew(Crew { ..crew, shift: 2 })) fails :unknown_shift(1)
   expect check(with_crew(Crew { ..crew, skill: 2 })) fails :unknown_skill(1)
   expect check(with_crew(Crew { ..crew, shift: 0, skill: 0 })) fails :duplicate_crew(1)
+}
+
+test "two crews may share a shift and a skill only if their working days differ" {
+  var plan = small_plan()
+  plan.crews[0].working_days = monday_to_friday
+  plan.crews.push(Crew { ..plan.crews[0], working_days: each(wednesday_to_sunday, every_day) })
+  expect check(plan) succeeds
+
+  plan.crews[1] = Crew { ..plan.crews[0], experienced: 2, mentors: 0 }
+  expect check(plan) fails :duplicate_crew(1)
+}
+
+test "a crew needs a working day, which may be any one" {
+  var crew = Crew { shift: 1, skill: 1, experienced: 2, mentors: 2, working_days: [false; 7] }
+  expect check(with_crew(crew)) fails :no_working_day(1)
+
+  crew.working_days[each(0..7)] = true
+  expect check(with_crew(crew)) succeeds
 }
 
 test "a mentor is one of the experienced workers" {

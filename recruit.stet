@@ -112,6 +112,7 @@ pub spec fn spends_the_day(before: Recruit, after: Recruit, plan: CheckedPlan, t
 
 // Has everyone spend the day in the stage that the bookings left them in.
 pub fn finish_day(edit recruits: [Recruit], plan: CheckedPlan, today: Day) {
+  proved require every recruit in recruits { recruit.crew < plan.crews.size }
   claim every at, before in old recruits { spends_the_day(before, recruits[at], plan, today) }
   claim every step: Step {
     recruits.count(each => went_without(each, step, today))
@@ -122,11 +123,13 @@ pub fn finish_day(edit recruits: [Recruit], plan: CheckedPlan, today: Day) {
 }
 
 fn Recruit.spend_day(edit self, plan: CheckedPlan, today: Day) {
+  proved require @crew < plan.crews.size
+
   match @stage {
     :waiting(step) => if today - @since >= @patience { @enter(:left(:gave_up(step)), today) }
     :in_class(_) => if falls_on(today, plan.teaching_days) { @days_taught += 1 }
-    :supervised(_) => @supervised_shifts += 1
-    :working_alone => @solo_shifts += 1
+    :supervised(_) => if plan.crews[@crew].works_on(today) { @supervised_shifts += 1 }
+    :working_alone => if plan.crews[@crew].works_on(today) { @solo_shifts += 1 }
     :in_screening | :left(_) => {}
   }
 }

@@ -20,6 +20,7 @@ pub spec fn is_sound(plan: Plan) -> Bool {
       crew.shift < plan.shifts.size
         and crew.skill < plan.skills.size
         and crew.mentors <= crew.experienced
+        and crew.working_days.has(true)
     })
     and has_distinct_crews(plan.crews)
 }
@@ -29,22 +30,24 @@ pub spec fn has_fault(plan: Plan, fault: BadPlan) -> Bool {
   match fault {
     :unknown_shift(at) => plan.crews.get(at) is some(crew) and crew.shift >= plan.shifts.size
     :unknown_skill(at) => plan.crews.get(at) is some(crew) and crew.skill >= plan.skills.size
-    :duplicate_crew(at) => plan.crews.get(at) is some(crew) and any earlier in 0..at {
-      plan.crews[earlier].shift == crew.shift and plan.crews[earlier].skill == crew.skill
-    }
+    :duplicate_crew(at) => plan.crews.get(at) is some(crew)
+      and any earlier in 0..at { are_alike(plan.crews[earlier], crew) }
     :more_mentors_than_workers(at) =>
       plan.crews.get(at) is some(crew) and crew.mentors > crew.experienced
     :mentoring_exceeds_shift(at) => plan.skills.get(at) is some(skill)
       and skill.trainee_limit * skill.mentoring_cost > skill.experienced_rate
+    :no_working_day(at) => plan.crews.get(at) is some(crew) and not crew.working_days.has(true)
   }
 }
 
 pub spec fn has_distinct_crews(crews: [Crew]) -> Bool {
   every at, crew in crews {
-    every earlier in 0..at {
-      crews[earlier].shift != crew.shift or crews[earlier].skill != crew.skill
-    }
+    every earlier in 0..at { not are_alike(crews[earlier], crew) }
   }
+}
+
+spec fn are_alike(one: Crew, other: Crew) -> Bool {
+  one.shift == other.shift and one.skill == other.skill and one.working_days == other.working_days
 }
 
 pub spec fn skill_for(recruit: Recruit, plan: CheckedPlan) -> Skill {
@@ -61,17 +64,16 @@ pub spec fn is_trained_if_alone(recruit: Recruit, plan: CheckedPlan) -> Bool {
     }
 }
 
-// A trainee's mentor is one that the plan provides, on the trainee's shift and with their skill.
+// A trainee's mentor is one that the plan provides in the trainee's own crew, and so has their
+// shift and skill.
 pub spec fn has_suitable_mentor(recruit: Recruit, plan: CheckedPlan) -> Bool {
   if recruit.stage is :supervised(mentor) { could_mentor(mentor, recruit, plan) }
 }
 
 pub spec fn could_mentor(mentor: Mentor, recruit: Recruit, plan: CheckedPlan) -> Bool {
   recruit.crew < plan.crews.size
-    and mentor.crew < plan.crews.size
+    and mentor.crew == recruit.crew
     and mentor.number < plan.crews[mentor.crew].mentors
-    and plan.crews[mentor.crew].shift == plan.crews[recruit.crew].shift
-    and plan.crews[mentor.crew].skill == plan.crews[recruit.crew].skill
 }
 
 pub spec fn trainee_count(recruits: [Recruit], mentor: Mentor) -> Int {
@@ -91,13 +93,15 @@ pub spec fn keeps_trainee_limits(recruits: [Recruit], plan: CheckedPlan) -> Bool
 // shift exactly if they had one, and if they had left, their record stands.
 pub spec fn is_a_day_later(before: Recruit, after: Recruit, plan: CheckedPlan, today: Int) -> Bool {
   was_taught = after.stage is :in_class(_) and is_open(plan.teaching_days, today)
+  worked = is_at_work(after, plan, today)
   after.crew == before.crew
     and after.applied_on == before.applied_on
     and after.patience == before.patience
     and after.passes_screening == before.passes_screening
     and after.days_taught == before.days_taught + Int(was_taught)
-    and after.supervised_shifts == before.supervised_shifts + Int(after.stage is :supervised(_))
-    and after.solo_shifts == before.solo_shifts + Int(after.stage is :working_alone)
+    and after.supervised_shifts
+      == before.supervised_shifts + Int(worked and after.stage is :supervised(_))
+    and after.solo_shifts == before.solo_shifts + Int(worked and after.stage is :working_alone)
     and if before.stage is :left(_) { after == before }
 }
 

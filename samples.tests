@@ -4,6 +4,7 @@ import ./plan { Crew, Patience, Plan, Skill }
 import ./week { Weekdays }
 
 pub const monday_to_friday: Weekdays = [true, true, true, true, true, false, false]
+pub const wednesday_to_sunday: Weekdays = [false, false, true, true, true, true, true]
 
 pub fn picking() -> Skill {
   Skill {

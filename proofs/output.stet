@@ -2,28 +2,39 @@
 
 part of rules
 
-pub proof fn floor_is_believable(reports: [ShiftReport], recruits: [Recruit], plan: CheckedPlan) {
+pub proof fn floor_is_believable(
+  reports: [ShiftReport],
+  recruits: [Recruit],
+  plan: CheckedPlan,
+  today: Int,
+) {
   require is_sound(plan), keeps_trainee_limits(recruits, plan)
   require every recruit in recruits { has_suitable_mentor(recruit, plan) }
-  require describes_the_floor(reports, recruits, plan)
-  claim every shift, report in reports { is_believable(report, shift, plan) } by {
-    crews_cover_their_cost(shift, plan.crews.size, recruits, plan)
+  require describes_the_floor(reports, recruits, plan, today)
+  claim every shift, report in reports { is_believable(report, shift, plan, today) } by {
+    crews_cover_their_cost(shift, plan.crews.size, recruits, plan, today)
   }
 }
 
 // This is about the first `crews` of the plan's crews.
-proof fn crews_cover_their_cost(shift: Int, crews: Int, recruits: [Recruit], plan: CheckedPlan) {
+proof fn crews_cover_their_cost(
+  shift: Int,
+  crews: Int,
+  recruits: [Recruit],
+  plan: CheckedPlan,
+  today: Int,
+) {
   require 0 <= crews <= plan.crews.size, is_sound(plan), keeps_trainee_limits(recruits, plan)
   require every recruit in recruits { has_suitable_mentor(recruit, plan) }
-  claim recruits.sum(each => if each.crew < crews and is_on(shift, each, plan) {
+  claim recruits.sum(each => if each.crew < crews and is_on(shift, each, plan, today) {
     cost_of(each, plan)
   } else {
     0
-  }) <= baseline_on(shift, plan.crews[..crews], plan)
+  }) <= baseline_on(shift, plan.crews[..crews], plan, today)
 
   if crews > 0 {
     last = crews - 1
-    crews_cover_their_cost(shift, last, recruits, plan)
+    crews_cover_their_cost(shift, last, recruits, plan, today)
     crew_covers_its_cost(last, recruits, plan)
   }
 }

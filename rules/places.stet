@@ -26,10 +26,10 @@ pub spec fn fills_screenings(recruits: [Recruit], plan: CheckedPlan, today: Int)
   }
 }
 
-// Someone goes without a mentor only if every mentor with their shift and skill is at the limit.
+// On a working day, someone goes without a mentor only if all those in their crew are at the limit.
 pub spec fn fills_mentors(recruits: [Recruit], plan: CheckedPlan, today: Int) -> Bool {
   every recruit in recruits {
-    if went_without(recruit, :mentoring, today) {
+    if went_without(recruit, :mentoring, today) and is_at_work(recruit, plan, today) {
       every mentor: Mentor {
         if could_mentor(mentor, recruit, plan) {
           trainee_count(recruits, mentor) >= skill_for(recruit, plan).trainee_limit

@@ -16,11 +16,17 @@ pub spec fn open_days(days: Weekdays, first: Int, last: Int) -> Int {
   if last < first { 0 } else { open_days(days, first, last - 1) + Int(is_open(days, last)) }
 }
 
+// It's one of their crew's working days, whatever their own stage.
+pub spec fn is_at_work(recruit: Recruit, plan: CheckedPlan, day: Int) -> Bool {
+  recruit.crew < plan.crews.size and is_open(plan.crews[recruit.crew].working_days, day)
+}
+
 // Nobody was given their place on a day when its step was closed to them.
 pub spec fn started_while_open(recruit: Recruit, plan: CheckedPlan) -> Bool {
   match recruit.stage {
     :in_screening => is_open(plan.screening_days, recruit.since)
     :in_class(_) => is_open(plan.teaching_days, recruit.since)
-    :supervised(_) | :waiting(_) | :working_alone | :left(_) => true
+    :supervised(_) => is_at_work(recruit, plan, recruit.since)
+    :waiting(_) | :working_alone | :left(_) => true
   }
 }

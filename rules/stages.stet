@@ -64,6 +64,7 @@ pub spec fn keeps_time(recruit: Recruit, plan: CheckedPlan, today: Int) -> Bool 
   skill = skill_for(recruit, plan)
   days_before = recruit.since - recruit.applied_on
   days_in_stage = today - recruit.since + 1
+  working_days_in_stage = open_days(plan.crews[recruit.crew].working_days, recruit.since, today)
   shifts = recruit.supervised_shifts + recruit.solo_shifts
   is_possible = match recruit.stage {
     :waiting(step) => shifts == 0
@@ -76,11 +77,11 @@ pub spec fn keeps_time(recruit: Recruit, plan: CheckedPlan, today: Int) -> Bool 
       and recruit.days_taught <= skill.class_days
     :supervised(_) => days_before >= 1 + skill.class_days
       and recruit.solo_shifts == 0
-      and recruit.supervised_shifts == days_in_stage
-      and days_in_stage <= skill.supervised_shifts
+      and recruit.supervised_shifts == working_days_in_stage
+      and working_days_in_stage <= skill.supervised_shifts
     :working_alone => days_before >= 1 + skill.class_days + skill.supervised_shifts
       and recruit.supervised_shifts == skill.supervised_shifts
-      and recruit.solo_shifts == days_in_stage
+      and recruit.solo_shifts == working_days_in_stage
     :left(:failed_screening) => shifts == 0 and days_before >= 1
     :left(:gave_up(step)) =>
       shifts == 0 and days_before >= days_to_reach(step, skill) + recruit.patience

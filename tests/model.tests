@@ -88,9 +88,10 @@ fn Model.book(edit self) {
   }
 
   for at in 0..@coaches.size {
-    own = @plan.crews[@coaches[at].id.crew]
+    own = @coaches[at].id.crew
+    if not @plan.crews[own].working_days[@weekday] { continue }
     for who in copy @queues[:mentoring] {
-      is_match = @crew(who).shift == own.shift and @crew(who).skill == own.skill
+      is_match = @people[who].facts.crew == own
       if is_match and @coaches[at].trainees.size < @skill(who).trainee_limit {
         @coaches[at].trainees.push(who)
         @put(who, :supervised(@coaches[at].id))
@@ -121,7 +122,7 @@ fn Model.wait(edit self) {
 fn Model.work(edit self, shift: Size) -> ShiftReport {
   var report = ShiftReport {}
   for at, crew in @plan.crews {
-    if crew.shift != shift { continue }
+    if crew.shift != shift or not crew.working_days[@weekday] { continue }
     skill = @plan.skills[crew.skill]
     for number in 0..crew.experienced {
       coach = @coaches.first_where(each => each.id == Mentor { crew: at, number })
@@ -135,7 +136,7 @@ fn Model.work(edit self, shift: Size) -> ShiftReport {
   }
 
   for who in 0..@people.size {
-    if @crew(who).shift != shift { continue }
+    if @crew(who).shift != shift or not @crew(who).working_days[@weekday] { continue }
     skill = @skill(who)
     edit person = @people[who]
     if person.facts.stage is not :supervised(_) | :working_alone { continue }
@@ -296,6 +297,18 @@ fn random_days(edit rng: random.Rng) -> Weekdays {
 fn add_rotas(edit plan: Plan, edit rng: random.Rng) {
   plan.screening_days = random_days(edit rng)
   plan.teaching_days = random_days(edit rng)
+
+  // Each crew becomes one or two, with different working days.
+  for crew in replace(edit plan.crews, []) {
+    var rotas = List<Weekdays>()
+    wanted = rng.between(1, 2)
+    while rotas.size < wanted {
+      days = random_days(edit rng)
+      if days.has(true) { rotas.push_unique(days) }
+    }
+
+    for working_days in rotas { plan.crews.push(Crew { ..crew, working_days }) }
+  }
 }
 
 // Runs a day on both, and returns the library's report.

@@ -2,22 +2,42 @@
 
 import /applicants { Applicants }
 import /delay { Delay }
+import /floor { ShiftReport }
 import /onboarding { Warehouse }
-import /plan { Patience, Plan }
-import /recruit { Recruit, Stage }
+import /plan { Crew, Patience, Plan }
+import /recruit { Mentor, Recruit, Stage }
 import /report { DayReport }
-import /samples { monday_to_friday, picking, small_plan }
+import /samples { monday_to_friday, picking, small_plan, wednesday_to_sunday }
 
 fn weekday_plan(patience: u32 = 10) -> Plan {
   Plan {
     ..small_plan(),
     shifts: ["day"],
     skills: [picking()],
+    crews: [
+      Crew { shift: 0, skill: 0, experienced: 4, mentors: 1, working_days: monday_to_friday },
+    ],
     screening_days: monday_to_friday,
     teaching_days: monday_to_friday,
     patience: Patience { min_days: patience, max_days: patience },
   }
 }
+
+// Adds a crew with no mentors, which covers the weekend.
+fn two_crew_plan() -> Plan {
+  var plan = weekday_plan()
+  plan.crews.push(Crew {
+    shift: 0,
+    skill: 0,
+    experienced: 2,
+    mentors: 0,
+    working_days: wednesday_to_sunday,
+  })
+
+  plan
+}
+
+const mentored = Stage.supervised(Mentor { crew: 0, number: 0 })
 
 // Each day's report and roster, from day 1.
 type Season { reports: List<DayReport> = [], rosters: List<List<Recruit>> = [] }
@@ -35,6 +55,10 @@ fn Season.new(plan: Plan, apply_on: [Int], crew: Size = 0) -> Season {
 }
 
 fn Season.on(self, day: Int) -> DayReport { @reports[day - 1] }
+
+fn Season.output(self, first: Int, last: Int) -> List<i128> {
+  @reports[first - 1..last].map(report => report.net_output)
+}
 
 // Returns where the applicant numbered `who` spent the days from `first` to `last`.
 fn Season.stages(self, who: Size, first: Int, last: Int) -> List<Stage> {
@@ -81,4 +105,43 @@ test "a plan with no teaching days is accepted, and no class ever starts" {
   season = Season(Plan { ..weekday_plan(), teaching_days: [false; 7] }, [1])
   expect season.reports.all(report => report.pipeline.in_class == 0)
   expect season.stages(0, 11, 12) == [:waiting(:class), :left(:gave_up(:class))]
+}
+
+test "a crew makes nothing and gains no practice on its days off" {
+  season = Season(weekday_plan(), [4])
+  class = Stage.in_class(0)
+  expect season.stages(0, 4, 11)
+    == [:in_screening, class, class, class, class, mentored, mentored, :working_alone]
+  expect season.output(5, 15) == [400, 0, 0, 400, 380, 390, 460, 480, 0, 0, 490]
+  expect season.on(21).delay == Delay {}
+  expect season.on(12).shifts[0].capable == 5 and season.on(13).shifts == [ShiftReport {}]
+}
+
+test "a trainee keeps their mentor over the weekend, and earns no shift" {
+  season = Season(weekday_plan(), [2])
+  expect season.stages(0, 5, 9) == [mentored, mentored, mentored, mentored, :working_alone]
+  expect season.rosters[3..9].map(roster => roster[0].supervised_shifts) == [0, 1, 1, 1, 2, 2]
+  for day in [6, 7] {
+    expect season.on(day).pipeline.supervised == 1 and season.on(day).shifts == [ShiftReport {}]
+  }
+}
+
+test "a mentor whose trainees finish on Friday takes the next on Monday" {
+  season = Season(weekday_plan(), [1, 1, 1])
+  for who in [0, 1] {
+    expect season.stages(who, 4, 6) == [mentored, mentored, :working_alone]
+  }
+
+  expect season.stages(2, 4, 8) == List.filled(4, Stage.waiting(:mentoring)) + [mentored]
+  expect season.output(4, 10) == [360, 380, 0, 0, 500, 550, 640]
+  expect season.on(21).delay == Delay { mentoring: 4 }
+}
+
+test "a recruit is taught on their crew's days off, and never gets another crew's mentor" {
+  season = Season(two_crew_plan(), [1], crew: 1)
+  expect season.stages(0, 1, 3) == [:in_screening, :in_class(0), :in_class(0)]
+  expect season.stages(0, 4, 13) == List.filled(10, Stage.waiting(:mentoring))
+  expect season.stages(0, 14, 14) == [:left(:gave_up(:mentoring))]
+  expect season.on(21).delay == Delay { mentoring: 11 }
+  expect season.output(1, 7) == [400, 400, 600, 600, 600, 200, 200]
 }

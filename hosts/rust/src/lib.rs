@@ -25,8 +25,13 @@ fn learning_curve(first: u32, best: u32) -> Vec<u32> {
 
 /// A warehouse with 900 experienced workers, of whom one in five can mentor.
 pub fn warehouse_plan() -> Plan {
-    let crew =
-        |shift, skill, experienced| Crew { shift, skill, experienced, mentors: experienced / 5 };
+    let crew = |shift, skill, experienced| Crew {
+        shift,
+        skill,
+        experienced,
+        mentors: experienced / 5,
+        working_days: EVERY_DAY,
+    };
     Plan {
         shifts: vec!["early".into(), "late".into(), "night".into()],
         skills: vec![
