@@ -1,26 +1,54 @@
 // Finds the step that holds people up the most.
 
-import ./recruit { Recruit, Step }
-import ./rules { delay_at }
+import ./plan { CheckedPlan }
+import ./recruit { Day, Recruit, Step }
+import ./rules { delay_at, is_closed_to }
+import ./week { falls_on }
 
 // For each step, the days on which someone was ready for it and got no place, added up over
 // everyone. That includes the day on which they gave up.
 pub data Delay { screening: Size = 0, class: Size = 0, mentoring: Size = 0 }
 
-// Adds a day for everyone who is waiting.
-pub fn Delay.add_day(edit self, recruits: [Recruit]) {
+// Adds a day to `delay` for everyone who is waiting, and to `closed` if their step is closed to
+// them.
+pub fn add_delay(
+  edit delay: Delay,
+  edit closed: Delay,
+  recruits: [Recruit],
+  plan: CheckedPlan,
+  today: Day,
+) {
+  proved require every recruit in recruits { recruit.crew < plan.crews.size }
   claim every step: Step {
-    delay_at(step, self)
-      == delay_at(step, old self) + recruits.count(each => each.stage == :waiting(step))
+    delay_at(step, delay)
+      == delay_at(step, old delay) + recruits.count(each => each.stage == :waiting(step))
+  }
+
+  claim every step: Step {
+    delay_at(step, closed)
+      == delay_at(step, old closed) + recruits.count(
+        each => each.stage == :waiting(step) and is_closed_to(each, step, plan, today)
+      )
   }
 
   for recruit in recruits {
     :waiting(step) = recruit.stage else continue
-    match step {
-      :screening => @screening += 1
-      :class => @class += 1
-      :mentoring => @mentoring += 1
+    is_open = match step {
+      :screening => falls_on(today, plan.screening_days)
+      :class => falls_on(today, plan.teaching_days)
+      :mentoring => plan.crews[recruit.crew].works_on(today)
     }
+
+    delay.add_one(step)
+    if not is_open { closed.add_one(step) }
+  }
+}
+
+fn Delay.add_one(edit self, step: Step) {
+  match step {
+    :screening => @screening += 1
+    :class => @class += 1
+    :mentoring => @mentoring += 1
   }
 }
 

@@ -7,19 +7,20 @@ part proofs/one_day
 
 import ./applicants { Applicants, admit }
 import ./booking { book_places, is_offered_a_place }
-import ./delay { Delay }
+import ./delay { Delay, add_delay }
 import ./floor { report_shifts }
 import ./plan { BadPlan, CheckedPlan, Plan, check }
 import ./recruit { Day, Recruit, Step, finish_day, moved_on, spends_the_day, start_day }
 import ./report { DayReport, count_pipeline }
 import ./rules {
-  accounts_for, adds_todays_delay, class_limits_survive, classes_stay_filled, describes_the_floor,
-  fills_classes, fills_mentors, fills_screenings, fits_the_odds, floor_is_believable,
-  follows_in_order, has_fault, has_suitable_mentor, is_a_day_later, is_believable, is_bottleneck,
-  is_new, is_placed_or_held, is_sound, is_trained_if_alone, join_their_crews, keeps_class_limits,
-  keeps_time, keeps_trainee_limits, limits_survive, mentors_stay_filled, nobody_gave_up_yet,
-  opens_classes_in_order, packs_classes, respects_screening, screenings_stay_filled,
-  serves_in_order, skill_for, started_while_open, total_output,
+  accounts_for, adds_todays_closed_delay, adds_todays_delay, delay_at, class_limits_survive,
+  classes_stay_filled, describes_the_floor, fills_classes, fills_mentors, fills_screenings,
+  fits_the_odds, floor_is_believable, follows_in_order, has_fault, has_suitable_mentor,
+  is_a_day_later, is_believable, is_bottleneck, is_new, is_placed_or_held, is_sound,
+  is_trained_if_alone, join_their_crews, keeps_class_limits, keeps_time, keeps_trainee_limits,
+  limits_survive, mentors_stay_filled, nobody_gave_up_yet, opens_classes_in_order, packs_classes,
+  respects_screening, screenings_stay_filled, serves_in_order, skill_for, started_while_open,
+  total_output,
 }
 
 // Some applicants named a crew that isn't in the plan.
@@ -35,6 +36,7 @@ pub type Warehouse {
   day: Size = 0,
   recruits: List<Recruit> = [],
   delay: Delay = Delay {},
+  closed_delay: Delay = Delay {},
 }
   claim is_sound(@plan)
   claim every recruit in @recruits { is_trained_if_alone(recruit, @plan) }
@@ -53,6 +55,7 @@ pub type Warehouse {
   claim opens_classes_in_order(@recruits, @day)
   claim fills_mentors(@recruits, @plan, @day)
   claim every step: Step { serves_in_order(step, @recruits, @plan, @day) }
+  claim every step: Step { delay_at(step, @closed_delay) <= delay_at(step, @delay) }
   claim every method { @plan == old @plan }
 
 // Returns a warehouse that has its experienced workers, and no applicants yet.
@@ -64,6 +67,7 @@ export fn Warehouse.new(plan: Plan) -> Warehouse fails BadPlan {
       and result.day == 0
       and result.recruits.is_empty()
       and result.delay == Delay { screening: 0, class: 0, mentoring: 0 }
+      and result.closed_delay == result.delay
   }
 
   Warehouse { plan: check(plan) }
@@ -110,6 +114,11 @@ export fn Warehouse.run_day(edit self, arrivals: [Applicants]) -> DayReport fail
   }
 
   claim if succeeds {
+    result.closed_delay == @closed_delay
+      and adds_todays_closed_delay(old @closed_delay, @closed_delay, @recruits, @plan, @day)
+  }
+
+  claim if succeeds {
     describes_the_floor(result.shifts, @recruits, @plan, @day)
       and result.net_output == total_output(@recruits, @plan, @day)
   }
@@ -133,7 +142,7 @@ export fn Warehouse.run_day(edit self, arrivals: [Applicants]) -> DayReport fail
   proof class_limits_survive(old @recruits, @recruits, @plan)
   book_places(edit @recruits, @plan, @day)
   spec booked = @recruits
-  @delay.add_day(@recruits)
+  add_delay(edit @delay, edit @closed_delay, @recruits, @plan, @day)
   prove nobody_gave_up_yet(@recruits, @day)
   finish_day(edit @recruits, @plan, @day)
   proof screenings_stay_filled(booked, @recruits, @plan, @day)
@@ -155,6 +164,7 @@ export fn Warehouse.run_day(edit self, arrivals: [Applicants]) -> DayReport fail
     net_output: shifts.sum(shift => shift.net_output),
     shifts,
     delay: @delay,
+    closed_delay: @closed_delay,
     bottleneck: @delay.bottleneck(),
   }
 }

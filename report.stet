@@ -27,7 +27,9 @@ pub data DayReport {
   net_output: i128,
   // All the waiting from day 1 to this day.
   delay: Delay,
-  // The step with the most of that delay, or none if nobody has had to wait.
+  // The part of that delay that fell on days when the step was closed to whoever was waiting.
+  closed_delay: Delay,
+  // The step with the most `delay`, or none if nobody has had to wait.
   bottleneck: Step?,
 }
 

@@ -29,6 +29,22 @@ pub spec fn adds_todays_delay(
   }
 }
 
+// The part of it that fell on closed days grows by those to whom the step was closed.
+pub spec fn adds_todays_closed_delay(
+  before: Delay,
+  after: Delay,
+  recruits: [Recruit],
+  plan: CheckedPlan,
+  today: Int,
+) -> Bool {
+  every step: Step {
+    delay_at(step, after)
+      == delay_at(step, before) + recruits.count(
+        each => went_without(each, step, today) and is_closed_to(each, step, plan, today)
+      )
+  }
+}
+
 // Their crew works that shift today.
 pub spec fn is_on(shift: Int, recruit: Recruit, plan: CheckedPlan, today: Int) -> Bool {
   is_at_work(recruit, plan, today) and plan.crews[recruit.crew].shift == shift

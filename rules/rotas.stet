@@ -21,6 +21,14 @@ pub spec fn is_at_work(recruit: Recruit, plan: CheckedPlan, day: Int) -> Bool {
   recruit.crew < plan.crews.size and is_open(plan.crews[recruit.crew].working_days, day)
 }
 
+pub spec fn is_closed_to(recruit: Recruit, step: Step, plan: CheckedPlan, day: Int) -> Bool {
+  match step {
+    :screening => not is_open(plan.screening_days, day)
+    :class => not is_open(plan.teaching_days, day)
+    :mentoring => not is_at_work(recruit, plan, day)
+  }
+}
+
 // Nobody was given their place on a day when its step was closed to them.
 pub spec fn started_while_open(recruit: Recruit, plan: CheckedPlan) -> Bool {
   match recruit.stage {

@@ -28,6 +28,7 @@ type Model {
   queues: Map<Step, List<Size>> = Map.of(Step.all, step => (step, List<Size>())),
   being_screened: List<Size> = [],
   days_lost: Map<Step, Int> = Map(),
+  closed_days_lost: Map<Step, Int> = Map(),
 }
 
 fn Model.new(plan: Plan) -> Model {
@@ -112,6 +113,13 @@ fn Model.wait(edit self) {
   for step in Step.all {
     for who in copy @queues[step] {
       @days_lost.increment(step)
+      open_days = match step {
+        :screening => @plan.screening_days
+        :class => @plan.teaching_days
+        :mentoring => @crew(who).working_days
+      }
+
+      if not open_days[@weekday] { @closed_days_lost.increment(step) }
       @people[who].days_waited += 1
       if @people[who].days_waited > @people[who].facts.patience { @put(who, :left(:gave_up(step))) }
     }
@@ -329,6 +337,9 @@ fn compare_a_day(
   expect report.net_output == shifts.sum(shift => shift.net_output)
   delay = report.delay
   expect [delay.screening, delay.class, delay.mentoring] == Step.all.map(step => model.delay(step))
+  closed = report.closed_delay
+  expect [closed.screening, closed.class, closed.mentoring]
+    == Step.all.map(step => model.closed_days_lost.get(step) else 0)
 
   worst = Step.all.sorted_by(step => -model.delay(step))[0]
   expect report.bottleneck == if model.delay(worst) == 0 { none } else { some(worst) }

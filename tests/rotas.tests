@@ -74,6 +74,7 @@ test "someone who applies on a Saturday is screened on Monday, if they'll wait t
 
   for report in [patient.on(21), hasty.on(21)] {
     expect report.delay == Delay { screening: 2 } and report.bottleneck == :screening
+    expect report.closed_delay == report.delay
   }
 }
 
@@ -91,6 +92,7 @@ test "a class keeps its trainer and its recruits over the weekend" {
   line = Stage.waiting(:class)
   expect season.stages(1, 5, 9) == [:in_screening, line, line, line, :in_class(0)]
   expect season.on(21).delay == Delay { class: 3 }
+  expect season.on(21).closed_delay == Delay { class: 2 }
 }
 
 test "a class that ends on Friday is over on Saturday, but the next doesn't start until Monday" {
@@ -135,6 +137,7 @@ test "a mentor whose trainees finish on Friday takes the next on Monday" {
   expect season.stages(2, 4, 8) == List.filled(4, Stage.waiting(:mentoring)) + [mentored]
   expect season.output(4, 10) == [360, 380, 0, 0, 500, 550, 640]
   expect season.on(21).delay == Delay { mentoring: 4 }
+  expect season.on(21).closed_delay == Delay { mentoring: 2 }
 }
 
 test "a recruit is taught on their crew's days off, and never gets another crew's mentor" {
@@ -143,5 +146,16 @@ test "a recruit is taught on their crew's days off, and never gets another crew'
   expect season.stages(0, 4, 13) == List.filled(10, Stage.waiting(:mentoring))
   expect season.stages(0, 14, 14) == [:left(:gave_up(:mentoring))]
   expect season.on(21).delay == Delay { mentoring: 11 }
+  expect season.on(21).closed_delay == Delay { mentoring: 2 }
   expect season.output(1, 7) == [400, 400, 600, 600, 600, 200, 200]
+}
+
+test "on one day, mentoring can be closed to one crew and open to another" {
+  var plan = two_crew_plan()
+  plan.crews[0].mentors = 0
+  var warehouse = Warehouse.new(plan)
+  _ = warehouse.run_day([Applicants { crew: 0, count: 1 }, Applicants { crew: 1, count: 2 }])
+  days_2_to_10 = List.filled_by(9, _ => warehouse.run_day([]))
+  expect days_2_to_10.map(day => day.delay.mentoring) == [0, 0, 3, 6, 9, 12, 15, 18, 21]
+  expect days_2_to_10.map(day => day.closed_delay.mentoring) == [0, 0, 0, 0, 1, 2, 4, 6, 6]
 }
