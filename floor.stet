@@ -84,12 +84,12 @@ pub fn report_shifts(recruits: [Recruit], plan: CheckedPlan, today: Day) -> List
       :supervised(mentor) => {
         shift.trainees += 1
         shift.lost_to_mentoring += skill.mentoring_cost
-        shift.recruit_output += latest_output(recruit, skill)
+        shift.recruit_output += days_output(recruit, skill, worked: true)
         if not busy.has(mentor) { shift.busy_mentors += 1 }
         busy.add(mentor)
       }
       :working_alone => {
-        output = latest_output(recruit, skill)
+        output = days_output(recruit, skill, worked: true)
         if output >= skill.capable_rate { shift.capable += 1 } else { shift.learning += 1 }
         shift.recruit_output += output
       }
@@ -104,17 +104,18 @@ pub fn report_shifts(recruits: [Recruit], plan: CheckedPlan, today: Day) -> List
   shifts
 }
 
-// Returns what a recruit made on the last shift that they worked.
-fn latest_output(recruit: Recruit, skill: Skill) -> Units {
-  proved require recruit.supervised_shifts + recruit.solo_shifts >= 1
+// Returns what a recruit made today, or on a day off, what they would have made.
+pub fn days_output(recruit: Recruit, skill: Skill, worked: Bool) -> Units {
+  proved require if worked { recruit.supervised_shifts + recruit.solo_shifts >= 1 }
 
-  shifts_worked = recruit.supervised_shifts + recruit.solo_shifts
-  skill.learning_curve[min(shifts_worked, skill.learning_curve.size) - 1]
+  // If they worked, today's shift is already in their record.
+  earlier_shifts = recruit.supervised_shifts + recruit.solo_shifts - Int(worked)
+  skill.learning_curve[min(earlier_shifts, skill.learning_curve.size - 1)]
 }
 
 // Their crew and any mentor are the plan's, and if they worked today, they've been credited with
 // it.
-spec fn can_be_on_the_floor(recruit: Recruit, plan: CheckedPlan, today: Day) -> Bool {
+pub spec fn can_be_on_the_floor(recruit: Recruit, plan: CheckedPlan, today: Day) -> Bool {
   recruit.crew < plan.crews.size
     and has_suitable_mentor(recruit, plan)
     and if is_at_work(recruit, plan, today) and recruit.stage is :supervised(_) | :working_alone {

@@ -7,20 +7,21 @@ part proofs/one_day
 
 import ./applicants { Applicants, admit }
 import ./booking { book_places, is_offered_a_place }
+import ./crews { report_crews }
 import ./delay { Delay, add_delay }
 import ./floor { report_shifts }
 import ./plan { BadPlan, CheckedPlan, Plan, check }
 import ./recruit { Day, Recruit, Step, finish_day, moved_on, spends_the_day, start_day }
 import ./report { DayReport, count_pipeline }
 import ./rules {
-  accounts_for, adds_todays_closed_delay, adds_todays_delay, delay_at, class_limits_survive,
-  classes_stay_filled, describes_the_floor, fills_classes, fills_mentors, fills_screenings,
-  fits_the_odds, floor_is_believable, follows_in_order, has_fault, has_suitable_mentor,
-  is_a_day_later, is_believable, is_bottleneck, is_new, is_placed_or_held, is_sound,
-  is_trained_if_alone, join_their_crews, keeps_class_limits, keeps_time, keeps_trainee_limits,
-  limits_survive, mentors_stay_filled, nobody_gave_up_yet, opens_classes_in_order, packs_classes,
-  respects_screening, screenings_stay_filled, serves_in_order, skill_for, started_while_open,
-  total_output,
+  accounts_for, crews_add_up, describes_the_crews, adds_todays_closed_delay, adds_todays_delay,
+  delay_at, class_limits_survive, classes_stay_filled, describes_the_floor, fills_classes,
+  fills_mentors, fills_screenings, fits_the_odds, floor_is_believable, follows_in_order, has_fault,
+  has_suitable_mentor, is_a_day_later, is_believable, is_bottleneck, is_new, is_placed_or_held,
+  is_sound, is_trained_if_alone, join_their_crews, keeps_class_limits, keeps_time,
+  keeps_trainee_limits, limits_survive, mentors_stay_filled, nobody_gave_up_yet,
+  opens_classes_in_order, packs_classes, respects_screening, screenings_stay_filled,
+  serves_in_order, skill_for, started_while_open, total_output,
 }
 
 // Some applicants named a crew that isn't in the plan.
@@ -131,6 +132,11 @@ export fn Warehouse.run_day(edit self, arrivals: [Applicants]) -> DayReport fail
     accounts_for(result.pipeline, @recruits) and is_bottleneck(result.bottleneck, result.delay)
   }
 
+  claim if succeeds {
+    describes_the_crews(result.crews, @recruits, @plan, @day)
+      and crews_add_up(result.crews, result.pipeline)
+  }
+
   if arrivals.first_where(applicants => applicants.crew >= @plan.crews.size) is some(lost) {
     fail UnknownCrew { crew: lost.crew }
   }
@@ -163,6 +169,7 @@ export fn Warehouse.run_day(edit self, arrivals: [Applicants]) -> DayReport fail
     pipeline: count_pipeline(@recruits),
     net_output: shifts.sum(shift => shift.net_output),
     shifts,
+    crews: report_crews(@recruits, @plan, @day),
     delay: @delay,
     closed_delay: @closed_delay,
     bottleneck: @delay.bottleneck(),

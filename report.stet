@@ -1,8 +1,9 @@
 // Adds up a day from where each recruit spent it.
 
+import ./crews { CrewReport }
 import ./delay { Delay }
 import ./floor { ShiftReport }
-import ./recruit { Day, Recruit, Step }
+import ./recruit { Day, Recruit, Stage, Step }
 import ./rules { accounts_for }
 
 // How many of all the applicants so far are in each stage, or have left for each reason.
@@ -20,9 +21,12 @@ pub data Pipeline {
 
 pub data DayReport {
   day: Day,
+  // Counts everyone, at work or not.
   pipeline: Pipeline,
   // In the order of the plan's `shifts`.
   shifts: List<ShiftReport>,
+  // In the order of the plan's `crews`.
+  crews: List<CrewReport>,
   // What all the shifts made, after the cost of mentoring.
   net_output: i128,
   // All the waiting from day 1 to this day.
@@ -40,18 +44,23 @@ pub fn count_pipeline(recruits: [Recruit]) -> Pipeline {
   for at, recruit in recruits {
     invariant accounts_for(pipeline, recruits[..at])
 
-    match recruit.stage {
-      :waiting(:screening) => pipeline.waiting_for_screening += 1
-      :in_screening => pipeline.in_screening += 1
-      :waiting(:class) => pipeline.waiting_for_class += 1
-      :in_class(_) => pipeline.in_class += 1
-      :waiting(:mentoring) => pipeline.waiting_for_mentor += 1
-      :supervised(_) => pipeline.supervised += 1
-      :working_alone => pipeline.working_alone += 1
-      :left(:failed_screening) => pipeline.failed_screening += 1
-      :left(:gave_up(_)) => pipeline.gave_up += 1
-    }
+    pipeline.add(recruit.stage)
   }
 
   pipeline
+}
+
+// Counts one more person.
+pub fn Pipeline.add(edit self, stage: Stage) {
+  match stage {
+    :waiting(:screening) => @waiting_for_screening += 1
+    :in_screening => @in_screening += 1
+    :waiting(:class) => @waiting_for_class += 1
+    :in_class(_) => @in_class += 1
+    :waiting(:mentoring) => @waiting_for_mentor += 1
+    :supervised(_) => @supervised += 1
+    :working_alone => @working_alone += 1
+    :left(:failed_screening) => @failed_screening += 1
+    :left(:gave_up(_)) => @gave_up += 1
+  }
 }

@@ -1,9 +1,16 @@
 // The terms that the claims use. They're written from the spec, and share no code with the library.
 // More of them are in rules/, and the lemmas about them are in proofs/.
 
-part proofs/counting, proofs/output, rules/answers, rules/places, rules/rotas, rules/stages
+part proofs/counting
+part proofs/output
+part rules/answers
+part rules/crews
+part rules/places
+part rules/rotas
+part rules/stages
 
 import ./applicants { Applicants }
+import ./crews { CrewReport }
 import ./delay { Delay }
 import ./floor { ShiftReport }
 import ./plan { BadPlan, CheckedPlan, Crew, Plan, Skill }

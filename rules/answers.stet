@@ -50,14 +50,16 @@ pub spec fn is_on(shift: Int, recruit: Recruit, plan: CheckedPlan, today: Int) -
   is_at_work(recruit, plan, today) and plan.crews[recruit.crew].shift == shift
 }
 
-// What a recruit who is at work made. Their nth shift makes the curve's nth value, or its last.
-pub spec fn made_by(recruit: Recruit, plan: CheckedPlan) -> Int {
+// What a recruit made today, or would have but for a day off. Their nth shift on the floor makes
+// the curve's nth value, or its last.
+pub spec fn made_by(recruit: Recruit, plan: CheckedPlan, today: Int) -> Int {
   if recruit.crew >= plan.crews.size or recruit.stage is not :supervised(_) | :working_alone {
     return 0
   }
 
   curve = skill_for(recruit, plan).learning_curve
-  earlier_shifts = recruit.supervised_shifts + recruit.solo_shifts - 1
+  shifts = recruit.supervised_shifts + recruit.solo_shifts
+  earlier_shifts = if is_at_work(recruit, plan, today) { shifts - 1 } else { shifts }
   curve.get(earlier_shifts) else curve[curve.size - 1]
 }
 
@@ -67,10 +69,10 @@ pub spec fn cost_of(recruit: Recruit, plan: CheckedPlan) -> Int {
   skill_for(recruit, plan).mentoring_cost
 }
 
-pub spec fn is_capable(recruit: Recruit, plan: CheckedPlan) -> Bool {
+pub spec fn is_capable(recruit: Recruit, plan: CheckedPlan, today: Int) -> Bool {
   recruit.crew < plan.crews.size
     and recruit.stage is :working_alone
-    and made_by(recruit, plan) >= skill_for(recruit, plan).capable_rate
+    and made_by(recruit, plan, today) >= skill_for(recruit, plan).capable_rate
 }
 
 // What a crew makes on a working day with no trainees.
@@ -116,11 +118,11 @@ pub spec fn tallies(
 ) -> Bool {
   report.capable
       == experienced_on(shift, plan.crews, today)
-        + recruits.count(each => is_on(shift, each, plan, today) and is_capable(each, plan))
+        + recruits.count(each => is_on(shift, each, plan, today) and is_capable(each, plan, today))
     and report.learning == recruits.count(
       each => is_on(shift, each, plan, today)
         and each.stage is :working_alone
-        and not is_capable(each, plan)
+        and not is_capable(each, plan, today)
     )
     and report.trainees
       == recruits.count(each => is_on(shift, each, plan, today) and each.stage is :supervised(_))
@@ -128,8 +130,11 @@ pub spec fn tallies(
     and report.baseline_output == baseline_on(shift, plan.crews, plan, today)
     and report.lost_to_mentoring
       == recruits.sum(each => if is_on(shift, each, plan, today) { cost_of(each, plan) } else { 0 })
-    and report.recruit_output
-      == recruits.sum(each => if is_on(shift, each, plan, today) { made_by(each, plan) } else { 0 })
+    and report.recruit_output == recruits.sum(each => if is_on(shift, each, plan, today) {
+      made_by(each, plan, today)
+    } else {
+      0
+    })
 }
 
 pub spec fn describes_the_floor(
@@ -148,7 +153,7 @@ pub spec fn describes_the_floor(
 // What the whole warehouse made, whichever shift each person is on.
 pub spec fn total_output(recruits: [Recruit], plan: CheckedPlan, today: Int) -> Int {
   total_baseline(plan.crews, plan, today) + recruits.sum(each => if is_at_work(each, plan, today) {
-    made_by(each, plan) - cost_of(each, plan)
+    made_by(each, plan, today) - cost_of(each, plan)
   } else {
     0
   })

@@ -4,17 +4,23 @@
 
 import random
 import /applicants { Applicants }
+import /crews { CrewReport }
 import /floor { ShiftReport }
 import /onboarding { Warehouse }
 import /plan { Crew, Patience, Plan, Skill }
 import /recruit { Mentor, Recruit, Stage, Step }
-import /report { DayReport }
+import /report { DayReport, Pipeline }
 import /samples { picking, small_plan }
 import /week { Weekdays }
 
-type Person { facts: Recruit, days_waited: Int = 0, shifts_worked: Int = 0 }
+type Person { facts: Recruit, days_waited: Int = 0, shifts_worked: Int = 0, last_made: u32 = 0 }
 type Classroom { skill: Size = 0, days_left: Int = 0, students: List<Size> = [] }
 type Coach { id: Mentor, trainees: List<Size> = [] }
+
+fn Person.next_output(self, skill: Skill) -> u32 {
+  curve = skill.learning_curve
+  curve.get(@shifts_worked) else curve[curve.size - 1]
+}
 
 // People are named by their position in `people`.
 type Model {
@@ -149,8 +155,8 @@ fn Model.work(edit self, shift: Size) -> ShiftReport {
     edit person = @people[who]
     if person.facts.stage is not :supervised(_) | :working_alone { continue }
 
-    curve = skill.learning_curve
-    made = curve.get(person.shifts_worked) else curve[curve.size - 1]
+    made = person.next_output(skill)
+    person.last_made = made
     person.shifts_worked += 1
     report.recruit_output += made
     report.net_output += made
@@ -187,6 +193,33 @@ fn Model.run_day(edit self, newcomers: [Recruit]) -> List<ShiftReport> {
   @teach()
   @wait()
   List.filled_by(@plan.shifts.size, shift => @work(shift))
+}
+
+// Goes through a crew's recruits after the day's work.
+fn Model.roll_call(self, crew: Size) -> CrewReport {
+  worked = @plan.crews[crew].working_days[@weekday]
+  skill = @plan.skills[@plan.crews[crew].skill]
+  var pipeline = Pipeline {}, capable_recruits = 0
+  for person in @people {
+    if person.facts.crew != crew { continue }
+    match person.facts.stage {
+      :waiting(:screening) => pipeline.waiting_for_screening += 1
+      :waiting(:class) => pipeline.waiting_for_class += 1
+      :waiting(:mentoring) => pipeline.waiting_for_mentor += 1
+      :in_screening => pipeline.in_screening += 1
+      :in_class(_) => pipeline.in_class += 1
+      :supervised(_) => pipeline.supervised += 1
+      :left(:failed_screening) => pipeline.failed_screening += 1
+      :left(:gave_up(_)) => pipeline.gave_up += 1
+      :working_alone => {
+        pipeline.working_alone += 1
+        rate = if worked { person.last_made } else { person.next_output(skill) }
+        if rate >= skill.capable_rate { capable_recruits += 1 }
+      }
+    }
+  }
+
+  CrewReport { worked, pipeline, capable_recruits }
 }
 
 fn Model.delay(self, step: Step) -> Int { @days_lost.get(step) else 0 }
@@ -335,6 +368,7 @@ fn compare_a_day(
   expect roster == model.people.map(person => person.facts)
   expect report.day == model.day and report.shifts == shifts
   expect report.net_output == shifts.sum(shift => shift.net_output)
+  expect report.crews == List.filled_by(model.plan.crews.size, crew => model.roll_call(crew))
   delay = report.delay
   expect [delay.screening, delay.class, delay.mentoring] == Step.all.map(step => model.delay(step))
   closed = report.closed_delay

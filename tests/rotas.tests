@@ -1,12 +1,13 @@
 // A warehouse that closes at weekends. Day 1 is a Monday, so days 6 and 7 are the first weekend.
 
 import /applicants { Applicants }
+import /crews { CrewReport }
 import /delay { Delay }
 import /floor { ShiftReport }
 import /onboarding { Warehouse }
 import /plan { Crew, Patience, Plan }
 import /recruit { Mentor, Recruit, Stage }
-import /report { DayReport }
+import /report { DayReport, Pipeline }
 import /samples { monday_to_friday, picking, small_plan, wednesday_to_sunday }
 
 fn weekday_plan(patience: u32 = 10) -> Plan {
@@ -117,6 +118,7 @@ test "a crew makes nothing and gains no practice on its days off" {
   expect season.output(5, 15) == [400, 0, 0, 400, 380, 390, 460, 480, 0, 0, 490]
   expect season.on(21).delay == Delay {}
   expect season.on(12).shifts[0].capable == 5 and season.on(13).shifts == [ShiftReport {}]
+  for day in [12, 13] { expect season.on(day).crews[0].capable_recruits == 1 }
 }
 
 test "a trainee keeps their mentor over the weekend, and earns no shift" {
@@ -158,4 +160,35 @@ test "on one day, mentoring can be closed to one crew and open to another" {
   days_2_to_10 = List.filled_by(9, _ => warehouse.run_day([]))
   expect days_2_to_10.map(day => day.delay.mentoring) == [0, 0, 3, 6, 9, 12, 15, 18, 21]
   expect days_2_to_10.map(day => day.closed_delay.mentoring) == [0, 0, 0, 0, 1, 2, 4, 6, 6]
+}
+
+test "on a day off, a recruit is judged by what they would have made" {
+  var plan = weekday_plan()
+  expect Season(plan, [1, 1, 1]).on(6).crews[0].capable_recruits == 0
+
+  plan.skills[0].capable_rate = 60
+  expect Season(plan, [1, 1, 1]).on(6).crews == [
+    CrewReport {
+      worked: false,
+      pipeline: Pipeline { working_alone: 2, waiting_for_mentor: 1 },
+      capable_recruits: 2,
+    },
+  ]
+}
+
+test "so is one who has yet to work a shift, even if their curve then dips" {
+  var plan = weekday_plan()
+  plan.skills[0].supervised_shifts = 0
+  plan.skills[0].learning_curve = [90, 10]
+  days_5_to_9 = Season(plan, [3]).reports[4..9]
+  expect days_5_to_9.map(day => day.crews[0].capable_recruits) == [0, 1, 1, 1, 0]
+}
+
+test "someone who gives up is in their own crew's headcounts alone" {
+  season = Season(two_crew_plan(), [1], crew: 1)
+  expect season.on(14).pipeline == Pipeline { gave_up: 1 }
+  expect season.on(14).crews == [
+    CrewReport { worked: false },
+    CrewReport { worked: true, pipeline: Pipeline { gave_up: 1 } },
+  ]
 }

@@ -173,8 +173,9 @@ impl Season {
     }
 }
 
+/// Counts those who have the day off too.
 pub fn capable_recruits(day: &DayReport) -> usize {
-    day.pipeline.working_alone - day.shifts.iter().map(|shift| shift.learning).sum::<usize>()
+    day.crews.iter().map(|crew| crew.capable_recruits).sum()
 }
 
 /// Returns how far a day's output is above what it would be with no hiring, in percent.
