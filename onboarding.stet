@@ -10,16 +10,17 @@ import ./booking { book_places, is_offered_a_place }
 import ./crews { report_crews }
 import ./delay { Delay, add_delay }
 import ./floor { report_shifts }
+import ./needs { report_needs }
 import ./plan { BadPlan, CheckedPlan, Plan, check }
 import ./recruit { Day, Recruit, Step, finish_day, moved_on, spends_the_day, start_day }
 import ./report { DayReport, count_pipeline }
 import ./rules {
-  accounts_for, crews_add_up, describes_the_crews, adds_todays_closed_delay, adds_todays_delay,
-  delay_at, class_limits_survive, classes_stay_filled, describes_the_floor, fills_classes,
-  fills_mentors, fills_screenings, fits_the_odds, floor_is_believable, follows_in_order, has_fault,
-  has_suitable_mentor, is_a_day_later, is_believable, is_bottleneck, is_new, is_placed_or_held,
-  is_sound, is_trained_if_alone, join_their_crews, keeps_class_limits, keeps_time,
-  keeps_trainee_limits, limits_survive, mentors_stay_filled, nobody_gave_up_yet,
+  accounts_for, describes_the_needs, crews_add_up, describes_the_crews, adds_todays_closed_delay,
+  adds_todays_delay, delay_at, class_limits_survive, classes_stay_filled, describes_the_floor,
+  fills_classes, fills_mentors, fills_screenings, fits_the_odds, floor_is_believable,
+  follows_in_order, has_fault, has_suitable_mentor, is_a_day_later, is_believable, is_bottleneck,
+  is_new, is_placed_or_held, is_sound, is_trained_if_alone, join_their_crews, keeps_class_limits,
+  keeps_time, keeps_trainee_limits, limits_survive, mentors_stay_filled, nobody_gave_up_yet,
   opens_classes_in_order, packs_classes, respects_screening, screenings_stay_filled,
   serves_in_order, skill_for, started_while_open, total_output,
 }
@@ -137,6 +138,8 @@ export fn Warehouse.run_day(edit self, arrivals: [Applicants]) -> DayReport fail
       and crews_add_up(result.crews, result.pipeline)
   }
 
+  claim if succeeds { describes_the_needs(result.needs, result.crews, @plan, @day) }
+
   if arrivals.first_where(applicants => applicants.crew >= @plan.crews.size) is some(lost) {
     fail UnknownCrew { crew: lost.crew }
   }
@@ -164,12 +167,14 @@ export fn Warehouse.run_day(edit self, arrivals: [Applicants]) -> DayReport fail
 
   shifts = report_shifts(@recruits, @plan, @day)
   proof floor_is_believable(shifts, @recruits, @plan, @day)
+  crews = report_crews(@recruits, @plan, @day)
   DayReport {
     day: @day,
     pipeline: count_pipeline(@recruits),
     net_output: shifts.sum(shift => shift.net_output),
     shifts,
-    crews: report_crews(@recruits, @plan, @day),
+    needs: report_needs(crews, @plan, @day),
+    crews,
     delay: @delay,
     closed_delay: @closed_delay,
     bottleneck: @delay.bottleneck(),

@@ -2,7 +2,7 @@
 // person: staff are headcounts, and applicants are invented from the seed.
 
 import ./recruit { Day }
-import ./rules { has_distinct_crews, has_fault, is_sound }
+import ./rules { has_distinct_crews, has_distinct_needs, has_fault, is_sound }
 import ./week { Weekdays, every_day, falls_on }
 
 // Whole units of work, such as parcels, that one person gets through in one shift.
@@ -50,6 +50,16 @@ pub data Crew {
 
 pub fn Crew.works_on(self, day: Day) -> Bool { falls_on(day, @working_days) }
 
+// How many capable people one shift should have at work in one skill.
+pub data Need {
+  // A position in the plan's `shifts`.
+  shift: Size,
+  // A position in the plan's `skills`.
+  skill: Size,
+  // For each day from Monday to Sunday.
+  wanted: [u32; 7],
+}
+
 // How many days applicants will wait for any one step. Each gets a number from this range, which
 // includes both ends.
 pub data Patience { min_days: u32, max_days: u32 }
@@ -60,6 +70,7 @@ pub data Plan {
   shifts: List<Text>,
   skills: List<Skill>,
   crews: List<Crew>,
+  needs: List<Need> = [],
   screenings_per_day: u32,
   // The weekdays on which screenings are held, from Monday to Sunday.
   screening_days: Weekdays = every_day,
@@ -74,7 +85,7 @@ pub data Plan {
   seed: u64,
 }
 
-// What's wrong with a plan. Each case has the position of the crew or the skill that's at fault.
+// What's wrong with a plan. Each case has the position of the crew, skill or need that's at fault.
 pub type BadPlan =
   | unknown_shift(crew: Size)
   | unknown_skill(crew: Size)
@@ -82,6 +93,9 @@ pub type BadPlan =
   | more_mentors_than_workers(crew: Size)
   | mentoring_exceeds_shift(skill: Size)
   | no_working_day(crew: Size)
+  | need_has_unknown_shift(need: Size)
+  | need_has_unknown_skill(need: Size)
+  | duplicate_need(need: Size)
 
 BadPlan is Shown {
   fn text(self) -> Text {
@@ -94,6 +108,9 @@ BadPlan is Shown {
       :mentoring_exceeds_shift(skill) =>
         "in skill {skill}, a full set of trainees would cost more than their mentor makes"
       :no_working_day(crew) => "crew {crew} has no working day"
+      :need_has_unknown_shift(need) => "need {need} has a shift that isn't in the plan"
+      :need_has_unknown_skill(need) => "need {need} has a skill that isn't in the plan"
+      :duplicate_need(need) => "need {need} has the same shift and skill as an earlier need"
     }
   }
 }
@@ -133,6 +150,22 @@ pub fn check(plan: Plan) -> CheckedPlan fails BadPlan {
     // A trainee could wait in one such crew while the other had a suitable mentor free.
     if seen.has((crew.shift, crew.skill, crew.working_days)) { fail :duplicate_crew(at) }
     seen.add((crew.shift, crew.skill, crew.working_days))
+  }
+
+  var needed = Set<(Size, Size)>()
+  for at, need in plan.needs {
+    invariant has_distinct_needs(plan.needs[..at])
+
+    invariant every pair in needed {
+      any earlier in 0..at {
+        pair == (plan.needs[earlier].shift, plan.needs[earlier].skill)
+      }
+    }
+
+    if need.shift >= plan.shifts.size { fail :need_has_unknown_shift(at) }
+    if need.skill >= plan.skills.size { fail :need_has_unknown_skill(at) }
+    if needed.has((need.shift, need.skill)) { fail :duplicate_need(at) }
+    needed.add((need.shift, need.skill))
   }
 
   plan

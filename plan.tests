@@ -47,3 +47,17 @@ test "trainees may take up all of a mentor's shift, but no more" {
   plan.skills[1].mentoring_cost = each(51, u32.max_value())
   expect check(plan) fails :mentoring_exceeds_shift(1)
 }
+
+fn with_need(shift: Size, skill: Size) -> Plan {
+  need = Need { shift: 0, skill: 0, wanted: [5, 5, 5, 5, 5, 5, 1] }
+  Plan { ..small_plan(), needs: [need, Need { ..need, shift, skill }] }
+}
+
+test "a need has a shift and a skill of the plan's, which no other need has both of" {
+  expect check(with_need(0, 1)) succeeds
+  expect check(with_need(1, 0)) succeeds
+  expect check(with_need(2, 0)) fails :need_has_unknown_shift(1)
+  expect check(with_need(0, 2)) fails :need_has_unknown_skill(1)
+  expect check(with_need(0, 0)) fails :duplicate_need(1)
+  expect check(Plan { ..with_need(0, 1), skills: [picking()] }) fails :need_has_unknown_skill(1)
+}

@@ -3,6 +3,7 @@
 import ./crews { CrewReport }
 import ./delay { Delay }
 import ./floor { ShiftReport }
+import ./needs { NeedReport }
 import ./recruit { Day, Recruit, Stage, Step }
 import ./rules { accounts_for }
 
@@ -27,6 +28,8 @@ pub data DayReport {
   shifts: List<ShiftReport>,
   // In the order of the plan's `crews`.
   crews: List<CrewReport>,
+  // In the order of the plan's `needs`.
+  needs: List<NeedReport>,
   // What all the shifts made, after the cost of mentoring.
   net_output: i128,
   // All the waiting from day 1 to this day.

@@ -13,7 +13,8 @@ import ./applicants { Applicants }
 import ./crews { CrewReport }
 import ./delay { Delay }
 import ./floor { ShiftReport }
-import ./plan { BadPlan, CheckedPlan, Crew, Plan, Skill }
+import ./needs { NeedReport }
+import ./plan { BadPlan, CheckedPlan, Crew, Need, Plan, Skill }
 import ./recruit { Mentor, Recruit, Stage, Step }
 import ./report { Pipeline }
 import ./week { Weekdays }
@@ -30,9 +31,13 @@ pub spec fn is_sound(plan: Plan) -> Bool {
         and crew.working_days.has(true)
     })
     and has_distinct_crews(plan.crews)
+    and (every need in plan.needs {
+      need.shift < plan.shifts.size and need.skill < plan.skills.size
+    })
+    and has_distinct_needs(plan.needs)
 }
 
-// The plan really has this fault, in the crew or the skill that it names.
+// The plan really has this fault, in the crew, skill or need that it names.
 pub spec fn has_fault(plan: Plan, fault: BadPlan) -> Bool {
   match fault {
     :unknown_shift(at) => plan.crews.get(at) is some(crew) and crew.shift >= plan.shifts.size
@@ -44,6 +49,13 @@ pub spec fn has_fault(plan: Plan, fault: BadPlan) -> Bool {
     :mentoring_exceeds_shift(at) => plan.skills.get(at) is some(skill)
       and skill.trainee_limit * skill.mentoring_cost > skill.experienced_rate
     :no_working_day(at) => plan.crews.get(at) is some(crew) and not crew.working_days.has(true)
+    :need_has_unknown_shift(at) =>
+      plan.needs.get(at) is some(need) and need.shift >= plan.shifts.size
+    :need_has_unknown_skill(at) =>
+      plan.needs.get(at) is some(need) and need.skill >= plan.skills.size
+    :duplicate_need(at) => plan.needs.get(at) is some(need) and any earlier in 0..at {
+      plan.needs[earlier].shift == need.shift and plan.needs[earlier].skill == need.skill
+    }
   }
 }
 
@@ -55,6 +67,14 @@ pub spec fn has_distinct_crews(crews: [Crew]) -> Bool {
 
 spec fn are_alike(one: Crew, other: Crew) -> Bool {
   one.shift == other.shift and one.skill == other.skill and one.working_days == other.working_days
+}
+
+pub spec fn has_distinct_needs(needs: [Need]) -> Bool {
+  every at, need in needs {
+    every earlier in 0..at {
+      needs[earlier].shift != need.shift or needs[earlier].skill != need.skill
+    }
+  }
 }
 
 pub spec fn skill_for(recruit: Recruit, plan: CheckedPlan) -> Skill {

@@ -1,4 +1,4 @@
-// What the report has to say about each crew.
+// What the report has to say about each crew, and about the needs that the crews serve.
 
 part of rules
 
@@ -35,4 +35,32 @@ pub spec fn crews_add_up(crews: [CrewReport], all: Pipeline) -> Bool {
     and all.working_alone == crews.sum(crew => crew.pipeline.working_alone)
     and all.failed_screening == crews.sum(crew => crew.pipeline.failed_screening)
     and all.gave_up == crews.sum(crew => crew.pipeline.gave_up)
+}
+
+// The experienced workers and capable recruits of the crews that worked that shift in that skill.
+pub spec fn capable_at_work(shift: Int, skill: Int, crews: [Crew], reports: [CrewReport]) -> Int {
+  range_list(0, crews.size).sum(at => {
+    crew = crews[at]
+    if crew.shift == shift
+        and crew.skill == skill
+        and reports.get(at) is some(report)
+        and report.worked {
+      crew.experienced + report.capable_recruits
+    } else {
+      0
+    }
+  })
+}
+
+pub spec fn describes_the_needs(
+  reports: [NeedReport],
+  crews: [CrewReport],
+  plan: Plan,
+  today: Int,
+) -> Bool {
+  reports.size == plan.needs.size and every at, need in plan.needs {
+    capable = capable_at_work(need.shift, need.skill, plan.crews, crews)
+    reports[at].capable == capable
+      and reports[at].shortfall == max(need.wanted[day_of_week(today)] - capable, 0)
+  }
 }

@@ -3,9 +3,11 @@
 part of rules
 
 // Day 1 is a Monday, which is first in the week.
+spec fn day_of_week(day: Int) -> Int { (day + 6).floor_mod(7) }
+
 pub spec fn is_open(days: Weekdays, day: Int) -> Bool {
   opaque
-  days[(day + 6).floor_mod(7)]
+  days[day_of_week(day)]
 }
 
 // How many of the days from `first` to `last` are open.

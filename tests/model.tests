@@ -6,8 +6,9 @@ import random
 import /applicants { Applicants }
 import /crews { CrewReport }
 import /floor { ShiftReport }
+import /needs { NeedReport }
 import /onboarding { Warehouse }
-import /plan { Crew, Patience, Plan, Skill }
+import /plan { Crew, Need, Patience, Plan, Skill }
 import /recruit { Mentor, Recruit, Stage, Step }
 import /report { DayReport, Pipeline }
 import /samples { picking, small_plan }
@@ -222,6 +223,25 @@ fn Model.roll_call(self, crew: Size) -> CrewReport {
   CrewReport { worked, pipeline, capable_recruits }
 }
 
+// Counts the capable people who worked in a need's shift and skill today.
+fn Model.fill(self, need: Need) -> NeedReport {
+  var capable = 0
+  for at, crew in @plan.crews {
+    if crew.shift != need.shift or crew.skill != need.skill or not crew.working_days[@weekday] {
+      continue
+    }
+
+    capable += crew.experienced
+    capable += @people.count(
+      person => person.facts.crew == at
+        and person.facts.stage is :working_alone
+        and person.last_made >= @plan.skills[crew.skill].capable_rate
+    )
+  }
+
+  NeedReport { capable, shortfall: u32(max(need.wanted[@weekday] - capable, 0)) }
+}
+
 fn Model.delay(self, step: Step) -> Int { @days_lost.get(step) else 0 }
 
 fn draw(edit rng: random.Rng, low: Int, high: Int) -> u32 { u32(rng.between(low, high)) }
@@ -335,7 +355,7 @@ fn random_days(edit rng: random.Rng) -> Weekdays {
   days
 }
 
-fn add_rotas(edit plan: Plan, edit rng: random.Rng) {
+fn add_rotas(edit plan: Plan, edit rng: random.Rng, scale: Scale) {
   plan.screening_days = random_days(edit rng)
   plan.teaching_days = random_days(edit rng)
 
@@ -350,6 +370,15 @@ fn add_rotas(edit plan: Plan, edit rng: random.Rng) {
 
     for working_days in rotas { plan.crews.push(Crew { ..crew, working_days }) }
   }
+
+  for at in 0..6 {
+    var need = Need { shift: at / 2, skill: at % 2, wanted: [0; 7] }
+    for edit people in need.wanted { people = draw(edit rng, 0, 3 * scale.mentors) }
+    plan.needs.push(need)
+  }
+
+  rng.shuffle(edit plan.needs)
+  plan.needs.truncate(rng.between(0, 6))
 }
 
 // Runs a day on both, and returns the library's report.
@@ -369,6 +398,7 @@ fn compare_a_day(
   expect report.day == model.day and report.shifts == shifts
   expect report.net_output == shifts.sum(shift => shift.net_output)
   expect report.crews == List.filled_by(model.plan.crews.size, crew => model.roll_call(crew))
+  expect report.needs == model.plan.needs.map(need => model.fill(need))
   delay = report.delay
   expect [delay.screening, delay.class, delay.mentoring] == Step.all.map(step => model.delay(step))
   closed = report.closed_delay
@@ -384,7 +414,7 @@ fn compare_a_day(
 fn compare_a_season(edit rng: random.Rng, scale: Scale) {
   var plan = random_plan(edit rng, scale)
   compare_each_day(plan, edit rng, scale)
-  add_rotas(edit plan, edit rng)
+  add_rotas(edit plan, edit rng, scale)
   compare_each_day(plan, edit rng, scale)
 }
 

@@ -4,8 +4,9 @@ import /applicants { Applicants }
 import /crews { CrewReport }
 import /delay { Delay }
 import /floor { ShiftReport }
+import /needs { NeedReport }
 import /onboarding { Warehouse }
-import /plan { Crew, Patience, Plan }
+import /plan { Crew, Need, Patience, Plan }
 import /recruit { Mentor, Recruit, Stage }
 import /report { DayReport, Pipeline }
 import /samples { monday_to_friday, picking, small_plan, wednesday_to_sunday }
@@ -24,7 +25,7 @@ fn weekday_plan(patience: u32 = 10) -> Plan {
   }
 }
 
-// Adds a crew with no mentors, which covers the weekend.
+// Adds a crew with no mentors, which covers the weekend, and a need that both crews serve.
 fn two_crew_plan() -> Plan {
   var plan = weekday_plan()
   plan.crews.push(Crew {
@@ -35,6 +36,7 @@ fn two_crew_plan() -> Plan {
     working_days: wednesday_to_sunday,
   })
 
+  plan.needs = [Need { shift: 0, skill: 0, wanted: [5, 5, 5, 5, 5, 5, 1] }]
   plan
 }
 
@@ -190,5 +192,31 @@ test "someone who gives up is in their own crew's headcounts alone" {
   expect season.on(14).crews == [
     CrewReport { worked: false },
     CrewReport { worked: true, pipeline: Pipeline { gave_up: 1 } },
+  ]
+}
+
+test "a need is met by whichever of its crews are at work" {
+  week = Season(two_crew_plan(), [1], crew: 1).reports[..7]
+  expect week.map(day => day.needs[0].capable) == [4, 4, 6, 6, 6, 2, 2]
+  expect week.map(day => day.needs[0].shortfall) == [1, 1, 0, 0, 0, 3, 0]
+}
+
+test "a recruit helps to meet a need once they're capable, and only when they're at work" {
+  days_11_to_15 = Season(two_crew_plan(), [4]).reports[10..15]
+  expect days_11_to_15.map(day => day.needs[0].capable) == [6, 7, 2, 2, 5]
+}
+
+test "a need that no crew serves is wholly short, however many work in other skills and shifts" {
+  most = u32.max_value()
+  needs: List<Need> = [
+    Need { shift: 1, skill: 0, wanted: [most; 7] },
+    Need { shift: 0, skill: 0, wanted: [0; 7] },
+    Need { shift: 0, skill: 1, wanted: [3; 7] },
+  ]
+
+  expect Season(Plan { ..small_plan(), needs }, []).on(1).needs == [
+    NeedReport { capable: 0, shortfall: most },
+    NeedReport { capable: 4, shortfall: 0 },
+    NeedReport { capable: 0, shortfall: 3 },
   ]
 }

@@ -80,6 +80,7 @@ pub fn warehouse_plan() -> Plan {
             crew(NIGHT, PACKING, 60),
             crew(NIGHT, FORKLIFT, 20),
         ],
+        needs: vec![],
         screenings_per_day: 120,
         screening_days: EVERY_DAY,
         pass_percent: 80,

@@ -1,6 +1,6 @@
 //! How the library's refusals reach Rust.
 use planner::warehouse_plan;
-use stet_onboarding::{stet, Applicants, BadPlan, Plan, UnknownCrew, Warehouse};
+use stet_onboarding::{stet, Applicants, BadPlan, Need, Plan, UnknownCrew, Warehouse};
 
 #[test]
 fn a_bad_plan_is_refused_with_its_reason() {
@@ -11,6 +11,36 @@ fn a_bad_plan_is_refused_with_its_reason() {
     let error = Warehouse::new(&plan).unwrap_err();
     assert!(matches!(error, stet::Error::Failed(BadPlan::MoreMentorsThanWorkers { crew: 4 })));
     assert_eq!(error.to_string(), "crew 4 has more mentors than experienced workers");
+}
+
+#[test]
+fn a_refusal_says_which_crew_or_need_is_at_fault() {
+    let refusal = |mistake: fn(&mut Plan)| {
+        let mut plan = warehouse_plan();
+        plan.needs = (0..3).map(|skill| Need { shift: 0, skill, wanted: [1; 7] }).collect();
+        mistake(&mut plan);
+        Warehouse::new(&plan).unwrap_err().to_string()
+    };
+    assert_eq!(
+        refusal(|plan| plan.crews[3].working_days = [false; 7]),
+        "crew 3 has no working day"
+    );
+    assert_eq!(
+        refusal(|plan| plan.crews[3].shift = 0),
+        "crew 3 has the same shift, skill and working days as an earlier crew"
+    );
+    assert_eq!(
+        refusal(|plan| plan.needs[1].shift = 3),
+        "need 1 has a shift that isn't in the plan"
+    );
+    assert_eq!(
+        refusal(|plan| plan.needs[1].skill = 3),
+        "need 1 has a skill that isn't in the plan"
+    );
+    assert_eq!(
+        refusal(|plan| plan.needs[2].skill = 0),
+        "need 2 has the same shift and skill as an earlier need"
+    );
 }
 
 #[test]
