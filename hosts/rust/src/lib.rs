@@ -1,11 +1,13 @@
 //! Plans the hiring for an invented warehouse's peak season.
 use std::error::Error;
-use stet_onboarding::{Applicants, Crew, DayReport, Patience, Plan, Skill, Warehouse};
+use stet_onboarding::{Applicants, Crew, DayReport, Need, Patience, Plan, Skill, Warehouse};
 
 /// How many more capable people the warehouse needs.
 pub const TARGET: usize = 600;
 /// The day by which it needs them.
 pub const PEAK_DAY: u32 = 90;
+/// The first of the seven days that end on `PEAK_DAY`.
+pub const PEAK_WEEK_START: u32 = PEAK_DAY - 6;
 
 const EARLY: usize = 0;
 const LATE: usize = 1;
@@ -16,6 +18,8 @@ const PACKING: usize = 1;
 const FORKLIFT: usize = 2;
 
 const EVERY_DAY: [bool; 7] = [true; 7];
+const MONDAY_TO_FRIDAY: [bool; 7] = [true, true, true, true, true, false, false];
+const WEDNESDAY_TO_SUNDAY: [bool; 7] = [false, false, true, true, true, true, true];
 
 /// A learning curve that starts at `first`, and closes a tenth of the gap to `best` each shift.
 fn learning_curve(first: u32, best: u32) -> Vec<u32> {
@@ -88,6 +92,31 @@ pub fn warehouse_plan() -> Plan {
         teaching_days: EVERY_DAY,
         patience: Patience { min_days: 4, max_days: 14 },
         seed: 2027,
+    }
+}
+
+/// The same warehouse on five-day weeks, with each crew split in two so that every day is covered.
+pub fn rota_plan() -> Plan {
+    let plan = warehouse_plan();
+    let halves = |crew: &Crew| {
+        [MONDAY_TO_FRIDAY, WEDNESDAY_TO_SUNDAY].map(|working_days| Crew {
+            experienced: crew.experienced / 2,
+            mentors: crew.mentors / 2,
+            working_days,
+            ..*crew
+        })
+    };
+    let need = |crew: &Crew| Need {
+        shift: crew.shift,
+        skill: crew.skill,
+        wanted: [crew.experienced * 4 / 5; 7],
+    };
+    Plan {
+        crews: plan.crews.iter().flat_map(halves).collect(),
+        needs: plan.crews.iter().map(need).collect(),
+        screening_days: MONDAY_TO_FRIDAY,
+        teaching_days: MONDAY_TO_FRIDAY,
+        ..plan
     }
 }
 
@@ -164,8 +193,16 @@ impl Season {
         self.days.last().expect("a season has days")
     }
 
+    /// Goes by percent, since the day with the least output may just have the fewest crews at work.
     pub fn worst_day(&self) -> &DayReport {
-        self.days.iter().min_by_key(|day| day.net_output).expect("a season has days")
+        let worst = self.days.iter().min_by(|a, b| output_change(a).total_cmp(&output_change(b)));
+        worst.expect("a season has days")
+    }
+
+    /// Returns the largest shortfall from `PEAK_WEEK_START` on, of the plan's need at that position.
+    pub fn peak_shortfall(&self, need: usize) -> u32 {
+        let week = self.days.iter().filter(|day| day.day >= PEAK_WEEK_START.into());
+        week.map(|day| day.needs[need].shortfall).max().expect("a season runs to the peak")
     }
 
     /// Returns the first day on which `TARGET` recruits were capable.

@@ -1,20 +1,22 @@
-//! Prints how each hiring campaign would go. Usage: planner [APPLICANTS DAYS]
-use planner::{capable_recruits, output_change, warehouse_plan, Campaign, Season};
-use planner::{ALL_AT_ONCE, PEAK_DAY, RUSHED, STEADY, TARGET};
+//! Prints how each hiring campaign would go. Usage: planner [--rotas] [APPLICANTS DAYS]
+use planner::{capable_recruits, output_change, rota_plan, warehouse_plan, Campaign, Season};
+use planner::{ALL_AT_ONCE, PEAK_DAY, PEAK_WEEK_START, RUSHED, STEADY, TARGET};
 use std::{error::Error, io::Write, process::ExitCode};
 use stet_onboarding::{DayReport, Plan, Step};
 
 fn main() -> ExitCode {
     let args = std::env::args_os().skip(1);
     let args: Vec<String> = args.map(|arg| arg.to_string_lossy().into_owned()).collect();
-    let Some(campaigns) = parse_campaigns(&args) else {
-        eprintln!("usage: planner [APPLICANTS DAYS], where DAYS is at least 1");
+    let has_rotas = args.first().is_some_and(|arg| arg == "--rotas");
+    let Some(campaigns) = parse_campaigns(&args[usize::from(has_rotas)..]) else {
+        eprintln!("usage: planner [--rotas] [APPLICANTS DAYS], where DAYS is at least 1");
         return ExitCode::from(2);
     };
 
-    let plan = warehouse_plan();
+    let plan = if has_rotas { rota_plan() } else { warehouse_plan() };
     let mut out = std::io::stdout().lock();
-    match campaigns.into_iter().try_for_each(|campaign| describe(&mut out, &plan, campaign)) {
+    let print = |campaign| describe(&mut out, &plan, campaign, has_rotas);
+    match campaigns.into_iter().try_for_each(print) {
         Ok(()) => ExitCode::SUCCESS,
         Err(error) => {
             eprintln!("planner: {error}");
@@ -34,7 +36,12 @@ fn parse_campaigns(args: &[String]) -> Option<Vec<Campaign>> {
     }
 }
 
-fn describe(out: &mut impl Write, plan: &Plan, campaign: Campaign) -> Result<(), Box<dyn Error>> {
+fn describe(
+    out: &mut impl Write,
+    plan: &Plan,
+    campaign: Campaign,
+    has_rotas: bool,
+) -> Result<(), Box<dyn Error>> {
     let season = Season::run(plan, campaign)?;
     let (worst, peak) = (season.worst_day(), season.peak());
     let period = if campaign.days == 1 { "day" } else { "days" };
@@ -53,9 +60,15 @@ fn describe(out: &mut impl Write, plan: &Plan, campaign: Campaign) -> Result<(),
     let staff = plan.shifts.iter().zip(&peak.shifts);
     let staff: Vec<_> = staff.map(|(name, shift)| format!("{name} {}", shift.capable)).collect();
     writeln!(out, "  Capable staff at the peak: {}.", staff.join(", "))?;
+    if has_rotas {
+        writeln!(out, "  Largest shortfalls over days {PEAK_WEEK_START} to {PEAK_DAY}:")?;
+        for (shift, name) in plan.shifts.iter().enumerate() {
+            writeln!(out, "    {name}: {}", shortfalls(plan, &season, shift))?;
+        }
+    }
     let (failed, gave_up) = (peak.pipeline.failed_screening, peak.pipeline.gave_up);
     writeln!(out, "  {failed} failed the screening, and {gave_up} gave up waiting.")?;
-    Ok(writeln!(out, "  {}\n", bottleneck(peak))?)
+    Ok(writeln!(out, "  {}\n", bottleneck(peak, has_rotas))?)
 }
 
 fn row(day: &DayReport) -> String {
@@ -72,12 +85,24 @@ fn row(day: &DayReport) -> String {
     format!("{number:5}{waiting:9}{mentors:9}{capable:9}{change:+7.1}% {loss:>8}|{gain}")
 }
 
-fn bottleneck(day: &DayReport) -> String {
-    let (step, days) = match day.bottleneck {
+fn shortfalls(plan: &Plan, season: &Season, shift: usize) -> String {
+    let needs = plan.needs.iter().enumerate().filter(|(_, need)| need.shift == shift);
+    let by_skill = needs.map(|(at, need)| {
+        format!("{} {}", plan.skills[need.skill].name, season.peak_shortfall(at))
+    });
+    by_skill.collect::<Vec<_>>().join(", ")
+}
+
+fn bottleneck(day: &DayReport, has_rotas: bool) -> String {
+    let (step, days, closed) = match day.bottleneck {
         None => return "Nobody had to wait.".into(),
-        Some(Step::Screening) => ("screening", day.delay.screening),
-        Some(Step::Class) => ("classes", day.delay.class),
-        Some(Step::Mentoring) => ("mentoring", day.delay.mentoring),
+        Some(Step::Screening) => ("screening", day.delay.screening, day.closed_delay.screening),
+        Some(Step::Class) => ("classes", day.delay.class, day.closed_delay.class),
+        Some(Step::Mentoring) => ("mentoring", day.delay.mentoring, day.closed_delay.mentoring),
     };
-    format!("Most delay: {step}, {days} person-days.")
+    if has_rotas {
+        format!("Most delay: {step}, {days} person-days, of which {closed} fell on closed days.")
+    } else {
+        format!("Most delay: {step}, {days} person-days.")
+    }
 }

@@ -1,9 +1,9 @@
 //! What the planner finds out about its campaigns.
-use planner::{capable_recruits, output_change, warehouse_plan, Campaign, Season};
+use planner::{capable_recruits, output_change, rota_plan, warehouse_plan, Campaign, Season};
 use planner::{ALL_AT_ONCE, PEAK_DAY, STEADY, TARGET};
 use std::process::{Command, Output};
 use std::{ffi::OsStr, os::unix::ffi::OsStrExt};
-use stet_onboarding::Step;
+use stet_onboarding::{Plan, Step};
 
 fn season(campaign: Campaign) -> Season {
     Season::run(&warehouse_plan(), campaign).unwrap()
@@ -55,18 +55,19 @@ fn ninety_applicants_over_ninety_days_come_one_a_day() {
     assert_eq!((1..=90).map(on_day).collect::<Vec<_>>(), [1; 90]);
 }
 
-/// Campaigns with fewer applicants than days or crews, real ones, and the largest.
-fn many_campaigns() -> impl Iterator<Item = Campaign> {
+/// Campaigns with fewer applicants than days or crews, real ones, and the largest, with and
+/// without rotas.
+fn many_campaigns() -> impl Iterator<Item = (Plan, Campaign)> {
     let sizes = (0..=120).chain([799, 800, 900, 80_000, u32::MAX]);
-    sizes.flat_map(|applicants| {
+    let campaigns = sizes.flat_map(|applicants| {
         [1, 2, 3, 7, 10, 25, 40, 90, 200].map(|days| Campaign { applicants, days })
-    })
+    });
+    campaigns.flat_map(|campaign| [(warehouse_plan(), campaign), (rota_plan(), campaign)])
 }
 
 #[test]
 fn every_campaign_keeps_an_even_pace() {
-    let plan = warehouse_plan();
-    for campaign in many_campaigns() {
+    for (plan, campaign) in many_campaigns() {
         let pace = f64::from(campaign.applicants) / f64::from(campaign.days);
         let mut so_far = 0.0;
         for day in 1..=campaign.days {
@@ -81,9 +82,8 @@ fn every_campaign_keeps_an_even_pace() {
 
 #[test]
 fn every_crew_gets_its_share_throughout_a_campaign() {
-    let plan = warehouse_plan();
-    let staff: f64 = plan.crews.iter().map(|crew| f64::from(crew.experienced)).sum();
-    for campaign in many_campaigns() {
+    for (plan, campaign) in many_campaigns() {
+        let staff: f64 = plan.crews.iter().map(|crew| f64::from(crew.experienced)).sum();
         let mut so_far = vec![0.0; plan.crews.len()];
         for day in 1..=campaign.days {
             for applicants in campaign.arrivals(&plan, day) {
