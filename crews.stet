@@ -4,7 +4,7 @@ import ./floor { can_be_on_the_floor, days_output }
 import ./plan { CheckedPlan }
 import ./recruit { Day, Recruit }
 import ./report { Pipeline }
-import ./rules { describes_the_crews }
+import ./rules { accounts_for, crews_add_up, describes_the_crews }
 
 pub data CrewReport {
   // Whether this was one of the crew's working days.
@@ -16,15 +16,24 @@ pub data CrewReport {
   capable_recruits: Size = 0,
 }
 
-// Returns a report for each of the plan's crews, once the recruits have spent the day.
-pub fn report_crews(recruits: [Recruit], plan: CheckedPlan, today: Day) -> List<CrewReport> {
+// Returns a report for each of the plan's crews, and the whole warehouse's headcounts, once the
+// recruits have spent the day. They share one pass, since a day's time goes on reading the records.
+pub fn report_crews(
+  recruits: [Recruit],
+  plan: CheckedPlan,
+  today: Day,
+) -> (List<CrewReport>, Pipeline) {
   proved require every recruit in recruits { can_be_on_the_floor(recruit, plan, today) }
-  claim describes_the_crews(result, recruits, plan, today)
+  claim describes_the_crews(result.0, recruits, plan, today)
+  claim accounts_for(result.1, recruits) and crews_add_up(result.0, result.1)
 
   var crews = plan.crews.map(crew => CrewReport { worked: crew.works_on(today) })
+  var everyone = Pipeline {}
   for at, recruit in recruits {
     invariant describes_the_crews(crews, recruits[..at], plan, today)
+    invariant accounts_for(everyone, recruits[..at]) and crews_add_up(crews, everyone)
 
+    everyone.add(recruit.stage)
     edit crew = crews[recruit.crew]
     crew.pipeline.add(recruit.stage)
     if recruit.stage is :working_alone {
@@ -35,5 +44,5 @@ pub fn report_crews(recruits: [Recruit], plan: CheckedPlan, today: Day) -> List<
     }
   }
 
-  crews
+  (crews, everyone)
 }

@@ -13,7 +13,7 @@ import ./floor { report_shifts }
 import ./needs { report_needs }
 import ./plan { BadPlan, CheckedPlan, Plan, check }
 import ./recruit { Day, Recruit, Step, finish_day, moved_on, spends_the_day, start_day }
-import ./report { DayReport, count_pipeline }
+import ./report { DayReport }
 import ./rules {
   accounts_for, describes_the_needs, crews_add_up, describes_the_crews, adds_todays_closed_delay,
   adds_todays_delay, delay_at, class_limits_survive, classes_stay_filled, describes_the_floor,
@@ -167,10 +167,10 @@ export fn Warehouse.run_day(edit self, arrivals: [Applicants]) -> DayReport fail
 
   shifts = report_shifts(@recruits, @plan, @day)
   proof floor_is_believable(shifts, @recruits, @plan, @day)
-  crews = report_crews(@recruits, @plan, @day)
+  (crews, pipeline) = report_crews(@recruits, @plan, @day)
   DayReport {
     day: @day,
-    pipeline: count_pipeline(@recruits),
+    pipeline,
     net_output: shifts.sum(shift => shift.net_output),
     shifts,
     needs: report_needs(crews, @plan, @day),

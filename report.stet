@@ -1,11 +1,10 @@
-// Adds up a day from where each recruit spent it.
+// What a day's report holds.
 
 import ./crews { CrewReport }
 import ./delay { Delay }
 import ./floor { ShiftReport }
 import ./needs { NeedReport }
-import ./recruit { Day, Recruit, Stage, Step }
-import ./rules { accounts_for }
+import ./recruit { Day, Stage, Step }
 
 // How many of all the applicants so far are in each stage, or have left for each reason.
 pub data Pipeline {
@@ -38,19 +37,6 @@ pub data DayReport {
   closed_delay: Delay,
   // The step with the most `delay`, or none if nobody has had to wait.
   bottleneck: Step?,
-}
-
-pub fn count_pipeline(recruits: [Recruit]) -> Pipeline {
-  claim accounts_for(result, recruits)
-
-  var pipeline = Pipeline {}
-  for at, recruit in recruits {
-    invariant accounts_for(pipeline, recruits[..at])
-
-    pipeline.add(recruit.stage)
-  }
-
-  pipeline
 }
 
 // Counts one more person.
