@@ -75,25 +75,24 @@ pub fn report_shifts(recruits: [Recruit], plan: CheckedPlan, today: Day) -> List
         and 0 <= shift.recruit_output <= at * (1 << 32)
     }
 
+    if recruit.stage is not :supervised(_) | :working_alone { continue }
+
     crew = plan.crews[recruit.crew]
     if not crew.works_on(today) { continue }
 
     skill = plan.skill_of(recruit.crew)
     edit shift = shifts[crew.shift]
-    match recruit.stage {
-      :supervised(mentor) => {
-        shift.trainees += 1
-        shift.lost_to_mentoring += skill.mentoring_cost
-        shift.recruit_output += days_output(recruit, skill, worked: true)
-        if not busy.has(mentor) { shift.busy_mentors += 1 }
-        busy.add(mentor)
-      }
-      :working_alone => {
-        output = days_output(recruit, skill, worked: true)
-        if output >= skill.capable_rate { shift.capable += 1 } else { shift.learning += 1 }
-        shift.recruit_output += output
-      }
-      :waiting(_) | :in_screening | :in_class(_) | :left(_) => {}
+    output = days_output(recruit, skill, worked: true)
+    shift.recruit_output += output
+    if recruit.stage is :supervised(mentor) {
+      shift.trainees += 1
+      shift.lost_to_mentoring += skill.mentoring_cost
+      if not busy.has(mentor) { shift.busy_mentors += 1 }
+      busy.add(mentor)
+    } else if output >= skill.capable_rate {
+      shift.capable += 1
+    } else {
+      shift.learning += 1
     }
   }
 
