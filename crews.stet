@@ -4,7 +4,10 @@ import ./floor { can_be_on_the_floor, days_output }
 import ./plan { CheckedPlan }
 import ./recruit { Day, Recruit }
 import ./report { Pipeline }
-import ./rules { accounts_for, crews_add_up, describes_the_crews }
+import ./rules {
+  accounts_for, counts_the_next, crews_count_the_next, crews_still_add_up, crews_add_up,
+  describes_the_crews,
+}
 
 pub data CrewReport {
   // Whether this was one of the crew's working days.
@@ -33,6 +36,8 @@ pub fn report_crews(
     invariant describes_the_crews(crews, recruits[..at], plan, today)
     invariant accounts_for(everyone, recruits[..at]) and crews_add_up(crews, everyone)
 
+    spec crews_before = crews
+    spec everyone_before = everyone
     everyone.add(recruit.stage)
     edit crew = crews[recruit.crew]
     crew.pipeline.add(recruit.stage)
@@ -42,6 +47,12 @@ pub fn report_crews(
         crew.capable_recruits += 1
       }
     }
+
+    proof counts_the_next(everyone_before, everyone, recruits[..at], recruit)
+    proof crews_count_the_next(crews_before, crew, recruits[..at], recruit, plan, today)
+    proof crews_still_add_up(
+      crews_before, recruit.crew, crew, everyone_before, everyone, recruit.stage,
+    )
   }
 
   (crews, everyone)

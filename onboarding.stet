@@ -167,6 +167,9 @@ export fn Warehouse.run_day(edit self, arrivals: [Applicants]) -> DayReport fail
 
   shifts = report_shifts(@recruits, @plan, @day)
   proof floor_is_believable(shifts, @recruits, @plan, @day)
+
+  // No shift makes less than nothing, so the running total stays within the bound on the whole.
+  prove every shift in shifts { shift.net_output >= 0 }
   (crews, pipeline) = report_crews(@recruits, @plan, @day)
   DayReport {
     day: @day,

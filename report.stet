@@ -5,6 +5,7 @@ import ./delay { Delay }
 import ./floor { ShiftReport }
 import ./needs { NeedReport }
 import ./recruit { Day, Stage, Step }
+import ./rules { has_one_more }
 
 // How many of all the applicants so far are in each stage, or have left for each reason.
 pub data Pipeline {
@@ -41,6 +42,8 @@ pub data DayReport {
 
 // Counts one more person.
 pub fn Pipeline.add(edit self, stage: Stage) {
+  claim has_one_more(old self, self, stage)
+
   match stage {
     :waiting(:screening) => @waiting_for_screening += 1
     :in_screening => @in_screening += 1

@@ -60,7 +60,12 @@ pub proof fn classes_stay_filled(
 pub proof fn class_limits_survive(before: [Recruit], after: [Recruit], plan: CheckedPlan) {
   require keeps_class_limits(before, plan)
   require every at, recruit in after {
-    if recruit.stage is :in_class(_) { at < before.size and before[at] == recruit }
+    if recruit.stage is :in_class(_) {
+      at < before.size
+        and before[at].crew == recruit.crew
+        and before[at].stage == recruit.stage
+        and before[at].since == recruit.since
+    }
   }
 
   claim keeps_class_limits(after, plan)
