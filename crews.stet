@@ -33,6 +33,7 @@ pub fn report_crews(
   var crews = plan.crews.map(crew => CrewReport { worked: crew.works_on(today) })
   var everyone = Pipeline {}
   for at, recruit in recruits {
+    // The lemmas below carry each of these past one more recruit.
     invariant describes_the_crews(crews, recruits[..at], plan, today)
     invariant accounts_for(everyone, recruits[..at]) and crews_add_up(crews, everyone)
 

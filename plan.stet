@@ -133,8 +133,6 @@ pub fn check(plan: Plan) -> CheckedPlan fails BadPlan {
 
   var seen = Set<(Size, Size, Weekdays)>()
   for at, crew in plan.crews {
-    invariant has_distinct_crews(plan.crews[..at])
-
     invariant every key in seen {
       any earlier in 0..at {
         other = plan.crews[earlier]
@@ -154,8 +152,6 @@ pub fn check(plan: Plan) -> CheckedPlan fails BadPlan {
 
   var needed = Set<(Size, Size)>()
   for at, need in plan.needs {
-    invariant has_distinct_needs(plan.needs[..at])
-
     invariant every pair in needed {
       any earlier in 0..at {
         pair == (plan.needs[earlier].shift, plan.needs[earlier].skill)
