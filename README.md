@@ -5,6 +5,7 @@ A library, written in Stet and called from Rust, that moves invented warehouse r
     stet release onboarding.stet --lib rust -o dist/rust
     cargo run --manifest-path hosts/rust/Cargo.toml              # compares three campaigns
     cargo run --manifest-path hosts/rust/Cargo.toml -- 900 25    # 900 applicants over 25 days
+    cargo run --manifest-path hosts/rust/Cargo.toml -- --rotas   # on five-day weeks, and takes the numbers too
 
 The planner in hosts/rust needs 600 more capable people by day 90. With 800 applicants on one day, output drops by 4.8% and the trainers are swamped. The same 800 over 40 days reach the target on day 58. Here's part of the first report:
 
@@ -19,11 +20,24 @@ The planner in hosts/rust needs 600 more capable people by day 90. With 800 appl
       149 failed the screening, and 130 gave up waiting.
       Most delay: classes, 3072 person-days.
 
+That warehouse works seven days a week. `--rotas` splits each crew equally between Monday to Friday and Wednesday to Sunday, and screens and teaches Monday to Friday. Each shift and skill then needs, daily, four fifths of the unsplit crew's experienced workers. The 800 over 40 days reach the target on day 67, and the surge ends like this:
+
+      160 short on day 90.
+      Capable staff at the peak: early 270, late 273, night 138.
+      Largest shortfalls over days 84 to 90:
+        early: picking 14, packing 5, forklift 6
+        late: picking 15, packing 7, forklift 4
+        night: picking 6, packing 4, forklift 2
+      147 failed the screening, and 213 gave up waiting.
+      Most delay: classes, 3462 person-days, of which 1062 fell on closed days.
+
+The 600 and the `capable` column count recruits at work or not. Capable staff at the peak are those at work on day 90, which is a Saturday.
+
 ## Call it
 Add `stet_onboarding = { path = "dist/rust" }` to your dependencies. `cargo doc` explains each field.
 
 ```rust
-use stet_onboarding::{Applicants, Crew, Patience, Plan, Skill, Warehouse};
+use stet_onboarding::{Applicants, Crew, Need, Patience, Plan, Skill, Warehouse};
 
 fn main() -> Result<(), Box<dyn std::error::Error>> {
     let picking = Skill {
@@ -37,22 +51,26 @@ fn main() -> Result<(), Box<dyn std::error::Error>> {
         capable_rate: 80,
         learning_curve: vec![10, 20, 60, 80, 90],
     };
+    let weekdays = [true, true, true, true, true, false, false]; // Day 1 is a Monday.
     let mut warehouse = Warehouse::new(&Plan {
         shifts: vec!["day".into()],
         skills: vec![picking],
-        crews: vec![Crew { shift: 0, skill: 0, experienced: 4, mentors: 1 }],
+        crews: vec![Crew { shift: 0, skill: 0, experienced: 4, mentors: 1, working_days: weekdays }],
+        needs: vec![Need { shift: 0, skill: 0, wanted: [5, 5, 5, 5, 5, 0, 0] }],
         screenings_per_day: 10,
+        screening_days: weekdays,
         pass_percent: 100,
         trainers: 1,
-        patience: Patience { min_days: 3, max_days: 7 },
+        teaching_days: weekdays,
+        patience: Patience { min_days: 5, max_days: 9 },
         seed: 1,
     })?;
 
     warehouse.run_day(&[Applicants { crew: 0, count: 3 }])?;
     for _ in 0..9 {
-        // Output falls from 400 to 360 on day 4, and reaches 660 on day 9.
+        // Output falls from 400 to 360 on day 4, is 0 at the weekend, and reaches 640 on day 10.
         let day = warehouse.run_day(&[])?;
-        println!("{} {} {} {:?}", day.day, day.shifts[0].capable, day.net_output, day.bottleneck);
+        println!("{} {} {:?} {:?}", day.day, day.net_output, day.needs[0], day.bottleneck);
     }
     println!("{:#?}", warehouse.roster()?); // Each applicant's stage, or why they left.
     Ok(())
@@ -61,43 +79,50 @@ fn main() -> Result<(), Box<dyn std::error::Error>> {
 
 Each call of `run_day` does this:
 1. Whoever finished a stage yesterday moves on, and the new applicants join the line for screening.
-2. Screenings, class seats and mentors go to whoever applied first.
+2. Screenings, class seats and mentors go to whoever applied first, if that step is open to them today.
 3. Everyone with no place adds a day to that step's delay, and leaves if they've now waited longer than their patience.
-4. Recruits on the floor make what their learning curve says, and each trainee takes `mentoring_cost` off their mentor's output.
+4. Classes are taught, if it's a teaching day.
+5. In the crews at work, recruits on the floor make what their learning curve says, and each trainee takes `mentoring_cost` off their mentor's output.
 
-The bottleneck is the step with the most delay since day 1.
+The report has the day's figures for each shift, each crew and each need. The bottleneck is the step with the most delay since day 1, and `closed_delay` is the part of each step's delay that fell on days when it was closed. That isn't what opening would save, since the step might have been full too.
 
-The planner's 90 days take about 3 ms, and took 38 s and 340 MB with 4 million applicants. Each day goes through everyone who has ever applied, so a steady flow for twice as long takes four times as long to run.
+The planner's 90 days take about 3 ms, and took 21 s and 350 MB with 4 million applicants. Each day goes through everyone who has ever applied, so a steady flow for twice as long takes four times as long to run.
 
-Neither the library nor the planner limits applicants, so if the counts aren't your own, cap their running total. `stet::Limits::new().memory(…)` isn't enough alone: it limits what one day adds and not what the warehouse holds, and a day that goes over it closes the warehouse, whose season is then lost.
+Neither the library nor the planner limits applicants, and each takes about 90 bytes, so if the counts aren't your own, cap their running total. `stet::Limits::new().memory(…)` isn't enough alone: it limits what one day adds and not what the warehouse holds, and a day that goes over it closes the warehouse, whose season is then lost.
 
 ## What's proved
 These hold after each day, for every plan and every flow of applicants. The claims are in onboarding.stet, and their terms are in rules.stet and rules/.
 
 **People**
 - Every applicant has one record, in the crew that they applied to, with one stage or a reason for leaving. It never changes once they've left.
-- Everyone goes through screening, class, supervised shifts and working alone, in that order, and each stage lasts exactly as long as it should. Mentoring is skipped only in a skill that has no supervised shifts.
+- Everyone goes through screening, class, supervised shifts and working alone, in that order, and each stage lasts exactly as long as it should: a class for its taught days, and mentoring for its shifts. Mentoring is skipped only in a skill that has no supervised shifts.
 - Only those who pass the screening go further, and only those who fail it are recorded as failing. Someone gives up on exactly the day that their patience runs out with no place, and the record names the step that they were waiting for.
-- Nobody works alone, or ever has, without their skill's supervised shifts. A supervised shift is credited exactly when the day was spent with a mentor.
+- Nobody works alone, or ever has, without their skill's supervised shifts. A supervised shift is credited exactly when one of the crew's working days was spent with a mentor.
 - Each applicant's patience is in the plan's range. Nobody passes at 0%, and everyone does at 100%. The odds in between are only tested.
 
+**The week**
+- Nobody is screened except on a screening day. Nobody starts a class, or is credited with a day's teaching, except on a teaching day, and the class keeps its trainer in between.
+- Nobody is given a mentor, makes anything, costs any mentoring or earns a shift on their crew's day off.
+
 **Places**
-- A trainee's mentor is one that the plan provides, with the trainee's shift and skill, and stays the same throughout. No mentor has more trainees than the limit.
+- A trainee's mentor is one that the plan provides in the trainee's own crew, and stays the same throughout. No mentor has more trainees than the limit.
 - No more people are screened in a day than the plan allows. Each class has one of the plan's trainers, one skill and one first day, and is within its size.
-- Someone goes without a screening only if the day's are all taken, and without a mentor only if all those with their shift and skill are at the limit. They go without a class only if every trainer is teaching, and each class in their skill that started that day is full.
+- On a day when the step is open to them, someone goes without a screening only if the day's are all taken, and without a mentor only if all those in their crew are at the limit. They go without a class only if every trainer is teaching, and each class in their skill that started that day is full.
 - Of the classes that start on one day in one skill, at most one has a free seat. Each class that starts has someone who applied before everyone who goes without a class that day, in any skill.
 - Nobody is given a screening, a seat in a skill or a mentor in a crew while an earlier applicant goes without the same.
 
 **The report**
-- The headcounts match the records, and add up to everyone who has applied.
-- Each shift's capable staff, learners, trainees and busy mentors are what the plan and the records give. So are its output and the warehouse's: what the experienced workers make, less the cost of each trainee, plus the learning curve's value for each recruit on the floor.
+- The headcounts match the records, and add up to everyone who has applied. Each crew's match its own records, and the crews' add up to the warehouse's.
+- Each shift's capable staff, learners, trainees and busy mentors are what the plan and the records give, for the crews at work that day. So are its output and the warehouse's: what the experienced workers make, less the cost of each trainee, plus the learning curve's value for each recruit on the floor.
+- Whether a crew worked is what its rota says. Its capable recruits are those who work alone and made the capable rate that day, or would have but for a day off.
+- Each need counts the experienced workers and capable recruits of the crews at work in its shift and skill. Its shortfall is that weekday's number less those, or 0 if there are enough.
 - Mentoring never costs a shift more than its experienced workers make, so output is never negative.
-- A step's delay starts at 0, and grows each day by the number who went without it, including those who gave up that day. No step has more delay than the bottleneck, and there's a bottleneck whenever there's any delay.
+- A step's delay starts at 0, and grows each day by the number who went without it, including those who gave up that day. Its delay on closed days grows by just those to whom it was closed, and is never more than the whole. No step has more delay than the bottleneck, and there's a bottleneck whenever there's any delay.
 
 **Refusals**
-- A plan is refused exactly when a crew names an unknown shift or skill, or it has one of the three faults that NOTES.md lists.
+- A plan is refused exactly when a crew or a need names an unknown shift or skill, or it has one of the five faults that NOTES.md lists.
 - A day is refused exactly when its applicants name an unknown crew, and then nothing changes.
-- The fault that a refusal names is really there, in the crew or the skill that it names.
+- The fault that a refusal names is really there, in the crew, skill or need that it names.
 
 The proofs are about calls that return, and end where the answers are handed to Rust.
 
@@ -105,9 +130,10 @@ The proofs are about calls that return, and end where the answers are handed to 
 - The share who pass the screening, the spread of patience, the shuffling of a day's applicants, and that a seed invents the same people under any schedule.
 - Which free trainer or mentor is used.
 - Which step is the bottleneck in a tie, and the wording of a refusal.
+- That a plan with all seven days open and worked gives the figures that it did before there were rotas. The examples from then still run, and the planner's output is pinned.
 - That the answers reach Rust unchanged, and the Rust planner.
 
-Besides the examples, each day of many seasons is compared with a plain model (tests/model.tests). There are small ones, full-size ones of 90 days, slow ones of 400 days, and a surge of 1,600 applicants. The model is told who applied, so it doesn't check the odds. The built crate is audited from Rust, with up to 80,000 applicants (test/hosts.sh).
+Besides the examples, each day of many seasons is compared with a plain model (tests/model.tests). There are small ones, full-size ones of 90 days, slow ones of 400 days, and a surge of 1,600 applicants. All but the surge are run both with and without random rotas. The model is told who applied, so it doesn't check the odds. The built crate is audited from Rust, with and without rotas, and with up to 80,000 applicants (test/hosts.sh).
 
 ## What's checked at run time
 The ranges in a plan are checked as it's passed in. The library's own indexes and sums are proved safe, apart from running totals that grow by one person or one day, which have room for at least 2^56. Those are checked at run time. A failure there, or a memory limit, ends the call with an error and closes the warehouse.
