@@ -6,8 +6,8 @@ import ./rules {
   classes_stay_filled, fills_classes, fills_mentors, fills_screenings, has_suitable_mentor,
   keeps_class_limits, keeps_trainee_limits, limits_survive, nobody_gave_up_yet, nobody_started_yet,
   opens_classes_in_order, packs_classes, screening_count, screenings_stay_filled, serves_in_order,
-  skill_for, skill_number, starts_today, student_count, trainee_count, went_without,
-  started_while_open,
+  skill_for, skill_number, started_while_open, starts_today, student_count, trainee_count,
+  went_without,
 }
 import ./week { falls_on }
 

@@ -5,7 +5,7 @@ import ./plan { CheckedPlan }
 import ./recruit { Day, Recruit }
 import ./report { Pipeline }
 import ./rules {
-  accounts_for, counts_the_next, crews_count_the_next, crews_still_add_up, crews_add_up,
+  accounts_for, counts_the_next, crews_add_up, crews_count_the_next, crews_still_add_up,
   describes_the_crews,
 }
 

@@ -15,14 +15,15 @@ import ./plan { BadPlan, CheckedPlan, Plan, check }
 import ./recruit { Day, Recruit, Step, finish_day, moved_on, spends_the_day, start_day }
 import ./report { DayReport }
 import ./rules {
-  accounts_for, describes_the_needs, crews_add_up, describes_the_crews, adds_todays_closed_delay,
-  adds_todays_delay, delay_at, class_limits_survive, classes_stay_filled, describes_the_floor,
-  fills_classes, fills_mentors, fills_screenings, fits_the_odds, floor_is_believable,
-  follows_in_order, has_fault, has_suitable_mentor, is_a_day_later, is_believable, is_bottleneck,
-  is_new, is_placed_or_held, is_sound, is_trained_if_alone, join_their_crews, keeps_class_limits,
-  keeps_time, keeps_trainee_limits, limits_survive, mentors_stay_filled, nobody_gave_up_yet,
-  opens_classes_in_order, packs_classes, respects_screening, screenings_stay_filled,
-  serves_in_order, skill_for, started_while_open, total_output,
+  accounts_for, adds_todays_closed_delay, adds_todays_delay, class_limits_survive,
+  classes_stay_filled, crews_add_up, delay_at, describes_the_crews, describes_the_floor,
+  describes_the_needs, fills_classes, fills_mentors, fills_screenings, fits_the_odds,
+  floor_is_believable, follows_in_order, has_fault, has_suitable_mentor, is_a_day_later,
+  is_believable, is_bottleneck, is_new, is_placed_or_held, is_sound, is_trained_if_alone,
+  join_their_crews, keeps_class_limits, keeps_time, keeps_trainee_limits, limits_survive,
+  mentors_stay_filled, nobody_gave_up_yet, opens_classes_in_order, packs_classes,
+  respects_screening, screenings_stay_filled, serves_in_order, skill_for, started_while_open,
+  total_output,
 }
 
 // Some applicants named a crew that isn't in the plan.

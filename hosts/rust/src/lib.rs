@@ -199,7 +199,7 @@ impl Season {
         worst.expect("a season has days")
     }
 
-    /// Returns the largest shortfall from `PEAK_WEEK_START` on, of the plan's need at that position.
+    /// Returns a need's largest shortfall from `PEAK_WEEK_START` on.
     pub fn peak_shortfall(&self, need: usize) -> u32 {
         let week = self.days.iter().filter(|day| day.day >= PEAK_WEEK_START.into());
         week.map(|day| day.needs[need].shortfall).max().expect("a season runs to the peak")
