@@ -1,7 +1,8 @@
 # Notes
 
 ## Open questions
-- **Which day should the planner's "Capable staff at the peak" be for, with `--rotas`?** It's still day 90, which is a Saturday, so it counts only the Wednesday-to-Sunday crews. The shortfalls cover the whole last week.
+- **What should happen to a trainee whose new crew has no mentor with room?** The move is refused, since they have to stay supervised, and rules 2 and 3 have to hold. That goes by the roster as it stands, so someone who has worked their last supervised shift still needs a mentor, and still fills a place, until the next day is run.
+- **May a moved trainee take a free place that someone in the new crew is waiting for?** For now they do, even if the other applied first, since a trainee isn't in the line. It can happen after the crew's day off, or after another move.
 
 ## Rules that must always hold
 1. Nobody works alone before finishing the required supervised shifts, and a shift counts as supervised only if it was worked with a mentor.
@@ -15,6 +16,9 @@
 9. Nobody is screened, taught or given a mentor on a day when that step is closed to them, or works or earns a shift on their day off.
 10. The crews' headcounts add up to the warehouse's.
 11. With all seven days open and worked, every figure is what it was before there were rotas.
+12. A move never costs a recruit any training or practice.
+13. A refused move changes nothing.
+14. A season with no moves has the figures that it had before there were moves.
 
 ## Other rules
 - Day 1 is a Monday, and every week is the same. There are no holidays or absences, and nobody leaves except by failing the screening or giving up in a line.
@@ -25,12 +29,16 @@
 - "Capable" means an experienced worker, or a recruit who works alone and makes at least the skill's `capable_rate`. On a day off, a recruit is judged by what they would have made that day.
 - A shift's figures and a need's count only the crews at work that day. Headcounts by stage, and a crew's capable recruits, count everyone.
 - There's no limit on applicants.
-- An applicant applies to one crew, and never changes it. A day's applicants are lined up in an order that the seed shuffles.
+- An applicant applies to one crew, and stays in it unless they're moved. A day's applicants are lined up in an order that the seed shuffles.
+- Between days, a recruit may be moved to another crew in their skill, any number of times. They keep their position in the roster, their stage and the day that it began, and so their rank in a line and what's left of their patience. Delay so far stays as it was.
+- A move is refused for the first of these that applies: an unknown recruit, an unknown crew, someone who has left, a crew in another skill, and a trainee for whom the new crew has no mentor with room.
+- A move to the recruit's own crew is accepted and changes nothing, unless they've left.
 - The nth applicant has the same patience and screening result under any schedule, if the seed and the odds are the same.
 - A screening takes one day, and someone who fails it leaves the next morning.
 - Patience starts again at each step. Someone whose patience is n days can still get a place on day n + 1 of their wait.
 - A class teaches one skill, to recruits from any shift. It starts as soon as a trainer is free, however few are waiting, and nobody joins after its first day.
-- A trainee goes to their crew's lowest-numbered mentor who has room, and keeps that mentor throughout, days off included. So more mentors can be busy than the trainees need, which doesn't change output.
+- A trainee goes to their crew's lowest-numbered mentor who has room, and keeps that mentor unless they're moved, days off included. So more mentors can be busy than the trainees need, which doesn't change output.
+- A moved trainee goes at once to the new crew's lowest-numbered mentor who has room, so one who is moved back may not get the mentor that they had. That happens between days, so rule 9 allows it whatever the crew's working days are.
 - In a skill with no supervised shifts, recruits work alone straight after class.
 - A learning curve may dip, so a recruit who was capable on one day may not be on the next.
 - Time in a screening, a class or mentoring isn't delay. Of steps that tie for the most delay, the earliest is the bottleneck.
@@ -38,5 +46,6 @@
 - Output adds up across skills, so the planner has to give them all in one unit.
 - The planner spreads a campaign evenly, so no two of its days differ by more than one applicant. Of a campaign that runs past the peak, it reports only on those who have applied by then.
 - With `--rotas`, applicants still come on all seven days, and the two halves of a crew get equal shares of them, apart from rounding.
+- The planner makes no moves. Its staff at the peak are those at work on day 90, which is a Saturday.
 - The planner's 600 counts capable recruits at work or not. Its worst day is the lowest in percent against that day's output without hiring, or the earliest of those that tie.
 - A plan is refused if two crews have the same shift, skill and working days, a crew has no working day or more mentors than workers, a full set of trainees would cost more than their mentor makes, or two needs have the same shift and skill. One with no screening days or no teaching days is accepted, and so is a need that no crew serves, which is wholly short.
