@@ -106,3 +106,8 @@ fn the_flag_comes_alone_or_before_the_two_numbers() {
         assert_eq!(planner(args).status.code(), Some(2));
     }
 }
+
+#[test]
+fn a_season_with_no_moves_prints_the_figures_that_it_did_before_there_were_moves() {
+    assert_eq!(printed(&["--rotas"]), include_str!("rotas.txt"));
+}
