@@ -23,7 +23,7 @@ The planner in hosts/rust needs 600 more capable people by day 90. With 800 appl
 That warehouse works seven days a week. `--rotas` splits each crew equally between Monday to Friday and Wednesday to Sunday, and screens and teaches Monday to Friday. Each shift and skill then needs, daily, four fifths of the unsplit crew's experienced workers. The 800 over 40 days reach the target on day 67, and the surge ends like this:
 
       160 short on day 90.
-      Capable staff at the peak: early 270, late 273, night 138.
+      Capable staff at work on day 90, a Saturday: early 270, late 273, night 138.
       Largest shortfalls over days 84 to 90:
         early: picking 14, packing 5, forklift 6
         late: picking 15, packing 7, forklift 4
@@ -31,7 +31,7 @@ That warehouse works seven days a week. `--rotas` splits each crew equally betwe
       147 failed the screening, and 213 gave up waiting.
       Most delay: classes, 3462 person-days, of which 1062 fell on closed days.
 
-The 600 and the `capable` column count recruits at work or not. Capable staff at the peak are those at work on day 90, which is a Saturday.
+The 600 and the `capable` column count recruits at work or not.
 
 ## Call it
 Add `stet_onboarding = { path = "dist/rust" }` to your dependencies. `cargo doc` explains each field.

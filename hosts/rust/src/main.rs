@@ -59,12 +59,15 @@ fn describe(
     }
     let staff = plan.shifts.iter().zip(&peak.shifts);
     let staff: Vec<_> = staff.map(|(name, shift)| format!("{name} {}", shift.capable)).collect();
-    writeln!(out, "  Capable staff at the peak: {}.", staff.join(", "))?;
+    let staff = staff.join(", ");
     if has_rotas {
+        writeln!(out, "  Capable staff at work on day {PEAK_DAY}, a Saturday: {staff}.")?;
         writeln!(out, "  Largest shortfalls over days {PEAK_WEEK_START} to {PEAK_DAY}:")?;
         for (shift, name) in plan.shifts.iter().enumerate() {
             writeln!(out, "    {name}: {}", shortfalls(plan, &season, shift))?;
         }
+    } else {
+        writeln!(out, "  Capable staff at the peak: {staff}.")?;
     }
     let (failed, gave_up) = (peak.pipeline.failed_screening, peak.pipeline.gave_up);
     writeln!(out, "  {failed} failed the screening, and {gave_up} gave up waiting.")?;

@@ -32,7 +32,7 @@ fn each_crew_is_split_equally_between_the_two_rotas() {
 fn with_no_hiring_every_need_is_short() {
     let text = printed(&["--rotas", "0", "1"]);
     let ending = "  600 short on day 90.
-  Capable staff at the peak: early 180, late 180, night 90.
+  Capable staff at work on day 90, a Saturday: early 180, late 180, night 90.
   Largest shortfalls over days 84 to 90:
     early: picking 60, packing 36, forklift 12
     late: picking 60, packing 36, forklift 12
@@ -42,6 +42,12 @@ fn with_no_hiring_every_need_is_short() {
 
 ";
     assert!(text.ends_with(ending), "{text}");
+}
+
+#[test]
+fn without_the_flag_the_staff_are_those_at_the_peak() {
+    let text = printed(&["0", "1"]);
+    assert!(text.contains("  Capable staff at the peak: early 360, late 360, night 180.\n"));
 }
 
 #[test]

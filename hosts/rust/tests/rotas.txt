@@ -10,7 +10,7 @@
    80        0        0      440  +48.5%         |########################
    90        0        0      440  +50.9%         |#########################
   160 short on day 90.
-  Capable staff at the peak: early 270, late 273, night 138.
+  Capable staff at work on day 90, a Saturday: early 270, late 273, night 138.
   Largest shortfalls over days 84 to 90:
     early: picking 14, packing 5, forklift 6
     late: picking 15, packing 7, forklift 4
@@ -31,7 +31,7 @@
    80        0        0      481  +53.6%         |###########################
    90        0        0      481  +54.3%         |###########################
   119 short on day 90.
-  Capable staff at the peak: early 278, late 276, night 140.
+  Capable staff at work on day 90, a Saturday: early 278, late 276, night 140.
   Largest shortfalls over days 84 to 90:
     early: picking 6, packing 2, forklift 4
     late: picking 4, packing 6, forklift 4
@@ -52,7 +52,7 @@
    80        0        0      629  +68.6%         |##################################
    90        0        0      630  +70.8%         |###################################
   600 recruits are capable on day 67.
-  Capable staff at the peak: early 303, late 309, night 158.
+  Capable staff at work on day 90, a Saturday: early 303, late 309, night 158.
   Largest shortfalls over days 84 to 90:
     early: picking 0, packing 0, forklift 0
     late: picking 0, packing 0, forklift 0
