@@ -12,7 +12,7 @@ import ./rules {
 pub data CrewReport {
   // Whether this was one of the crew's working days.
   worked: Bool,
-  // The headcounts of those who applied to this crew.
+  // The headcounts of those in this crew, and of those who were in it when they left.
   pipeline: Pipeline = Pipeline {},
   // Recruits who work alone at the skill's capable rate or better. On a day off, they're judged by
   // what they would have made.

@@ -10,6 +10,7 @@ import ./booking { book_places, is_offered_a_place }
 import ./crews { report_crews }
 import ./delay { Delay, add_delay }
 import ./floor { report_shifts }
+import ./moves { BadMove, moved_record }
 import ./needs { report_needs }
 import ./plan { BadPlan, CheckedPlan, Plan, check }
 import ./recruit { Day, Recruit, Step, finish_day, moved_on, spends_the_day, start_day }
@@ -185,7 +186,16 @@ export fn Warehouse.run_day(edit self, arrivals: [Applicants]) -> DayReport fail
   }
 }
 
-// Returns everyone who has applied, in that order, with where they spent the latest day.
+// Moves a recruit to another crew in their skill, from the next day on. They carry on in the same
+// stage. `recruit` is a position in the roster, and `crew` is one in the plan's `crews`. If it
+// fails, nothing has changed.
+export fn Warehouse.move_recruit(edit self, recruit: Size, crew: Size) fails BadMove {
+  moved = moved_record(@recruits, @plan, recruit, crew)
+  @recruits[recruit] = moved
+}
+
+// Returns everyone who has applied, in that order, with the stage that they spent the latest day in
+// and the crew that they're in now.
 export fn Warehouse.roster(self) -> List<Recruit> {
   claim result == @recruits
 

@@ -33,7 +33,7 @@ pub type Stage =
   | left(Reason)
 
 pub data Recruit {
-  // The crew that they applied to, as a position in the plan's `crews`.
+  // The crew that they applied to or were last moved to, as a position in the plan's `crews`.
   crew: Size,
   applied_on: Day,
   // How many days they'll wait for any one step.

@@ -1,0 +1,185 @@
+// Moving recruits between an early crew, Monday to Friday, and a night crew, Wednesday to Sunday.
+// Day 1 is a Monday.
+
+import /applicants { Applicants }
+import /delay { Delay }
+import /onboarding { Warehouse }
+import /plan { Crew, Need, Patience, Plan, Skill }
+import /recruit { Mentor, Recruit, Stage }
+import /report { DayReport, Pipeline }
+import /samples { monday_to_friday, picking, small_plan, wednesday_to_sunday }
+
+// Each is the position of a crew, and of its shift.
+const early = 0
+const night = 1
+
+fn two_shift_plan(patience: u32 = 10) -> Plan {
+  Plan {
+    ..small_plan(),
+    shifts: ["early", "night"],
+    skills: [picking()],
+    crews: [
+      Crew { shift: early, skill: 0, experienced: 4, mentors: 1, working_days: monday_to_friday },
+      Crew {
+        shift: night,
+        skill: 0,
+        experienced: 2,
+        mentors: 1,
+        working_days: wednesday_to_sunday,
+      },
+    ],
+    needs: [Need { shift: night, skill: 0, wanted: [3; 7] }],
+    screening_days: monday_to_friday,
+    teaching_days: monday_to_friday,
+    patience: Patience { min_days: patience, max_days: patience },
+  }
+}
+
+// Adds crew 2, in another skill.
+fn two_skill_plan() -> Plan {
+  var plan = two_shift_plan()
+  plan.skills.push(Skill { ..picking(), name: "packing" })
+  plan.crews.push(Crew { shift: early, skill: 1, experienced: 2, mentors: 1 })
+  plan
+}
+
+fn with_mentor(crew: Size, number: Size = 0) -> Stage { :supervised(Mentor { crew, number }) }
+
+// A warehouse, with each day's report and roster from day 1.
+type Season {
+  warehouse: Warehouse,
+  reports: List<DayReport> = [],
+  rosters: List<List<Recruit>> = [],
+}
+
+// Has `count` apply to the early crew on day 1, and runs to the end of day `until`.
+fn Season.new(plan: Plan, count: u32, until: Int) -> Season {
+  var season = Season { warehouse: Warehouse.new(plan) }
+  season.hire(count, early)
+  season.run_until(until)
+  season
+}
+
+fn Season.hire(edit self, count: u32, crew: Size) {
+  @reports.push(@warehouse.run_day([Applicants { crew, count }]))
+  @rosters.push(@warehouse.roster())
+}
+
+fn Season.run_until(edit self, day: Int) {
+  while @reports.size < day { @hire(0, early) }
+}
+
+fn Season.move(edit self, who: Size, crew: Size) { @warehouse.move_recruit(who, crew) }
+fn Season.roster(self) -> List<Recruit> { @warehouse.roster() }
+fn Season.on(self, day: Int) -> DayReport { @reports[day - 1] }
+
+fn Season.output(self, shift: Size, first: Int, last: Int) -> List<i128> {
+  @reports[first - 1..last].map(report => report.shifts[shift].net_output)
+}
+
+// Returns where the recruit numbered `who` spent the days from `first` to `last`.
+fn Season.stages(self, who: Size, first: Int, last: Int) -> List<Stage> {
+  @rosters[first - 1..last].map(roster => roster[who].stage)
+}
+
+fn expect_the_same_from_here(take season: Season, take untouched: Season) {
+  expect season.roster() == untouched.roster()
+  season.run_until(21)
+  untouched.run_until(21)
+  expect season.reports == untouched.reports and season.rosters == untouched.rosters
+}
+
+test "someone who works alone keeps their practice, and counts in the new crew from the next day" {
+  var season = Season(two_shift_plan(), 1, until: 9)
+  expect season.on(9).shifts[early].recruit_output == 80
+  season.move(0, night)
+  expect season.roster() == [Recruit { ..season.rosters[8][0], crew: night }]
+
+  season.run_until(15)
+  expect season.output(night, 10, 15) == [290, 290, 290, 290, 290, 0]
+  expect season.reports[9..].map(report => report.needs[0].shortfall) == [0, 0, 0, 0, 0, 3]
+  expect season.output(early, 10, 15) == [400, 400, 400, 0, 0, 400]
+  for report in season.reports[9..] {
+    expect report.crews.map(crew => crew.capable_recruits) == [0, 1]
+  }
+}
+
+test "someone in a class finishes it, and is mentored in the new crew" {
+  var season = Season(two_shift_plan(), 1, until: 2)
+  season.move(0, night)
+  season.run_until(21)
+  expect season.stages(0, 2, 6)
+    == [:in_class(0), :in_class(0), with_mentor(night), with_mentor(night), :working_alone]
+  expect season.output(night, 4, 7) == [180, 190, 260, 280]
+  expect season.on(21).delay == Delay {}
+}
+
+test "someone who waits for a mentor gets the new crew's on the next day" {
+  var season = Season(two_shift_plan(), 3, until: 4)
+  season.move(2, night)
+  expect season.roster()[2].stage == :waiting(:mentoring)
+
+  season.run_until(21)
+  expect season.stages(2, 4, 7)
+    == [:waiting(:mentoring), with_mentor(night), with_mentor(night), :working_alone]
+  expect season.on(21).delay == Delay { mentoring: 1 }
+}
+
+test "patience doesn't start again, and someone who has left can't be moved" {
+  var plan = two_shift_plan(patience: 2)
+  plan.crews[night].mentors = 0
+  var season = Season(plan, 3, until: 4)
+  season.move(2, night)
+  season.run_until(6)
+  expect season.stages(2, 5, 6) == [:waiting(:mentoring), :left(:gave_up(:mentoring))]
+  expect season.on(6).crews.map(crew => crew.pipeline)
+    == [Pipeline { working_alone: 2 }, Pipeline { gave_up: 1 }]
+  expect season.move(2, early) fails :has_left(2)
+
+  season.run_until(21)
+  expect season.on(21).delay == Delay { mentoring: 3 } and season.on(21).closed_delay == Delay {}
+}
+
+test "someone in a line keeps their rank by when they applied" {
+  var plan = two_shift_plan()
+  plan.crews[early].mentors = 0
+  var season = Season(plan, 1, until: 1)
+  season.hire(2, night)
+  season.run_until(5)
+  season.move(0, night)
+  season.run_until(21)
+
+  waiting = Stage.waiting(:mentoring)
+  expect season.stages(0, 4, 6) == [waiting, waiting, with_mentor(night)]
+  expect season.stages(1, 6, 6) == [with_mentor(night)]
+  expect season.stages(2, 6, 10) == [waiting, waiting, waiting, waiting, with_mentor(night)]
+  expect season.on(21).delay.mentoring == 6 and season.on(21).closed_delay.mentoring == 2
+}
+
+test "moving there, back, and to the same crew again is as good as no move" {
+  untouched = Season(two_shift_plan(), 1, until: 9)
+  var season = untouched
+  for crew in [night, early, early] { season.move(0, crew) }
+  expect_the_same_from_here(season, untouched)
+}
+
+test "a refused move says why, and changes nothing" {
+  untouched = Season(two_skill_plan(), 1, until: 9)
+  var season = untouched
+  expect season.move(1, 3) fails :unknown_recruit(1)
+  expect season.move(0, 3) fails :unknown_crew(3)
+  expect season.move(0, 2) fails :another_skill(2)
+  expect_the_same_from_here(season, untouched)
+}
+
+test "having left comes after an unknown crew, and before another skill or their own crew" {
+  var season = Season(Plan { ..two_skill_plan(), pass_percent: 0 }, 1, until: 2)
+  expect season.move(0, 3) fails :unknown_crew(3)
+  expect season.move(0, 2) fails :has_left(0)
+  expect season.move(0, early) fails :has_left(0)
+}
+
+test "before the first day, there's nobody to move" {
+  var warehouse = Warehouse.new(two_shift_plan())
+  expect warehouse.move_recruit(0, night) fails :unknown_recruit(0)
+}
