@@ -260,6 +260,20 @@ fn book_mentors(edit recruits: [Recruit], plan: CheckedPlan, today: Day) {
   }
 }
 
+// Finds a mentor for one trainee, between days.
+pub fn first_mentor_with_room(recruits: [Recruit], plan: CheckedPlan, crew: Size) -> Mentor? {
+  proved require crew < plan.crews.size
+
+  limit = plan.skill_of(crew).trainee_limit
+  trainees = count_trainees(recruits)
+  for number in 0..plan.crews[crew].mentors {
+    mentor = Mentor { crew, number }
+    if (trainees.get(mentor) else 0) < limit { return mentor }
+  }
+
+  none
+}
+
 // Mentors who have no trainees are left out.
 fn count_trainees(recruits: [Recruit]) -> Map<Mentor, Int> {
   claim every mentor: Mentor {

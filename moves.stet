@@ -1,5 +1,6 @@
 // Moves a recruit to another crew, between days.
 
+import ./booking { first_mentor_with_room }
 import ./plan { CheckedPlan }
 import ./recruit { Recruit }
 
@@ -35,7 +36,9 @@ pub fn moved_record(recruits: [Recruit], plan: CheckedPlan, who: Size, crew: Siz
   if recruit.stage is :left(_) { fail :has_left(who) }
   if plan.crews[crew].skill != plan.crews[recruit.crew].skill { fail :another_skill(crew) }
   if crew == recruit.crew { return recruit }
-  if recruit.stage is :supervised(_) { fail :no_mentor_with_room(crew) }
+  if recruit.stage is not :supervised(_) { return Recruit { ..recruit, crew } }
 
-  Recruit { ..recruit, crew }
+  // A trainee stays supervised, and their mentor has to be from their own crew.
+  mentor = first_mentor_with_room(recruits, plan, crew) else fail :no_mentor_with_room(crew)
+  Recruit { ..recruit, crew, stage: :supervised(mentor) }
 }

@@ -187,8 +187,8 @@ export fn Warehouse.run_day(edit self, arrivals: [Applicants]) -> DayReport fail
 }
 
 // Moves a recruit to another crew in their skill, from the next day on. They carry on in the same
-// stage. `recruit` is a position in the roster, and `crew` is one in the plan's `crews`. If it
-// fails, nothing has changed.
+// stage, so a trainee needs a mentor with room in that crew. `recruit` is a position in the roster,
+// and `crew` is one in the plan's `crews`. If it fails, nothing has changed.
 export fn Warehouse.move_recruit(edit self, recruit: Size, crew: Size) fails BadMove {
   moved = moved_record(@recruits, @plan, recruit, crew)
   @recruits[recruit] = moved

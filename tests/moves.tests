@@ -183,3 +183,83 @@ test "before the first day, there's nobody to move" {
   var warehouse = Warehouse.new(two_shift_plan())
   expect warehouse.move_recruit(0, night) fails :unknown_recruit(0)
 }
+
+test "a trainee keeps their shifts with the new crew's mentor, and frees their old place" {
+  var season = Season(two_shift_plan(), 3, until: 4)
+  season.move(0, night)
+  expect season.roster()[0]
+    == Recruit { ..season.rosters[3][0], crew: night, stage: with_mentor(night) }
+
+  season.run_until(7)
+  expect season.stages(0, 4, 6) == [with_mentor(early), with_mentor(night), :working_alone]
+  expect season.stages(2, 4, 5) == [:waiting(:mentoring), with_mentor(early)]
+  expect season.output(night, 4, 7) == [200, 190, 260, 280]
+}
+
+test "a trainee who is moved before the new crew's days off earns no shift on them" {
+  var plan = two_shift_plan()
+  plan.skills[0].supervised_shifts = 3
+  var season = Season(plan, 1, until: 7)
+  season.move(0, night)
+  season.run_until(11)
+  expect season.rosters[6..].map(roster => roster[0].supervised_shifts) == [2, 2, 2, 3, 3]
+  expect season.stages(0, 10, 11) == [with_mentor(night), :working_alone]
+  expect season.output(night, 8, 11) == [0, 0, 230, 280]
+}
+
+test "moved trainees fill the new crew's mentors in order, and then are refused" {
+  var plan = two_shift_plan()
+  plan.skills[0].class_size = 5
+  plan.crews[early].mentors = 3
+  plan.crews[night].mentors = 2
+  var season = Season(plan, 5, until: 4)
+  for who in reverse 1..5 { season.move(who, night) }
+  expect season.roster()[1..].map(recruit => recruit.stage)
+    == [with_mentor(night, 1), with_mentor(night, 1), with_mentor(night), with_mentor(night)]
+
+  untouched = season
+  expect season.move(0, night) fails :no_mentor_with_room(night)
+  expect_the_same_from_here(season, untouched)
+}
+
+test "a trainee can't go to a crew with no mentors until they work alone" {
+  var plan = two_shift_plan()
+  plan.crews[night].mentors = 0
+  var season = Season(plan, 1, until: 4)
+  expect season.move(0, night) fails :no_mentor_with_room(night)
+
+  // They've now worked their last supervised shift, but stay in that stage until the morning.
+  season.run_until(5)
+  expect season.move(0, night) fails :no_mentor_with_room(night)
+
+  season.run_until(6)
+  season.move(0, night)
+  expect season.roster()[0] is Recruit { crew: 1, stage: :working_alone, .. }
+}
+
+test "a trainee who is moved to their own crew keeps their mentor, full or not" {
+  var plan = two_shift_plan()
+  plan.crews[early].mentors = 2
+  var season = Season(plan, 3, until: 4)
+  season.move(0, early)
+  expect season.roster() == season.rosters[3]
+
+  // This leaves room with an earlier mentor than theirs.
+  season.move(0, night)
+  season.move(2, early)
+  expect season.roster()[2].stage == with_mentor(early, 1)
+}
+
+test "a moved trainee isn't in the line, so they take a free place ahead of it" {
+  var plan = two_shift_plan()
+  plan.skills[0].trainee_limit = 1
+  plan.crews[night].working_days = [false, false, false, true, false, false, true]
+  var season = Season(plan, 3, until: 3)
+  season.move(2, night)
+
+  // On Saturday the first goes solo, and the second has to wait until Monday for that place.
+  season.run_until(6)
+  season.move(2, early)
+  expect season.roster().map(recruit => recruit.stage)
+    == [:working_alone, :waiting(:mentoring), with_mentor(early)]
+}
