@@ -6,6 +6,7 @@ import random
 import /applicants { Applicants }
 import /crews { CrewReport }
 import /floor { ShiftReport }
+import /moves { BadMove }
 import /needs { NeedReport }
 import /onboarding { Warehouse }
 import /plan { Crew, Need, Patience, Plan, Skill }
@@ -194,6 +195,28 @@ fn Model.run_day(edit self, newcomers: [Recruit]) -> List<ShiftReport> {
   @teach()
   @wait()
   List.filled_by(@plan.shifts.size, shift => @work(shift))
+}
+
+// Returns why the move can't be made, or makes it. Each step has one queue for all the crews, so
+// someone who is waiting stays where they are in it.
+fn Model.move(edit self, who: Size, crew: Size) -> BadMove? {
+  if who >= @people.size { return :unknown_recruit(who) }
+  if crew >= @plan.crews.size { return :unknown_crew(crew) }
+  if @people[who].facts.stage is :left(_) { return :has_left(who) }
+  if @crew(who).skill != @plan.crews[crew].skill { return :another_skill(crew) }
+
+  if @people[who].facts.crew != crew
+      and @coaches.find_where(coach => coach.trainees.has(who)) is some(from) {
+    limit = @skill(who).trainee_limit
+    to = @coaches.find_where(coach => coach.id.crew == crew and coach.trainees.size < limit)
+      else return :no_mentor_with_room(crew)
+    @coaches[from].trainees.retain(other => other != who)
+    @coaches[to].trainees.push(who)
+    @people[who].facts.stage = :supervised(@coaches[to].id)
+  }
+
+  @people[who].facts.crew = crew
+  none
 }
 
 // Goes through a crew's recruits after the day's work.
@@ -410,15 +433,31 @@ fn compare_a_day(
   report
 }
 
-// Tries a random plan with all seven days open and worked, and then with rotas.
+// Asks both for a move, which may name a recruit or a crew that's just out of range.
+fn compare_a_move(edit warehouse: Warehouse, edit model: Model, edit rng: random.Rng) {
+  // Trainees are few, and have the most that can go wrong, so they're picked more often.
+  trainees = model.coaches.flat_map(coach => coach.trainees)
+  anyone = rng.below(model.people.size + 1)
+  who: Size = if rng.below(3) == 0 { rng.choice(trainees) else anyone } else { anyone }
+  crew = rng.below(model.plan.crews.size + 1)
+
+  var refusal: BadMove? = none
+  warehouse.move_recruit(who, crew) catch reason { refusal = reason }
+  expect refusal == model.move(who, crew)
+  expect warehouse.roster() == model.people.map(person => person.facts)
+}
+
+// Tries a random plan with all seven days open and worked, then with rotas, and then with moves
+// too.
 fn compare_a_season(edit rng: random.Rng, scale: Scale) {
   var plan = random_plan(edit rng, scale)
   compare_each_day(plan, edit rng, scale)
   add_rotas(edit plan, edit rng, scale)
   compare_each_day(plan, edit rng, scale)
+  compare_each_day(plan, edit rng, scale, moves_per_day: 4)
 }
 
-fn compare_each_day(plan: Plan, edit rng: random.Rng, scale: Scale) {
+fn compare_each_day(plan: Plan, edit rng: random.Rng, scale: Scale, moves_per_day: Int = 0) {
   var warehouse = Warehouse.new(plan), model = Model.new(plan)
   for _ in 0..scale.days {
     arrivals = List.filled_by(rng.below(4), _ => {
@@ -426,6 +465,7 @@ fn compare_each_day(plan: Plan, edit rng: random.Rng, scale: Scale) {
     })
 
     _ = compare_a_day(edit warehouse, edit model, arrivals)
+    for _ in 0..moves_per_day { compare_a_move(edit warehouse, edit model, edit rng) }
   }
 }
 
