@@ -1,6 +1,6 @@
 //! How the library's refusals reach Rust.
 use planner::warehouse_plan;
-use stet_onboarding::{stet, Applicants, BadPlan, Need, Plan, UnknownCrew, Warehouse};
+use stet_onboarding::{stet, Applicants, BadMove, BadPlan, Need, Plan, UnknownCrew, Warehouse};
 
 #[test]
 fn a_bad_plan_is_refused_with_its_reason() {
@@ -71,6 +71,39 @@ fn a_refused_day_can_be_run_again() {
 
     let report = warehouse.run_day(&[Applicants { crew: 8, count: 5 }]).unwrap();
     assert_eq!((report.day, report.pipeline.in_screening), (1, 5));
+}
+
+#[test]
+fn a_refused_move_says_why() {
+    let mut plan = warehouse_plan();
+    (plan.pass_percent, plan.screenings_per_day) = (100, 1);
+    (plan.patience.min_days, plan.patience.max_days) = (0, 0);
+    plan.skills[0].class_days = 1;
+    plan.crews[3].mentors = 0;
+    let mut warehouse = Warehouse::new(&plan).unwrap();
+
+    // By day 3 the first has a mentor, and the second has given up.
+    for count in [2, 0, 0] {
+        warehouse.run_day(&[Applicants { crew: 0, count }]).unwrap();
+    }
+    let error = warehouse.move_recruit(2, 9).unwrap_err();
+    assert!(matches!(error, stet::Error::Failed(BadMove::UnknownRecruit { recruit: 2 })));
+    for (recruit, crew, message) in [
+        (2, 9, "the roster has no recruit 2"),
+        (1, 9, "the plan has no crew 9"),
+        (1, 1, "recruit 1 has left"),
+        (0, 1, "crew 1 is in another skill"),
+        (0, 3, "crew 3 has no mentor with room for another trainee"),
+    ] {
+        assert_eq!(warehouse.move_recruit(recruit, crew).unwrap_err().to_string(), message);
+    }
+
+    // No list can be this long, so the position is outside its type's range.
+    let error = warehouse.move_recruit(usize::MAX, 6).unwrap_err();
+    assert!(matches!(error, stet::Error::Call(e) if e.kind == stet::ErrorKind::InvalidArgument));
+
+    warehouse.move_recruit(0, 6).unwrap();
+    assert_eq!(warehouse.roster().unwrap()[0].crew, 6);
 }
 
 #[test]

@@ -2,9 +2,14 @@
 use planner::{capable_recruits, rota_plan, warehouse_plan, Campaign};
 use planner::{ALL_AT_ONCE, PEAK_DAY, RUSHED, STEADY};
 use std::collections::HashMap;
+use stet_onboarding::{stet, BadMove};
 use stet_onboarding::{DayReport, Pipeline, Plan, Reason, Recruit, Stage, Step, Warehouse};
 
 fn audit(plan: &Plan, campaign: Campaign) {
+    audit_with(plan, campaign, |_| {});
+}
+
+fn audit_with(plan: &Plan, campaign: Campaign, mut between_days: impl FnMut(&mut Warehouse)) {
     let mut warehouse = Warehouse::new(plan).unwrap();
     let mut applied = 0;
     // The audit keeps its own count, and doesn't rely on the one in the roster.
@@ -31,6 +36,7 @@ fn audit(plan: &Plan, campaign: Campaign) {
         audit_delay(plan, weekday, &roster, &report, &mut delay, &mut closed_delay);
         audit_floor(plan, weekday, &roster, &report);
         audit_headcounts(&report);
+        between_days(&mut warehouse);
     }
 }
 
@@ -161,6 +167,37 @@ fn the_rules_hold_on_every_day_of_each_campaign() {
         audit(&warehouse_plan(), campaign);
         audit(&rota_plan(), campaign);
     }
+}
+
+#[test]
+fn they_hold_when_recruits_are_moved_every_day() {
+    let plan = rota_plan();
+    let (mut asked, mut trainees_moved, mut trainees_refused) = (0, 0, 0);
+    audit_with(&plan, RUSHED, |warehouse| {
+        for _ in 0..60 {
+            asked += 1;
+            let mut expected = warehouse.roster().unwrap();
+            let (who, crew) = (asked * 37 % expected.len(), asked % 19);
+            let outcome = warehouse.move_recruit(who, crew);
+            let roster = warehouse.roster().unwrap();
+            match outcome {
+                Ok(()) if expected[who].crew != crew => {
+                    expected[who].crew = crew;
+                    if let (Stage::Supervised(mentor), Stage::Supervised(now)) =
+                        (&mut expected[who].stage, &roster[who].stage)
+                    {
+                        (mentor.crew, mentor.number) = (crew, now.number);
+                        trainees_moved += 1;
+                    }
+                }
+                Err(stet::Error::Failed(BadMove::NoMentorWithRoom { .. })) => trainees_refused += 1,
+                Ok(()) | Err(stet::Error::Failed(_)) => {}
+                Err(error) => panic!("{error}"),
+            }
+            assert_eq!(roster, expected);
+        }
+    });
+    assert!(trainees_moved > 0 && trainees_refused > 0, "{trainees_moved}, {trainees_refused}");
 }
 
 #[test]
