@@ -16,15 +16,15 @@ import ./plan { BadPlan, CheckedPlan, Plan, check }
 import ./recruit { Day, Recruit, Step, finish_day, moved_on, spends_the_day, start_day }
 import ./report { DayReport }
 import ./rules {
-  accounts_for, adds_todays_closed_delay, adds_todays_delay, class_limits_survive,
+  accounts_for, adds_todays_closed_delay, adds_todays_delay, carries_on_in, class_limits_survive,
   classes_stay_filled, crews_add_up, delay_at, describes_the_crews, describes_the_floor,
   describes_the_needs, fills_classes, fills_mentors, fills_screenings, fits_the_odds,
   floor_is_believable, follows_in_order, has_fault, has_suitable_mentor, is_a_day_later,
   is_believable, is_bottleneck, is_new, is_placed_or_held, is_sound, is_trained_if_alone,
-  join_their_crews, keeps_class_limits, keeps_time, keeps_trainee_limits, limits_survive,
-  mentors_stay_filled, nobody_gave_up_yet, opens_classes_in_order, packs_classes,
-  respects_screening, screenings_stay_filled, serves_in_order, skill_for, started_while_open,
-  total_output,
+  join_their_crews, keeps_class_limits, keeps_time, keeps_trainee_limits, keeps_training,
+  limits_survive, mentors_stay_filled, nobody_gave_up_yet, opens_classes_in_order, packs_classes,
+  reason_to_refuse, respects_screening, screenings_stay_filled, serves_in_order, skill_for,
+  started_while_open, total_output,
 }
 
 // Some applicants named a crew that isn't in the plan.
@@ -47,7 +47,9 @@ pub type Warehouse {
   claim every recruit in @recruits { has_suitable_mentor(recruit, @plan) }
   claim every recruit in @recruits { fits_the_odds(recruit, @plan) }
   claim every recruit in @recruits { respects_screening(recruit) }
-  claim every recruit in @recruits { started_while_open(recruit, @plan) }
+  claim every recruit in @recruits {
+    if recruit.stage is not :supervised(_) { started_while_open(recruit, @plan) }
+  }
   claim every recruit in @recruits {
     recruit.crew < @plan.crews.size and keeps_time(recruit, @plan, @day)
   }
@@ -57,8 +59,8 @@ pub type Warehouse {
   claim fills_classes(@recruits, @plan, @day)
   claim packs_classes(@recruits, @plan, @day)
   claim opens_classes_in_order(@recruits, @day)
-  claim fills_mentors(@recruits, @plan, @day)
-  claim every step: Step { serves_in_order(step, @recruits, @plan, @day) }
+  claim serves_in_order(:screening, @recruits, @plan, @day)
+  claim serves_in_order(:class, @recruits, @plan, @day)
   claim every step: Step { delay_at(step, @closed_delay) <= delay_at(step, @delay) }
   claim every method { @plan == old @plan }
 
@@ -107,6 +109,17 @@ export fn Warehouse.run_day(edit self, arrivals: [Applicants]) -> DayReport fail
   claim if succeeds {
     every at in (old @recruits).size..@recruits.size {
       is_placed_or_held(@recruits[at], :screening, @day, @day)
+    }
+  }
+
+  // These are about the crews that people spent the day in, which a move may then change.
+  claim if succeeds {
+    fills_mentors(@recruits, @plan, @day) and serves_in_order(:mentoring, @recruits, @plan, @day)
+  }
+
+  claim if succeeds {
+    every recruit in @recruits {
+      if recruit.since == @day { started_while_open(recruit, @plan) }
     }
   }
 
@@ -190,6 +203,25 @@ export fn Warehouse.run_day(edit self, arrivals: [Applicants]) -> DayReport fail
 // stage, so a trainee needs a mentor with room in that crew. `recruit` is a position in the roster,
 // and `crew` is one in the plan's `crews`. If it fails, nothing has changed.
 export fn Warehouse.move_recruit(edit self, recruit: Size, crew: Size) fails BadMove {
+  spec refusal = reason_to_refuse(old @recruits, old @plan, recruit, crew)
+
+  claim if fails BadMove(reason) { refusal == reason } else { refusal is none }
+  claim if fails { identical(self, old self) }
+  claim @day == old @day and @delay == old @delay and @closed_delay == old @closed_delay
+  claim @recruits.size == (old @recruits).size
+  claim if succeeds {
+    every at, before in old @recruits {
+      if at == recruit {
+        carries_on_in(crew, before, @recruits[at])
+      } else {
+        @recruits[at] == before
+      }
+    }
+  }
+
+  // A move never costs anyone any training or practice.
+  claim every at, before in old @recruits { keeps_training(before, @recruits[at], @plan) }
+
   moved = moved_record(@recruits, @plan, recruit, crew)
   @recruits[recruit] = moved
 }

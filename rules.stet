@@ -6,6 +6,7 @@ part proofs/headcounts
 part proofs/output
 part rules/answers
 part rules/crews
+part rules/moves
 part rules/places
 part rules/rotas
 part rules/stages
@@ -14,6 +15,7 @@ import ./applicants { Applicants }
 import ./crews { CrewReport }
 import ./delay { Delay }
 import ./floor { ShiftReport }
+import ./moves { BadMove }
 import ./needs { NeedReport }
 import ./plan { BadPlan, CheckedPlan, Crew, Need, Plan, Skill }
 import ./recruit { Mentor, Recruit, Stage, Step }

@@ -57,14 +57,14 @@ pub spec fn respects_screening(recruit: Recruit) -> Bool {
 }
 
 // Nobody has come further than the days since they applied allow, or been kept in a stage too long
-// or in a line for a mentor that they don't need.
+// or in a line for a mentor that they don't need. Their shifts may have been on several crews'
+// rotas, so it's `is_a_day_later` that says which days count.
 pub spec fn keeps_time(recruit: Recruit, plan: CheckedPlan, today: Int) -> Bool {
   require recruit.crew < plan.crews.size
 
   skill = skill_for(recruit, plan)
   days_before = recruit.since - recruit.applied_on
   days_in_stage = today - recruit.since + 1
-  working_days_in_stage = open_days(plan.crews[recruit.crew].working_days, recruit.since, today)
   shifts = recruit.supervised_shifts + recruit.solo_shifts
   is_possible = match recruit.stage {
     :waiting(step) => shifts == 0
@@ -77,11 +77,11 @@ pub spec fn keeps_time(recruit: Recruit, plan: CheckedPlan, today: Int) -> Bool 
       and recruit.days_taught <= skill.class_days
     :supervised(_) => days_before >= 1 + skill.class_days
       and recruit.solo_shifts == 0
-      and recruit.supervised_shifts == working_days_in_stage
-      and working_days_in_stage <= skill.supervised_shifts
+      and recruit.supervised_shifts <= days_in_stage
+      and recruit.supervised_shifts <= skill.supervised_shifts
     :working_alone => days_before >= 1 + skill.class_days + skill.supervised_shifts
       and recruit.supervised_shifts == skill.supervised_shifts
-      and recruit.solo_shifts == working_days_in_stage
+      and recruit.solo_shifts <= days_in_stage
     :left(:failed_screening) => shifts == 0 and days_before >= 1
     :left(:gave_up(step)) =>
       shifts == 0 and days_before >= days_to_reach(step, skill) + recruit.patience
