@@ -86,15 +86,17 @@ Each call of `run_day` does this:
 
 The report has the day's figures for each shift, each crew and each need. The bottleneck is the step with the most delay since day 1, and `closed_delay` is the part of each step's delay that fell on days when it was closed. That isn't what opening would save, since the step might have been full too.
 
-The planner's 90 days take about 3 ms, and took 21 s and 350 MB with 4 million applicants. Each day goes through everyone who has ever applied, so a steady flow for twice as long takes four times as long to run.
+Between days, `warehouse.move_recruit(recruit, crew)` moves someone to another crew in their skill, by their position in the roster and the crew's in the plan. The roster shows it at once, and the reports do from the next day. They carry on in the same stage, so a trainee goes to one of the new crew's mentors. A move is refused with a `BadMove` for an unknown recruit, an unknown crew, someone who has left, a crew in another skill, or a trainee for whom the new crew has no mentor with room. The planner makes no moves.
+
+The planner's 90 days take about 3 ms, and took 21 s and 350 MB with 4 million applicants. Each day goes through everyone who has ever applied, so a steady flow for twice as long takes four times as long to run. Moving a trainee goes through everyone too, and other moves don't.
 
 Neither the library nor the planner limits applicants, and each takes about 90 bytes, so if the counts aren't your own, cap their running total. `stet::Limits::new().memory(…)` isn't enough alone: it limits what one day adds and not what the warehouse holds, and a day that goes over it closes the warehouse, whose season is then lost.
 
 ## What's proved
-These hold after each day, for every plan and every flow of applicants. The claims are in onboarding.stet, and their terms are in rules.stet and rules/.
+These hold after each day, for every plan, every flow of applicants and any moves between days. The claims are in onboarding.stet, and their terms are in rules.stet and rules/.
 
 **People**
-- Every applicant has one record, in the crew that they applied to, with one stage or a reason for leaving. It never changes once they've left.
+- Every applicant has one record, in the crew that they applied to or were last moved to, with one stage or a reason for leaving. It never changes once they've left.
 - Everyone goes through screening, class, supervised shifts and working alone, in that order, and each stage lasts exactly as long as it should: a class for its taught days, and mentoring for its shifts. Mentoring is skipped only in a skill that has no supervised shifts.
 - Only those who pass the screening go further, and only those who fail it are recorded as failing. Someone gives up on exactly the day that their patience runs out with no place, and the record names the step that they were waiting for.
 - Nobody works alone, or ever has, without their skill's supervised shifts. A supervised shift is credited exactly when one of the crew's working days was spent with a mentor.
@@ -102,14 +104,19 @@ These hold after each day, for every plan and every flow of applicants. The clai
 
 **The week**
 - Nobody is screened except on a screening day. Nobody starts a class, or is credited with a day's teaching, except on a teaching day, and the class keeps its trainer in between.
-- Nobody is given a mentor, makes anything, costs any mentoring or earns a shift on their crew's day off.
+- Nobody starts with a mentor, makes anything, costs any mentoring or earns a shift on their crew's day off.
 
 **Places**
-- A trainee's mentor is one that the plan provides in the trainee's own crew, and stays the same throughout. No mentor has more trainees than the limit.
+- A trainee's mentor is one that the plan provides in the trainee's own crew, and stays the same unless the trainee is moved. No mentor has more trainees than the limit.
 - No more people are screened in a day than the plan allows. Each class has one of the plan's trainers, one skill and one first day, and is within its size.
 - On a day when the step is open to them, someone goes without a screening only if the day's are all taken, and without a mentor only if all those in their crew are at the limit. They go without a class only if every trainer is teaching, and each class in their skill that started that day is full.
 - Of the classes that start on one day in one skill, at most one has a free seat. Each class that starts has someone who applied before everyone who goes without a class that day, in any skill.
-- Nobody is given a screening, a seat in a skill or a mentor in a crew while an earlier applicant goes without the same.
+- Nobody in a line is given a screening, a seat in a skill or a mentor in a crew while an earlier applicant goes without the same.
+
+**Moves**
+- A move never costs anyone any training or practice. It changes that recruit's crew, and their mentor if they're a trainee who changes crew, and nothing else in the roster or the delay.
+- Straight after a move, each trainee's mentor is still from their own crew, and within the limit.
+- A move is refused exactly when one of the five reasons applies, it gives the first of them, and then nothing changes.
 
 **The report**
 - The headcounts match the records, and add up to everyone who has applied. Each crew's match its own records, and the crews' add up to the warehouse's.
@@ -128,12 +135,13 @@ The proofs are about calls that return, and end where the answers are handed to 
 
 ## What's only tested
 - The share who pass the screening, the spread of patience, the shuffling of a day's applicants, and that a seed invents the same people under any schedule.
-- Which free trainer or mentor is used.
+- Which free trainer or mentor is used, on a day or in a move.
 - Which step is the bottleneck in a tie, and the wording of a refusal.
 - That a plan with all seven days open and worked gives the figures that it did before there were rotas. The examples from then still run, and the planner's output is pinned.
+- That a season with no moves gives the figures that it did before there were moves. The planner's output with `--rotas` is pinned too.
 - That the answers reach Rust unchanged, and the Rust planner.
 
-Besides the examples, each day of many seasons is compared with a plain model (tests/model.tests). There are small ones, full-size ones of 90 days, slow ones of 400 days, and a surge of 1,600 applicants. All but the surge are run both with and without random rotas. The model is told who applied, so it doesn't check the odds. The built crate is audited from Rust, with and without rotas, and with up to 80,000 applicants (test/hosts.sh).
+Besides the examples, each day of many seasons is compared with a plain model (tests/model.tests). There are small ones, full-size ones of 90 days, slow ones of 400 days, and a surge of 1,600 applicants. All but the surge are run without rotas, with random rotas, and with random moves as well. The model is told who applied, so it doesn't check the odds. The built crate is audited from Rust, with and without rotas, with moves, and with up to 80,000 applicants (test/hosts.sh).
 
 ## What's checked at run time
-The ranges in a plan are checked as it's passed in. The library's own indexes and sums are proved safe, apart from running totals that grow by one person or one day, which have room for at least 2^56. Those are checked at run time. A failure there, or a memory limit, ends the call with an error and closes the warehouse.
+The ranges in a plan are checked as it's passed in, and a position over 2^56 is rejected as an invalid argument, and not as an unknown recruit or crew. The library's own indexes and sums are proved safe, apart from running totals that grow by one person or one day, which have room for at least 2^56. Those are checked at run time. A failure there, or a memory limit, ends the call with an error and closes the warehouse.
