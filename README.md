@@ -93,10 +93,10 @@ The planner's 90 days take about 3 ms, and took 21 s and 350 MB with 4 million a
 Neither the library nor the planner limits applicants, and each takes about 90 bytes, so if the counts aren't your own, cap their running total. `stet::Limits::new().memory(…)` isn't enough alone: it limits what one day adds and not what the warehouse holds, and a day that goes over it closes the warehouse, whose season is then lost.
 
 ## What's proved
-These hold after each day, for every plan, every flow of applicants and any moves between days. The claims are in onboarding.stet, and their terms are in rules.stet and rules/.
+These hold for each day that's run, with any plan, any flow of applicants and any moves between days. Someone "goes without" if they're in a step's line and get no place that day. Of those who apply on the same day, the earlier is the one who is first in the roster. The claims are in onboarding.stet, and their terms are in rules.stet and rules/.
 
 **People**
-- Every applicant has one record, in the crew that they applied to or were last moved to, with one stage or a reason for leaving. It never changes once they've left.
+- Every applicant has one record, in the crew that they applied to or were last moved to, with one stage or a reason for leaving. The record never changes once they've left.
 - Everyone goes through screening, class, supervised shifts and working alone, in that order, and each stage lasts exactly as long as it should: a class for its taught days, and mentoring for its shifts. Mentoring is skipped only in a skill that has no supervised shifts.
 - Only those who pass the screening go further, and only those who fail it are recorded as failing. Someone gives up on exactly the day that their patience runs out with no place, and the record names the step that they were waiting for.
 - Nobody works alone, or ever has, without their skill's supervised shifts. A supervised shift is credited exactly when one of the crew's working days was spent with a mentor.
@@ -104,19 +104,21 @@ These hold after each day, for every plan, every flow of applicants and any move
 
 **The week**
 - Nobody is screened except on a screening day. Nobody starts a class, or is credited with a day's teaching, except on a teaching day, and the class keeps its trainer in between.
-- Nobody starts with a mentor, makes anything, costs any mentoring or earns a shift on their crew's day off.
+- On their crew's day off, nobody in the line is given a mentor, and nobody makes anything, costs any mentoring or earns a shift.
 
 **Places**
 - A trainee's mentor is one that the plan provides in the trainee's own crew, and stays the same unless the trainee is moved. No mentor has more trainees than the limit.
 - No more people are screened in a day than the plan allows. Each class has one of the plan's trainers, one skill and one first day, and is within its size.
-- On a day when the step is open to them, someone goes without a screening only if the day's are all taken, and without a mentor only if all those in their crew are at the limit. They go without a class only if every trainer is teaching, and each class in their skill that started that day is full.
-- Of the classes that start on one day in one skill, at most one has a free seat. Each class that starts has someone who applied before everyone who goes without a class that day, in any skill.
-- Nobody in a line is given a screening, a seat in a skill or a mentor in a crew while an earlier applicant goes without the same.
+- If a step is open to someone, they go without only when it's full. For screening, all that day's places are taken. For a class, every trainer is teaching, and any class that started that day in their skill is full. For mentoring, every mentor in their crew is at the limit.
+- Of the classes that start on one day in one skill, at most one has a free seat.
+- Each line is served in order. Nobody in it gets a place while an earlier applicant goes without. There's one line for screening, one for each skill's classes and one for each crew's mentors.
+- No skill is passed over. If someone goes without a class, every class that starts that day has an earlier applicant in it.
 
 **Moves**
-- A move never costs anyone any training or practice. It changes that recruit's crew, and their mentor if they're a trainee who changes crew, and nothing else in the roster or the delay.
+- A move never costs anyone any training or practice. It changes only that recruit's crew and, for a trainee who changes crew, their mentor.
 - Straight after a move, each trainee's mentor is still from their own crew, and within the limit.
-- A move is refused exactly when one of the five reasons applies, it gives the first of them, and then nothing changes.
+
+A moved trainee doesn't join a line, so the rules about lines don't cover them. They get a mentor at once, even on the new crew's day off, and even if an earlier applicant is waiting for that place and then gives up.
 
 **The report**
 - The headcounts match the records, and add up to everyone who has applied. Each crew's match its own records, and the crews' add up to the warehouse's.
@@ -124,14 +126,20 @@ These hold after each day, for every plan, every flow of applicants and any move
 - Whether a crew worked is what its rota says. Its capable recruits are those who work alone and made the capable rate that day, or would have but for a day off.
 - Each need counts the experienced workers and capable recruits of the crews at work in its shift and skill. Its shortfall is that weekday's number less those, or 0 if there are enough.
 - Mentoring never costs a shift more than its experienced workers make, so output is never negative.
-- A step's delay starts at 0, and grows each day by the number who went without it, including those who gave up that day. Its delay on closed days grows by just those to whom it was closed, and is never more than the whole. No step has more delay than the bottleneck, and there's a bottleneck whenever there's any delay.
+- A step's delay starts at 0, and grows each day by the number who went without it, including those who gave up that day. Its delay on closed days counts just those to whom it was closed, and is never more than the whole.
+- No step has more delay than the bottleneck, and there's a bottleneck whenever there's any delay.
 
 **Refusals**
-- A plan is refused exactly when a crew or a need names an unknown shift or skill, or it has one of the five faults that NOTES.md lists.
+- A plan is refused exactly when it has one of these faults:
+  - A crew or a need names an unknown shift or skill.
+  - A crew has no working day, or more mentors than experienced workers.
+  - Two crews have the same shift, skill and working days, or two needs have the same shift and skill.
+  - A full set of trainees would cost more than their mentor makes.
 - A day is refused exactly when its applicants name an unknown crew, and then nothing changes.
+- A move is refused exactly when the recruit is unknown, the crew is unknown, the recruit has left, the crew is in another skill, or a trainee's new crew has no mentor with room. The first of those is given, and nothing changes. Someone who has worked their last supervised shift still counts as a trainee until the next day is run.
 - The fault that a refusal names is really there, in the crew, skill or need that it names.
 
-The proofs are about calls that return, and end where the answers are handed to Rust.
+The proofs end where the answers are handed to Rust. They don't cover a call that's rejected for a value out of range, or stopped by a limit (see "What's checked at run time").
 
 ## What's only tested
 - The share who pass the screening, the spread of patience, the shuffling of a day's applicants, and that a seed invents the same people under any schedule.
