@@ -222,19 +222,52 @@ test "moved trainees fill the new crew's mentors in order, and then are refused"
   expect_the_same_from_here(season, untouched)
 }
 
-test "a trainee can't go to a crew with no mentors until they work alone" {
-  var plan = two_shift_plan()
+test "a trainee can't go to a crew with no mentors until they've worked their last shift with one" {
+  var plan = Plan { ..two_shift_plan(), trainers: 2 }
   plan.crews[night].mentors = 0
   var season = Season(plan, 1, until: 4)
   expect season.move(0, night) fails :no_mentor_with_room(night)
 
-  // They've now worked their last supervised shift, but stay in that stage until the morning.
   season.run_until(5)
-  expect season.move(0, night) fails :no_mentor_with_room(night)
-
-  season.run_until(6)
   season.move(0, night)
-  expect season.roster()[0] is Recruit { crew: 1, stage: :working_alone, .. }
+  expect season.roster()
+    == [Recruit { ..season.rosters[4][0], crew: night, stage: :working_alone, since: 6 }]
+
+  season.run_until(7)
+  expect season.output(night, 6, 7) == [260, 280]
+}
+
+test "finished trainees fill no place, and only one has to make way for a moved trainee" {
+  var season = Season { warehouse: Warehouse.new(Plan { ..two_shift_plan(), trainers: 2 }) }
+  season.hire(2, night)
+  season.hire(1, early)
+  season.run_until(5)
+  season.move(2, night)
+  expect season.roster().map(recruit => (recruit.stage, recruit.since))
+    == [(:working_alone, 6), (with_mentor(night), 4), (with_mentor(night), 5)]
+
+  season.run_until(7)
+  expect season.stages(2, 6, 7) == [with_mentor(night), :working_alone]
+  expect season.roster().map(recruit => (recruit.stage, recruit.since))
+    == [(:working_alone, 6), (:working_alone, 6), (:working_alone, 7)]
+  expect season.output(night, 6, 7) == [310, 420]
+}
+
+test "a finished trainee stays with their mentor until morning if no move needs them to go" {
+  var plan = Plan { ..two_shift_plan(), trainers: 2 }
+  plan.crews[night].mentors = 2
+  var season = Season { warehouse: Warehouse.new(plan) }
+  season.hire(1, night)
+  season.hire(2, early)
+  season.run_until(5)
+  season.move(0, night)
+  season.move(1, night)
+  expect season.roster()[0] == season.rosters[4][0]
+
+  // The first mentor still has a free place, so the second isn't used.
+  season.move(2, night)
+  expect season.roster().map(recruit => recruit.stage)
+    == [:working_alone, with_mentor(night), with_mentor(night)]
 }
 
 test "a trainee who is moved to their own crew keeps their mentor, full or not" {
