@@ -22,9 +22,9 @@ import ./rules {
   floor_is_believable, follows_in_order, has_fault, has_suitable_mentor, is_a_day_later,
   is_believable, is_bottleneck, is_new, is_placed_or_held, is_sound, is_trained_if_alone,
   join_their_crews, keeps_class_limits, keeps_time, keeps_trainee_limits, keeps_training,
-  limits_survive, mentors_stay_filled, nobody_gave_up_yet, opens_classes_in_order, packs_classes,
-  reason_to_refuse, respects_screening, screenings_stay_filled, serves_in_order, skill_for,
-  started_while_open, total_output,
+  limits_survive, makes_way, mentors_stay_filled, nobody_gave_up_yet, opens_classes_in_order,
+  packs_classes, reason_to_refuse, respects_screening, screenings_stay_filled, serves_in_order,
+  skill_for, started_while_open, total_output,
 }
 
 // Some applicants named a crew that isn't in the plan.
@@ -212,9 +212,9 @@ export fn Warehouse.move_recruit(edit self, recruit: Size, crew: Size) fails Bad
   claim if succeeds {
     every at, before in old @recruits {
       if at == recruit {
-        carries_on_in(crew, before, @recruits[at])
+        carries_on_in(crew, before, @recruits[at], @plan, @day)
       } else {
-        @recruits[at] == before
+        @recruits[at] == before or makes_way(at, recruit, old @recruits, @recruits, @plan, @day)
       }
     }
   }

@@ -15,15 +15,30 @@ pub spec fn reason_to_refuse(
   recruit = recruits[who]
   if recruit.stage is :left(_) { return :has_left(who) }
   if skill_number(recruit, plan) != plan.crews[crew].skill { return :another_skill(crew) }
-  if needs_new_mentor(recruit, crew) and mentors_are_full(crew, recruits, plan) {
+  if needs_new_mentor(recruit, crew, plan) and mentors_are_full(crew, recruits, plan) {
     return :no_mentor_with_room(crew)
   }
 
   none
 }
 
-spec fn needs_new_mentor(recruit: Recruit, crew: Size) -> Bool {
-  recruit.stage is :supervised(_) and recruit.crew != crew
+// They're a trainee who has worked their last supervised shift.
+pub spec fn has_finished(recruit: Recruit, plan: CheckedPlan) -> Bool {
+  recruit.stage is :supervised(_)
+    and recruit.crew < plan.crews.size
+    and recruit.supervised_shifts >= skill_for(recruit, plan).supervised_shifts
+}
+
+pub spec fn fills_a_place(recruit: Recruit, plan: CheckedPlan) -> Bool {
+  recruit.stage is :supervised(_) and not has_finished(recruit, plan)
+}
+
+pub spec fn needs_new_mentor(recruit: Recruit, crew: Size, plan: CheckedPlan) -> Bool {
+  fills_a_place(recruit, plan) and recruit.crew != crew
+}
+
+pub spec fn places_filled(mentor: Mentor, recruits: [Recruit], plan: CheckedPlan) -> Int {
+  recruits.count(each => each.stage == :supervised(mentor) and fills_a_place(each, plan))
 }
 
 pub spec fn mentors_are_full(crew: Size, recruits: [Recruit], plan: CheckedPlan) -> Bool {
@@ -31,20 +46,53 @@ pub spec fn mentors_are_full(crew: Size, recruits: [Recruit], plan: CheckedPlan)
 
   every mentor: Mentor {
     if mentor.crew == crew and mentor.number < plan.crews[crew].mentors {
-      trainee_count(recruits, mentor) >= plan.skills[plan.crews[crew].skill].trainee_limit
+      places_filled(mentor, recruits, plan) >= plan.skills[plan.crews[crew].skill].trainee_limit
     }
   }
 }
 
-// `after` is `before` in `crew`. Nothing else is different, but for the mentor of a trainee who has
-// changed crew.
-pub spec fn carries_on_in(crew: Size, before: Recruit, after: Recruit) -> Bool {
-  after == Recruit { ..before, crew, stage: after.stage }
-    and if needs_new_mentor(before, crew) {
-      after.stage is :supervised(_)
-    } else {
-      after.stage == before.stage
-    }
+// `after` is `before` in `crew`. Nothing else is different, unless they're a trainee who has
+// changed crew. Then they have a new mentor, or if they've finished, work alone from tomorrow.
+pub spec fn carries_on_in(
+  crew: Size,
+  before: Recruit,
+  after: Recruit,
+  plan: CheckedPlan,
+  today: Int,
+) -> Bool {
+  in_crew = Recruit { ..before, crew }
+  if needs_new_mentor(before, crew, plan) {
+    after.stage is :supervised(_) and after == Recruit { ..in_crew, stage: after.stage }
+  } else if has_finished(before, plan) and before.crew != crew {
+    goes_solo_tomorrow(in_crew, after, today)
+  } else {
+    after == in_crew
+  }
+}
+
+// The recruit at position `at` had finished, and has left the mentor that the one at `who` was
+// moved to. That mentor would have been over the limit otherwise.
+pub spec fn makes_way(
+  at: Size,
+  who: Size,
+  before: [Recruit],
+  after: [Recruit],
+  plan: CheckedPlan,
+  today: Int,
+) -> Bool {
+  require at < before.size, who < before.size, after.size == before.size
+
+  has_finished(before[at], plan)
+    and goes_solo_tomorrow(before[at], after[at], today)
+    and after[who].crew != before[who].crew
+    and after[who].stage == before[at].stage
+    and after[who].stage is :supervised(mentor)
+    and trainee_count(after, mentor) == skill_for(before[at], plan).trainee_limit
+}
+
+spec fn goes_solo_tomorrow(before: Recruit, after: Recruit, today: Int) -> Bool {
+  after.since == today + 1
+    and after == Recruit { ..before, stage: :working_alone, since: after.since }
 }
 
 // They've lost no training or practice, and it's still in the skill that they work in.

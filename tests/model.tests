@@ -51,6 +51,10 @@ fn Model.new(plan: Plan) -> Model {
 fn Model.crew(self, who: Size) -> Crew { @plan.crews[@people[who].facts.crew] }
 fn Model.skill(self, who: Size) -> Skill { @plan.skills[@crew(who).skill] }
 
+fn Model.is_done(self, trainee: Size) -> Bool {
+  @people[trainee].shifts_worked == @skill(trainee).supervised_shifts
+}
+
 fn Model.put(edit self, who: Size, stage: Stage) {
   if @people[who].facts.stage is :waiting(step) { @queues[step].retain(other => other != who) }
   if stage is :waiting(step) { @queues[step].push(who) }
@@ -75,8 +79,7 @@ fn Model.finish_yesterday(edit self) {
 
   for at in 0..@coaches.size {
     for who in replace(edit @coaches[at].trainees, []) {
-      is_done = @people[who].shifts_worked == @skill(who).supervised_shifts
-      if is_done { @put(who, :working_alone) } else { @coaches[at].trainees.push(who) }
+      if @is_done(who) { @put(who, :working_alone) } else { @coaches[at].trainees.push(who) }
     }
   }
 }
@@ -205,18 +208,47 @@ fn Model.move(edit self, who: Size, crew: Size) -> BadMove? {
   if @people[who].facts.stage is :left(_) { return :has_left(who) }
   if @crew(who).skill != @plan.crews[crew].skill { return :another_skill(crew) }
 
-  if @people[who].facts.crew != crew
-      and @coaches.find_where(coach => coach.trainees.has(who)) is some(from) {
-    limit = @skill(who).trainee_limit
-    to = @coaches.find_where(coach => coach.id.crew == crew and coach.trainees.size < limit)
-      else return :no_mentor_with_room(crew)
-    @coaches[from].trainees.retain(other => other != who)
-    @coaches[to].trainees.push(who)
-    @people[who].facts.stage = :supervised(@coaches[to].id)
+  if @people[who].facts.crew != crew and @people[who].facts.stage is :supervised(_) {
+    if @is_done(who) {
+      @sign_off(who)
+    } else {
+      to = @coach_for(crew) else return :no_mentor_with_room(crew)
+      @hand_over(who, to)
+    }
   }
 
   @people[who].facts.crew = crew
   none
+}
+
+fn Model.free_places(self, coach: Coach) -> Int {
+  limit = @plan.skills[@plan.crews[coach.id.crew].skill].trainee_limit
+  limit - coach.trainees.count(trainee => not @is_done(trainee))
+}
+
+// Returns a position in `coaches`.
+fn Model.coach_for(self, crew: Size) -> Size? {
+  @coaches.find_where(coach => coach.id.crew == crew and @free_places(coach) > 0)
+}
+
+fn Model.hand_over(edit self, who: Size, to: Size) {
+  @leave_coach(who)
+  @coaches[to].trainees.push(who)
+  @people[who].facts.stage = :supervised(@coaches[to].id)
+  if @coaches[to].trainees.size > @skill(who).trainee_limit {
+    @sign_off(@coaches[to].trainees.filter(trainee => @is_done(trainee)).sorted()[0])
+  }
+}
+
+// Has a finished trainee work alone from tomorrow.
+fn Model.sign_off(edit self, who: Size) {
+  @leave_coach(who)
+  @people[who].facts.stage = :working_alone
+  @people[who].facts.since = @day + 1
+}
+
+fn Model.leave_coach(edit self, who: Size) {
+  for edit coach in @coaches { coach.trainees.retain(other => other != who) }
 }
 
 // Goes through a crew's recruits after the day's work.
