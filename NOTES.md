@@ -1,7 +1,6 @@
 # Notes
 
 ## Open questions
-- **What should happen to a trainee whose new crew has no mentor with room?** The move is refused, since they have to stay supervised, and rules 2 and 3 have to hold. That goes by the roster as it stands, so someone who has worked their last supervised shift still needs a mentor, and still fills a place, until the next day is run.
 - **May a moved trainee take a free place that someone in the new crew is waiting for?** For now they do, even if the other applied first, since a trainee isn't in the line. It can happen after the crew's day off, or after another move.
 
 ## Rules that must always hold
@@ -19,6 +18,7 @@
 12. A move never costs a recruit any training or practice.
 13. A refused move changes nothing.
 14. A season with no moves has the figures that it had before there were moves.
+15. Rules 1 to 3 hold in the roster even straight after a move.
 
 ## Other rules
 - Day 1 is a Monday, and every week is the same. There are no holidays or absences, and nobody leaves except by failing the screening or giving up in a line.
@@ -31,14 +31,16 @@
 - There's no limit on applicants.
 - An applicant applies to one crew, and stays in it unless they're moved. A day's applicants are lined up in an order that the seed shuffles.
 - Between days, a recruit may be moved to another crew in their skill, any number of times. They keep their position in the roster, their stage and the day that it began, and so their rank in a line and what's left of their patience. Delay so far stays as it was.
-- A move is refused for the first of these that applies: an unknown recruit, an unknown crew, someone who has left, a crew in another skill, and a trainee for whom the new crew has no mentor with room.
+- A trainee is finished once they've worked their last supervised shift. They then fill no place, and need no mentor to move. If they change crew, the roster shows them as working alone at once, dated from the next day.
+- If a moved trainee would put their new mentor over the limit in the roster, the earliest of that mentor's finished trainees is shown as working alone in the same way. The others stay with the mentor until the next day is run.
+- A move is refused for the first of these that applies: an unknown recruit, an unknown crew, someone who has left, a crew in another skill, and an unfinished trainee for whom the new crew has no mentor with room.
 - A move to the recruit's own crew is accepted and changes nothing, unless they've left.
 - The nth applicant has the same patience and screening result under any schedule, if the seed and the odds are the same.
 - A screening takes one day, and someone who fails it leaves the next morning.
 - Patience starts again at each step. Someone whose patience is n days can still get a place on day n + 1 of their wait.
 - A class teaches one skill, to recruits from any shift. It starts as soon as a trainer is free, however few are waiting, and nobody joins after its first day.
 - A trainee goes to their crew's lowest-numbered mentor who has room, and keeps that mentor unless they're moved, days off included. So more mentors can be busy than the trainees need, which doesn't change output.
-- A moved trainee goes at once to the new crew's lowest-numbered mentor who has room, so one who is moved back may not get the mentor that they had. That happens between days, so rule 9 allows it whatever the crew's working days are.
+- An unfinished trainee who is moved goes at once to the new crew's lowest-numbered mentor with a free place, so one who is moved back may not get the mentor that they had. That happens between days, so rule 9 allows it whatever the crew's working days are.
 - In a skill with no supervised shifts, recruits work alone straight after class.
 - A learning curve may dip, so a recruit who was capable on one day may not be on the next.
 - Time in a screening, a class or mentoring isn't delay. Of steps that tie for the most delay, the earliest is the bottleneck.

@@ -86,9 +86,11 @@ Each call of `run_day` does this:
 
 The report has the day's figures for each shift, each crew and each need. The bottleneck is the step with the most delay since day 1, and `closed_delay` is the part of each step's delay that fell on days when it was closed. That isn't what opening would save, since the step might have been full too.
 
-Between days, `warehouse.move_recruit(recruit, crew)` moves someone to another crew in their skill, by their position in the roster and the crew's in the plan. The roster shows it at once, and the reports do from the next day. They carry on in the same stage, so a trainee goes to one of the new crew's mentors. A move is refused with a `BadMove` for an unknown recruit, an unknown crew, someone who has left, a crew in another skill, or a trainee for whom the new crew has no mentor with room. The planner makes no moves.
+Between days, `warehouse.move_recruit(recruit, crew)` moves someone to another crew in their skill, by their position in the roster and the crew's in the plan. The roster shows it at once, and the reports do from the next day. A move is refused with a `BadMove` for an unknown recruit, an unknown crew, someone who has left, a crew in another skill, or an unfinished trainee for whom the new crew has no mentor with room. The planner makes no moves.
 
-The planner's 90 days take about 3 ms, and took 21 s and 350 MB with 4 million applicants. Each day goes through everyone who has ever applied, so a steady flow for twice as long takes four times as long to run. Moving a trainee goes through everyone too, and other moves don't.
+People carry on in the same stage, so a trainee goes to the new crew's lowest-numbered mentor with a free place. But a trainee who has worked their last supervised shift is *finished*, and needs no mentor and fills no place. If they change crew, or a moved trainee needs their place, the roster shows them as working alone at once, dated from the next day.
+
+The planner's 90 days take about 3 ms, and took 21 s and 350 MB with 4 million applicants. Each day goes through everyone who has ever applied, so a steady flow for twice as long takes four times as long to run. Moving an unfinished trainee goes through everyone too, and other moves don't.
 
 Neither the library nor the planner limits applicants, and each takes about 90 bytes, so if the counts aren't your own, cap their running total. `stet::Limits::new().memory(…)` isn't enough alone: it limits what one day adds and not what the warehouse holds, and a day that goes over it closes the warehouse, whose season is then lost.
 
@@ -115,8 +117,9 @@ These hold for each day that's run, with any plan, any flow of applicants and an
 - No skill is passed over. If someone goes without a class, every class that starts that day has an earlier applicant in it.
 
 **Moves**
-- A move never costs anyone any training or practice. It changes only that recruit's crew and, for a trainee who changes crew, their mentor.
-- Straight after a move, each trainee's mentor is still from their own crew, and within the limit.
+- A move never costs anyone any training or practice. It changes that recruit's crew. A trainee who changes crew gets a new mentor, or if they've finished, works alone from the next day.
+- The only other change that a move can make is that a finished trainee works alone from the next day, and only if the moved trainee would otherwise put their mentor over the limit.
+- Straight after a move, nobody is alone without their supervised shifts, and each trainee's mentor is still from their own crew, and within the limit.
 
 A moved trainee doesn't join a line, so the rules about lines don't cover them. They get a mentor at once, even on the new crew's day off, and even if an earlier applicant is waiting for that place and then gives up.
 
@@ -136,14 +139,14 @@ A moved trainee doesn't join a line, so the rules about lines don't cover them. 
   - Two crews have the same shift, skill and working days, or two needs have the same shift and skill.
   - A full set of trainees would cost more than their mentor makes.
 - A day is refused exactly when its applicants name an unknown crew, and then nothing changes.
-- A move is refused exactly when the recruit is unknown, the crew is unknown, the recruit has left, the crew is in another skill, or a trainee's new crew has no mentor with room. The first of those is given, and nothing changes. Someone who has worked their last supervised shift still counts as a trainee until the next day is run.
+- A move is refused exactly when the recruit is unknown, the crew is unknown, the recruit has left, the crew is in another skill, or an unfinished trainee's new crew has no free place. Finished trainees don't fill one. The first of those reasons is given, and nothing changes.
 - The fault that a refusal names is really there, in the crew, skill or need that it names.
 
 The proofs end where the answers are handed to Rust. They don't cover a call that's rejected for a value out of range, or stopped by a limit (see "What's checked at run time").
 
 ## What's only tested
 - The share who pass the screening, the spread of patience, the shuffling of a day's applicants, and that a seed invents the same people under any schedule.
-- Which free trainer or mentor is used, on a day or in a move.
+- Which free trainer or mentor is used, on a day or in a move, and which of a mentor's finished trainees makes way.
 - Which step is the bottleneck in a tie, and the wording of a refusal.
 - That a plan with all seven days open and worked gives the figures that it did before there were rotas. The examples from then still run, and the planner's output is pinned.
 - That a season with no moves gives the figures that it did before there were moves. The planner's output with `--rotas` is pinned too.

@@ -4,10 +4,10 @@ import ./plan { CheckedPlan }
 import ./recruit { Day, Mentor, Recruit, Step }
 import ./rules {
   classes_stay_filled, fills_classes, fills_mentors, fills_screenings, has_suitable_mentor,
-  keeps_class_limits, keeps_trainee_limits, limits_survive, mentors_are_full, nobody_gave_up_yet,
-  nobody_started_yet, opens_classes_in_order, packs_classes, screening_count,
-  screenings_stay_filled, serves_in_order, skill_for, skill_number, started_while_open,
-  starts_today, student_count, trainee_count, went_without,
+  keeps_class_limits, keeps_trainee_limits, limits_survive, nobody_gave_up_yet, nobody_started_yet,
+  opens_classes_in_order, packs_classes, screening_count, screenings_stay_filled, serves_in_order,
+  skill_for, skill_number, started_while_open, starts_today, student_count, trainee_count,
+  went_without,
 }
 import ./week { falls_on }
 
@@ -258,26 +258,6 @@ fn book_mentors(edit recruits: [Recruit], plan: CheckedPlan, today: Day) {
       recruit.enter(:supervised(mentor), today)
     }
   }
-}
-
-// Finds a mentor for one trainee, between days.
-pub fn first_mentor_with_room(recruits: [Recruit], plan: CheckedPlan, crew: Size) -> Mentor? {
-  proved require crew < plan.crews.size
-  claim (result is none) == mentors_are_full(crew, recruits, plan)
-  claim if result is some(mentor) {
-    mentor.crew == crew
-      and mentor.number < plan.crews[crew].mentors
-      and trainee_count(recruits, mentor) < plan.skill_of(crew).trainee_limit
-  }
-
-  limit = plan.skill_of(crew).trainee_limit
-  trainees = count_trainees(recruits)
-  for number in 0..plan.crews[crew].mentors {
-    mentor = Mentor { crew, number }
-    if (trainees.get(mentor) else 0) < limit { return mentor }
-  }
-
-  none
 }
 
 // Mentors who have no trainees are left out.

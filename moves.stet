@@ -1,8 +1,8 @@
 // Moves a recruit to another crew, between days.
 
-import ./booking { first_mentor_with_room }
-import ./plan { CheckedPlan }
-import ./recruit { Recruit }
+import ./plan { CheckedPlan, Skill }
+import ./recruit { Day, Mentor, Recruit }
+import ./rules { has_suitable_mentor, mentors_are_full, places_filled }
 
 // Why a move can't be made. Each case has the position of the recruit or the crew that was asked
 // for, and if several apply, the first is given.
@@ -11,7 +11,7 @@ pub type BadMove =
   | unknown_crew(crew: Size)
   | has_left(recruit: Size)
   | another_skill(crew: Size)
-  // The recruit is a trainee, and none of the crew's mentors can take one more.
+  // The recruit has supervised shifts still to work, and the crew's mentors have no free place.
   | no_mentor_with_room(crew: Size)
 
 BadMove is Shown {
@@ -26,19 +26,85 @@ BadMove is Shown {
   }
 }
 
-// Returns the record that the recruit at position `who` has once they're in `crew`.
-pub fn moved_record(recruits: [Recruit], plan: CheckedPlan, who: Size, crew: Size) -> Recruit
-    fails BadMove {
-  proved require every recruit in recruits { recruit.crew < plan.crews.size }
+// Moves the recruit at position `who` to `crew`. If it fails, nothing has changed.
+pub fn move_to_crew(
+  edit recruits: [Recruit],
+  plan: CheckedPlan,
+  who: Size,
+  crew: Size,
+  tomorrow: Day,
+) fails BadMove {
+  proved require every recruit in recruits {
+    recruit.crew < plan.crews.size and has_suitable_mentor(recruit, plan)
+  }
 
   recruit = recruits.get(who) else fail :unknown_recruit(who)
   if crew >= plan.crews.size { fail :unknown_crew(crew) }
   if recruit.stage is :left(_) { fail :has_left(who) }
   if plan.crews[crew].skill != plan.crews[recruit.crew].skill { fail :another_skill(crew) }
-  if crew == recruit.crew { return recruit }
-  if recruit.stage is not :supervised(_) { return Recruit { ..recruit, crew } }
+  if crew == recruit.crew { return }
 
-  // A trainee stays supervised, and their mentor has to be from their own crew.
-  mentor = first_mentor_with_room(recruits, plan, crew) else fail :no_mentor_with_room(crew)
-  Recruit { ..recruit, crew, stage: :supervised(mentor) }
+  // A trainee can't keep a mentor who isn't from their own crew.
+  if recruit.stage is :supervised(_) {
+    skill = plan.skill_of(crew)
+    if recruit.may_work_alone(skill) {
+      recruits[who].enter(:working_alone, tomorrow)
+    } else {
+      mentor = find_mentor(recruits, plan, crew) else fail :no_mentor_with_room(crew)
+      make_room(edit recruits, mentor, skill, tomorrow)
+      recruits[who].stage = :supervised(mentor)
+    }
+  }
+
+  recruits[who].crew = crew
+}
+
+// Returns the crew's first mentor who has a free place. Finished trainees don't fill one.
+fn find_mentor(recruits: [Recruit], plan: CheckedPlan, crew: Size) -> Mentor? {
+  proved require crew < plan.crews.size
+  proved require every recruit in recruits { has_suitable_mentor(recruit, plan) }
+  claim (result is none) == mentors_are_full(crew, recruits, plan)
+  claim if result is some(mentor) {
+    mentor.crew == crew
+      and mentor.number < plan.crews[crew].mentors
+      and places_filled(mentor, recruits, plan) < plan.skill_of(crew).trainee_limit
+  }
+
+  skill = plan.skill_of(crew)
+  var filled = Map<Mentor, Int>()
+  for at, recruit in recruits {
+    invariant every mentor: Mentor {
+      if mentor.crew == crew {
+        (filled.get(mentor) else 0) == places_filled(mentor, recruits[..at], plan)
+      }
+    }
+
+    if recruit.crew != crew { continue }
+    if recruit.stage is :supervised(mentor) and not recruit.may_work_alone(skill) {
+      filled.increment(mentor)
+    }
+  }
+
+  for number in 0..plan.crews[crew].mentors {
+    mentor = Mentor { crew, number }
+    if (filled.get(mentor) else 0) < skill.trainee_limit { return mentor }
+  }
+
+  none
+}
+
+// The roster shows finished trainees with their mentor until the morning. If one more trainee would
+// put `mentor` over the limit there, the first of those moves on now.
+fn make_room(edit recruits: [Recruit], mentor: Mentor, skill: Skill, tomorrow: Day) {
+  proved require recruits.count(
+    each => each.stage == :supervised(mentor) and not each.may_work_alone(skill)
+  ) < skill.trainee_limit
+  claim never panics
+
+  if recruits.count(each => each.stage == :supervised(mentor)) < skill.trainee_limit { return }
+
+  edit finished = recruits.first_where(
+    each => each.stage == :supervised(mentor) and each.may_work_alone(skill)
+  ) else panic("a mentor who is at the limit and has a free place has a finished trainee")
+  finished.enter(:working_alone, tomorrow)
 }

@@ -10,7 +10,7 @@ import ./booking { book_places, is_offered_a_place }
 import ./crews { report_crews }
 import ./delay { Delay, add_delay }
 import ./floor { report_shifts }
-import ./moves { BadMove, moved_record }
+import ./moves { BadMove, move_to_crew }
 import ./needs { report_needs }
 import ./plan { BadPlan, CheckedPlan, Plan, check }
 import ./recruit { Day, Recruit, Step, finish_day, moved_on, spends_the_day, start_day }
@@ -117,6 +117,11 @@ export fn Warehouse.run_day(edit self, arrivals: [Applicants]) -> DayReport fail
     fills_mentors(@recruits, @plan, @day) and serves_in_order(:mentoring, @recruits, @plan, @day)
   }
 
+  // Only a move dates a record from the next day.
+  claim if succeeds {
+    every recruit in @recruits { recruit.since <= @day }
+  }
+
   claim if succeeds {
     every recruit in @recruits {
       if recruit.since == @day { started_while_open(recruit, @plan) }
@@ -199,9 +204,11 @@ export fn Warehouse.run_day(edit self, arrivals: [Applicants]) -> DayReport fail
   }
 }
 
-// Moves a recruit to another crew in their skill, from the next day on. They carry on in the same
-// stage, so a trainee needs a mentor with room in that crew. `recruit` is a position in the roster,
-// and `crew` is one in the plan's `crews`. If it fails, nothing has changed.
+// Moves a recruit to another crew in their skill, from the next day on. `recruit` is a position in
+// the roster, and `crew` is one in the plan's `crews`. If it fails, nothing has changed.
+//
+// They carry on in the same stage, so a trainee needs a free place with one of that crew's mentors.
+// But a trainee who has worked their last supervised shift needs no mentor, and fills no place.
 export fn Warehouse.move_recruit(edit self, recruit: Size, crew: Size) fails BadMove {
   spec refusal = reason_to_refuse(old @recruits, old @plan, recruit, crew)
 
@@ -222,12 +229,12 @@ export fn Warehouse.move_recruit(edit self, recruit: Size, crew: Size) fails Bad
   // A move never costs anyone any training or practice.
   claim every at, before in old @recruits { keeps_training(before, @recruits[at], @plan) }
 
-  moved = moved_record(@recruits, @plan, recruit, crew)
-  @recruits[recruit] = moved
+  move_to_crew(edit @recruits, @plan, recruit, crew, tomorrow: @day + 1)
 }
 
 // Returns everyone who has applied, in that order, with the stage that they spent the latest day in
-// and the crew that they're in now.
+// and the crew that they're in now. A finished trainee who has been moved, or has made way for a
+// moved one, is already shown as working alone.
 export fn Warehouse.roster(self) -> List<Recruit> {
   claim result == @recruits
 

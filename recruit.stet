@@ -41,7 +41,8 @@ pub data Recruit {
   // How their screening goes, if they get one.
   passes_screening: Bool,
   stage: Stage,
-  // The day that the stage began, or that they left.
+  // The day that the stage began, or that they left. If a move has just ended their mentoring, it's
+  // the next day to be run.
   since: Day,
   // The days on which their class has been taught.
   days_taught: Size = 0,
@@ -54,7 +55,7 @@ pub fn Recruit.enter(edit self, stage: Stage, today: Day) {
   @since = today
 }
 
-fn Recruit.may_work_alone(self, skill: Skill) -> Bool {
+pub fn Recruit.may_work_alone(self, skill: Skill) -> Bool {
   @supervised_shifts >= skill.supervised_shifts
 }
 

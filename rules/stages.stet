@@ -89,7 +89,9 @@ pub spec fn keeps_time(recruit: Recruit, plan: CheckedPlan, today: Int) -> Bool 
 
   waited_for_mentor = recruit.stage is :waiting(:mentoring) | :left(:gave_up(:mentoring))
   finished_class = waited_for_mentor or recruit.stage is :supervised(_) | :working_alone
-  days_in_stage >= 1
+
+  // After a move, a finished trainee's first day alone may be tomorrow.
+  days_in_stage >= (if recruit.stage is :working_alone { 0 } else { 1 })
     and is_possible
     and (if waited_for_mentor { skill.supervised_shifts > 0 })
     and if recruit.stage is not :in_class(_) {

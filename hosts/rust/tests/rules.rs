@@ -6,10 +6,10 @@ use stet_onboarding::{stet, BadMove};
 use stet_onboarding::{DayReport, Pipeline, Plan, Reason, Recruit, Stage, Step, Warehouse};
 
 fn audit(plan: &Plan, campaign: Campaign) {
-    audit_with(plan, campaign, |_| {});
+    audit_with(plan, campaign, |_, _| {});
 }
 
-fn audit_with(plan: &Plan, campaign: Campaign, mut between_days: impl FnMut(&mut Warehouse)) {
+fn audit_with(plan: &Plan, campaign: Campaign, mut between_days: impl FnMut(&mut Warehouse, i64)) {
     let mut warehouse = Warehouse::new(plan).unwrap();
     let mut applied = 0;
     // The audit keeps its own count, and doesn't rely on the one in the roster.
@@ -36,7 +36,7 @@ fn audit_with(plan: &Plan, campaign: Campaign, mut between_days: impl FnMut(&mut
         audit_delay(plan, weekday, &roster, &report, &mut delay, &mut closed_delay);
         audit_floor(plan, weekday, &roster, &report);
         audit_headcounts(&report);
-        between_days(&mut warehouse);
+        between_days(&mut warehouse, report.day);
     }
 }
 
@@ -173,7 +173,11 @@ fn the_rules_hold_on_every_day_of_each_campaign() {
 fn they_hold_when_recruits_are_moved_every_day() {
     let plan = rota_plan();
     let (mut asked, mut trainees_moved, mut trainees_refused) = (0, 0, 0);
-    audit_with(&plan, RUSHED, |warehouse| {
+    let (mut finished_moved, mut made_way) = (0, 0);
+    audit_with(&plan, RUSHED, |warehouse, day| {
+        let go_solo = |recruit: &mut Recruit| {
+            (recruit.stage, recruit.since) = (Stage::WorkingAlone, day + 1);
+        };
         for _ in 0..60 {
             asked += 1;
             let mut expected = warehouse.roster().unwrap();
@@ -183,11 +187,29 @@ fn they_hold_when_recruits_are_moved_every_day() {
             match outcome {
                 Ok(()) if expected[who].crew != crew => {
                     expected[who].crew = crew;
-                    if let (Stage::Supervised(mentor), Stage::Supervised(now)) =
+                    let skill = &plan.skills[plan.crews[crew].skill];
+                    let is_finished = |recruit: &Recruit| {
+                        matches!(recruit.stage, Stage::Supervised(_))
+                            && recruit.supervised_shifts == skill.supervised_shifts as usize
+                    };
+                    if is_finished(&expected[who]) {
+                        go_solo(&mut expected[who]);
+                        finished_moved += 1;
+                    } else if let (Stage::Supervised(mentor), Stage::Supervised(now)) =
                         (&mut expected[who].stage, &roster[who].stage)
                     {
                         (mentor.crew, mentor.number) = (crew, now.number);
                         trainees_moved += 1;
+
+                        let shares_mentor = |other: &Recruit| other.stage == roster[who].stage;
+                        let trainees = expected.iter().filter(|other| shares_mentor(other)).count();
+                        if trainees > skill.trainee_limit as usize {
+                            let mut others = expected.iter_mut();
+                            go_solo(
+                                others.find(|it| shares_mentor(it) && is_finished(it)).unwrap(),
+                            );
+                            made_way += 1;
+                        }
                     }
                 }
                 Err(stet::Error::Failed(BadMove::NoMentorWithRoom { .. })) => trainees_refused += 1,
@@ -197,7 +219,8 @@ fn they_hold_when_recruits_are_moved_every_day() {
             assert_eq!(roster, expected);
         }
     });
-    assert!(trainees_moved > 0 && trainees_refused > 0, "{trainees_moved}, {trainees_refused}");
+    let counts = [trainees_moved, trainees_refused, finished_moved, made_way];
+    assert!(!counts.contains(&0), "{counts:?}");
 }
 
 #[test]
