@@ -8,6 +8,7 @@ import /plan { Crew, Need, Patience, Plan, Skill }
 import /recruit { Mentor, Recruit, Stage }
 import /report { DayReport, Pipeline }
 import /samples { monday_to_friday, picking, small_plan, wednesday_to_sunday }
+import /week { every_day }
 
 // Each is the position of a crew, and of its shift.
 const early = 0
@@ -41,6 +42,13 @@ fn two_skill_plan() -> Plan {
   plan.skills.push(Skill { ..picking(), name: "packing" })
   plan.crews.push(Crew { shift: early, skill: 1, experienced: 2, mentors: 1 })
   plan
+}
+
+// People finish their classes at the weekend too, and then wait for the early crew's mentor.
+fn daily_class_plan(trainee_limit: u32, patience: u32 = 10) -> Plan {
+  var plan = two_shift_plan(patience)
+  plan.skills[0].trainee_limit = trainee_limit
+  Plan { ..plan, trainers: 2, screening_days: every_day, teaching_days: every_day }
 }
 
 fn with_mentor(crew: Size, number: Size = 0) -> Stage { :supervised(Mentor { crew, number }) }
@@ -283,7 +291,49 @@ test "a trainee who is moved to their own crew keeps their mentor, full or not" 
   expect season.roster()[2].stage == with_mentor(early, 1)
 }
 
-test "a moved trainee isn't in the line, so they take a free place ahead of it" {
+// One applies on day 3 and one on day 4, and the season runs to the end of the first Sunday.
+fn two_by_sunday(plan: Plan, first_crew: Size, second_crew: Size) -> Season {
+  var season = Season(plan, 0, until: 2)
+  season.hire(1, first_crew)
+  season.hire(1, second_crew)
+  season.run_until(7)
+  season
+}
+
+test "a trainee can't take the place that an earlier applicant has waited all weekend for" {
+  var season = two_by_sunday(daily_class_plan(trainee_limit: 1, patience: 2), early, night)
+  untouched = season
+  expect season.move(1, early) fails :no_mentor_with_room(early)
+  expect_the_same_from_here(season, untouched)
+
+  season.run_until(11)
+  expect season.stages(0, 7, 10)
+    == [:waiting(:mentoring), with_mentor(early), with_mentor(early), :working_alone]
+  expect season.roster()[1] is Recruit { crew: 1, stage: :working_alone, since: 11, .. }
+  expect season.on(11).pipeline == Pipeline { working_alone: 2 }
+}
+
+test "a trainee may join a crew that has a place for them and for each earlier applicant" {
+  var season = two_by_sunday(daily_class_plan(trainee_limit: 2, patience: 2), early, night)
+  season.move(1, early)
+  season.run_until(10)
+  expect season.rosters[7].map(recruit => recruit.stage) == [with_mentor(early), with_mentor(early)]
+  expect season.output(early, 8, 10) == [370, 450, 540]
+}
+
+test "a later applicant in the line doesn't stop a move" {
+  var plan = daily_class_plan(trainee_limit: 1)
+  plan.skills[0].supervised_shifts = 3
+  var season = two_by_sunday(plan, night, early)
+  expect season.roster()[1].stage == :waiting(:mentoring)
+  season.move(0, early)
+  season.run_until(21)
+  expect season.stages(0, 8, 9) == [with_mentor(early), :working_alone]
+  expect season.stages(1, 8, 9) == [:waiting(:mentoring), with_mentor(early)]
+  expect season.on(21).delay.mentoring == 2
+}
+
+test "an earlier applicant's place is kept for them even if the crew is off the next day" {
   var plan = two_shift_plan()
   plan.skills[0].trainee_limit = 1
   plan.crews[night].working_days = [false, false, false, true, false, false, true]
@@ -292,7 +342,16 @@ test "a moved trainee isn't in the line, so they take a free place ahead of it" 
 
   // On Saturday the first goes solo, and the second has to wait until Monday for that place.
   season.run_until(6)
-  season.move(2, early)
+  expect season.move(2, early) fails :no_mentor_with_room(early)
   expect season.roster().map(recruit => recruit.stage)
-    == [:working_alone, :waiting(:mentoring), with_mentor(early)]
+    == [:working_alone, :waiting(:mentoring), with_mentor(night)]
+}
+
+test "two trainees can't swap between full crews" {
+  var season = Season { warehouse: Warehouse.new(daily_class_plan(trainee_limit: 1)) }
+  season.hire(2, early)
+  season.move(1, night)
+  season.run_until(4)
+  expect season.move(0, night) fails :no_mentor_with_room(night)
+  expect season.move(1, early) fails :no_mentor_with_room(early)
 }
