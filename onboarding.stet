@@ -19,12 +19,12 @@ import ./rules {
   accounts_for, adds_todays_closed_delay, adds_todays_delay, carries_on_in, class_limits_survive,
   classes_stay_filled, crews_add_up, delay_at, describes_the_crews, describes_the_floor,
   describes_the_needs, fills_classes, fills_mentors, fills_screenings, fits_the_odds,
-  floor_is_believable, follows_in_order, has_fault, has_suitable_mentor, is_a_day_later,
-  is_believable, is_bottleneck, is_new, is_placed_or_held, is_sound, is_trained_if_alone,
-  join_their_crews, keeps_class_limits, keeps_time, keeps_trainee_limits, keeps_training,
-  limits_survive, makes_way, mentors_stay_filled, nobody_gave_up_yet, opens_classes_in_order,
-  packs_classes, reason_to_refuse, respects_screening, screenings_stay_filled, serves_in_order,
-  skill_for, started_while_open, total_output,
+  floor_is_believable, follows_in_order, free_places, has_fault, has_suitable_mentor,
+  is_a_day_later, is_believable, is_bottleneck, is_new, is_placed_or_held, is_sound,
+  is_trained_if_alone, join_their_crews, keeps_class_limits, keeps_time, keeps_trainee_limits,
+  keeps_training, limits_survive, makes_way, mentors_stay_filled, needs_new_mentor,
+  nobody_gave_up_yet, opens_classes_in_order, packs_classes, reason_to_refuse, respects_screening,
+  screenings_stay_filled, serves_in_order, skill_for, started_while_open, total_output, waiting_in,
 }
 
 // Some applicants named a crew that isn't in the plan.
@@ -228,6 +228,11 @@ export fn Warehouse.move_recruit(edit self, recruit: Size, crew: Size) fails Bad
 
   // A move never costs anyone any training or practice.
   claim every at, before in old @recruits { keeps_training(before, @recruits[at], @plan) }
+
+  // A moved trainee leaves a free place for each earlier applicant who is waiting in that crew.
+  claim if succeeds and needs_new_mentor((old @recruits)[recruit], crew, @plan) {
+    free_places(crew, @recruits, @plan) >= waiting_in(crew, @recruits[..recruit])
+  }
 
   move_to_crew(edit @recruits, @plan, recruit, crew, tomorrow: @day + 1)
 }

@@ -15,7 +15,8 @@ pub spec fn reason_to_refuse(
   recruit = recruits[who]
   if recruit.stage is :left(_) { return :has_left(who) }
   if skill_number(recruit, plan) != plan.crews[crew].skill { return :another_skill(crew) }
-  if needs_new_mentor(recruit, crew, plan) and mentors_are_full(crew, recruits, plan) {
+  if needs_new_mentor(recruit, crew, plan)
+      and free_places(crew, recruits, plan) <= waiting_in(crew, recruits[..who]) {
     return :no_mentor_with_room(crew)
   }
 
@@ -39,6 +40,17 @@ pub spec fn needs_new_mentor(recruit: Recruit, crew: Size, plan: CheckedPlan) ->
 
 pub spec fn places_filled(mentor: Mentor, recruits: [Recruit], plan: CheckedPlan) -> Int {
   recruits.count(each => each.stage == :supervised(mentor) and fills_a_place(each, plan))
+}
+
+pub spec fn free_places(crew: Size, recruits: [Recruit], plan: CheckedPlan) -> Int {
+  require crew < plan.crews.size
+
+  plan.crews[crew].mentors * plan.skills[plan.crews[crew].skill].trainee_limit
+    - recruits.count(each => each.crew == crew and fills_a_place(each, plan))
+}
+
+pub spec fn waiting_in(crew: Size, recruits: [Recruit]) -> Int {
+  recruits.count(each => each.crew == crew and each.stage is :waiting(:mentoring))
 }
 
 pub spec fn mentors_are_full(crew: Size, recruits: [Recruit], plan: CheckedPlan) -> Bool {

@@ -214,7 +214,7 @@ fn Model.move(edit self, who: Size, crew: Size) -> BadMove? {
     if @is_done(who) {
       @sign_off(who)
     } else {
-      to = @coach_for(crew) else return :no_mentor_with_room(crew)
+      to = @coach_for(who, crew) else return :no_mentor_with_room(crew)
       @hand_over(who, to)
     }
   }
@@ -228,9 +228,16 @@ fn Model.free_places(self, coach: Coach) -> Int {
   limit - coach.trainees.count(trainee => not @is_done(trainee))
 }
 
-// Returns a position in `coaches`.
-fn Model.coach_for(self, crew: Size) -> Size? {
-  @coaches.find_where(coach => coach.id.crew == crew and @free_places(coach) > 0)
+// Lists the crew's free places, by position in `coaches`. The trainee gets the first, if there's
+// one to spare once the earlier applicants in the queue have theirs.
+fn Model.coach_for(self, who: Size, crew: Size) -> Size? {
+  var places = List<Size>()
+  for at, coach in @coaches {
+    if coach.id.crew == crew { places.grow_by(@free_places(coach), at) }
+  }
+
+  ahead = @queues[:mentoring].count(other => other < who and @people[other].facts.crew == crew)
+  if places.size > ahead { places[0] } else { none }
 }
 
 fn Model.hand_over(edit self, who: Size, to: Size) {
