@@ -1,7 +1,7 @@
 # Notes
 
 ## Open questions
-- **May a moved trainee take a free place that someone in the new crew is waiting for?** For now they do, even if the other applied first, since a trainee isn't in the line. It can happen after the crew's day off, or after another move.
+- **Should a run of moves be judged as a whole?** Each move is judged alone, by who is waiting at that moment. Say that a crew has two free places, and recruit 1 is waiting there. Moving trainee 2 in and then trainee 0 is accepted both times, and recruit 1 goes without. In the other order, trainee 2 is refused.
 
 ## Rules that must always hold
 1. Nobody works alone before finishing the required supervised shifts, and a shift counts as supervised only if it was worked with a mentor.
@@ -19,6 +19,7 @@
 13. A refused move changes nothing.
 14. A season with no moves has the figures that it had before there were moves.
 15. Rules 1 to 3 hold in the roster even straight after a move.
+16. A moved trainee never takes a place that an earlier applicant waiting in that crew would have had next.
 
 ## Other rules
 - Day 1 is a Monday, and every week is the same. There are no holidays or absences, and nobody leaves except by failing the screening or giving up in a line.
@@ -34,6 +35,8 @@
 - A trainee is finished once they've worked their last supervised shift. They then fill no place, and need no mentor to move. If they change crew, the roster shows them as working alone at once, dated from the next day.
 - If a moved trainee would put their new mentor over the limit in the roster, the earliest of that mentor's finished trainees is shown as working alone in the same way. The others stay with the mentor until the next day is run.
 - A move is refused for the first of these that applies: an unknown recruit, an unknown crew, someone who has left, a crew in another skill, and an unfinished trainee for whom the new crew has no mentor with room.
+- A crew has room for an unfinished trainee only if it has more free places than it has applicants who are earlier in the roster and waiting for a mentor. They count even if the crew is off the next day, or if they'll give up before it next works. Later applicants don't count.
+- Two unfinished trainees can't swap between full crews.
 - A move to the recruit's own crew is accepted and changes nothing, unless they've left.
 - The nth applicant has the same patience and screening result under any schedule, if the seed and the odds are the same.
 - A screening takes one day, and someone who fails it leaves the next morning.

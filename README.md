@@ -88,7 +88,7 @@ The report has the day's figures for each shift, each crew and each need. The bo
 
 Between days, `warehouse.move_recruit(recruit, crew)` moves someone to another crew in their skill, by their position in the roster and the crew's in the plan. The roster shows it at once, and the reports do from the next day. A move is refused with a `BadMove` for an unknown recruit, an unknown crew, someone who has left, a crew in another skill, or an unfinished trainee for whom the new crew has no mentor with room. The planner makes no moves.
 
-People carry on in the same stage, so a trainee goes to the new crew's lowest-numbered mentor with a free place. But a trainee who has worked their last supervised shift is *finished*, and needs no mentor and fills no place. If they change crew, or a moved trainee needs their place, the roster shows them as working alone at once, dated from the next day.
+People carry on in the same stage, so a trainee goes to the new crew's lowest-numbered mentor with a free place, even on that crew's day off. The crew has room only if it has more free places than it has earlier applicants waiting for a mentor. But a trainee who has worked their last supervised shift is *finished*, and needs no mentor and fills no place. If they change crew, or a moved trainee needs their place, the roster shows them as working alone at once, dated from the next day.
 
 The planner's 90 days take about 3 ms, and took 21 s and 350 MB with 4 million applicants. Each day goes through everyone who has ever applied, so a steady flow for twice as long takes four times as long to run. Moving an unfinished trainee goes through everyone too, and other moves don't.
 
@@ -120,8 +120,9 @@ These hold for each day that's run, with any plan, any flow of applicants and an
 - A move never costs anyone any training or practice. It changes that recruit's crew. A trainee who changes crew gets a new mentor, or if they've finished, works alone from the next day.
 - The only other change that a move can make is that a finished trainee works alone from the next day, and only if the moved trainee would otherwise put their mentor over the limit.
 - Straight after a move, nobody is alone without their supervised shifts, and each trainee's mentor is still from their own crew, and within the limit.
+- A moved trainee leaves the new crew a free place for each earlier applicant who is waiting there for a mentor. That those people then get a mentor on the day that they would have without the move is only tested.
 
-A moved trainee doesn't join a line, so the rules about lines don't cover them. They get a mentor at once, even on the new crew's day off, and even if an earlier applicant is waiting for that place and then gives up.
+A moved trainee doesn't join a line, so they may go ahead of later applicants, who can then give up. Each move is judged alone, by who is waiting at that moment.
 
 **The report**
 - The headcounts match the records, and add up to everyone who has applied. Each crew's match its own records, and the crews' add up to the warehouse's.
@@ -139,7 +140,7 @@ A moved trainee doesn't join a line, so the rules about lines don't cover them. 
   - Two crews have the same shift, skill and working days, or two needs have the same shift and skill.
   - A full set of trainees would cost more than their mentor makes.
 - A day is refused exactly when its applicants name an unknown crew, and then nothing changes.
-- A move is refused exactly when the recruit is unknown, the crew is unknown, the recruit has left, the crew is in another skill, or an unfinished trainee's new crew has no free place. Finished trainees don't fill one. The first of those reasons is given, and nothing changes.
+- A move is refused exactly when the recruit is unknown, the crew is unknown, the recruit has left, the crew is in another skill, or an unfinished trainee's new crew has no more free places than earlier applicants waiting for a mentor. Finished trainees don't fill a place. The first of those reasons is given, and nothing changes.
 - The fault that a refusal names is really there, in the crew, skill or need that it names.
 
 The proofs end where the answers are handed to Rust. They don't cover a call that's rejected for a value out of range, or stopped by a limit (see "What's checked at run time").
@@ -152,7 +153,7 @@ The proofs end where the answers are handed to Rust. They don't cover a call tha
 - That a season with no moves gives the figures that it did before there were moves. The planner's output with `--rotas` is pinned too.
 - That the answers reach Rust unchanged, and the Rust planner.
 
-Besides the examples, each day of many seasons is compared with a plain model (tests/model.tests). There are small ones, full-size ones of 90 days, slow ones of 400 days, and a surge of 1,600 applicants. All but the surge are run without rotas, with random rotas, and with random moves as well. The model is told who applied, so it doesn't check the odds. The built crate is audited from Rust, with and without rotas, with moves, and with up to 80,000 applicants (test/hosts.sh).
+Besides the examples, each day of many seasons is compared with a plain model (tests/model.tests). There are small ones, full-size ones of 90 days, slow ones of 400 days, and a surge of 1,600 applicants. All but the surge are run without rotas, with random rotas, and with random moves as well. The model is told who applied, so it doesn't check the odds. Other random seasons are run on with and without each trainee's move, to compare who is mentored next (tests/fairness.tests). The built crate is audited from Rust, with and without rotas, with moves, and with up to 80,000 applicants (test/hosts.sh).
 
 ## What's checked at run time
 The ranges in a plan are checked as it's passed in, and a position over 2^56 is rejected as an invalid argument, and not as an unknown recruit or crew. The library's own indexes and sums are proved safe, apart from running totals that grow by one person or one day, which have room for at least 2^56. Those are checked at run time. A failure there, or a memory limit, ends the call with an error and closes the warehouse.

@@ -2,7 +2,9 @@
 
 import ./plan { CheckedPlan, Skill }
 import ./recruit { Day, Mentor, Recruit }
-import ./rules { has_suitable_mentor, mentors_are_full, places_filled }
+import ./rules {
+  free_places, full_mentors_leave_no_place, has_suitable_mentor, places_filled, waiting_in,
+}
 
 // Why a move can't be made. Each case has the position of the recruit or the crew that was asked
 // for, and if several apply, the first is given.
@@ -11,7 +13,8 @@ pub type BadMove =
   | unknown_crew(crew: Size)
   | has_left(recruit: Size)
   | another_skill(crew: Size)
-  // The recruit has supervised shifts still to work, and the crew's mentors have no free place.
+  // The recruit has supervised shifts still to work, and the crew has no more free places than it
+  // has earlier applicants waiting for a mentor.
   | no_mentor_with_room(crew: Size)
 
 BadMove is Shown {
@@ -50,7 +53,7 @@ pub fn move_to_crew(
     if recruit.may_work_alone(skill) {
       recruits[who].enter(:working_alone, tomorrow)
     } else {
-      mentor = find_mentor(recruits, plan, crew) else fail :no_mentor_with_room(crew)
+      mentor = find_mentor(recruits, plan, who, crew) else fail :no_mentor_with_room(crew)
       make_room(edit recruits, mentor, skill, tomorrow)
       recruits[who].stage = :supervised(mentor)
     }
@@ -59,11 +62,13 @@ pub fn move_to_crew(
   recruits[who].crew = crew
 }
 
-// Returns the crew's first mentor who has a free place. Finished trainees don't fill one.
-fn find_mentor(recruits: [Recruit], plan: CheckedPlan, crew: Size) -> Mentor? {
-  proved require crew < plan.crews.size
+// Returns the crew's first mentor who has a free place, if the crew has one to spare for the
+// trainee at position `who`. Earlier applicants in its line come first, and finished trainees fill
+// no place.
+fn find_mentor(recruits: [Recruit], plan: CheckedPlan, who: Size, crew: Size) -> Mentor? {
+  proved require who < recruits.size, crew < plan.crews.size
   proved require every recruit in recruits { has_suitable_mentor(recruit, plan) }
-  claim (result is none) == mentors_are_full(crew, recruits, plan)
+  claim (result is none) == (free_places(crew, recruits, plan) <= waiting_in(crew, recruits[..who]))
   claim if result is some(mentor) {
     mentor.crew == crew
       and mentor.number < plan.crews[crew].mentors
@@ -71,7 +76,9 @@ fn find_mentor(recruits: [Recruit], plan: CheckedPlan, crew: Size) -> Mentor? {
   }
 
   skill = plan.skill_of(crew)
+  mentors = plan.crews[crew].mentors
   var filled = Map<Mentor, Int>()
+  var spare = i128(mentors) * skill.trainee_limit
   for at, recruit in recruits {
     invariant every mentor: Mentor {
       if mentor.crew == crew {
@@ -79,17 +86,25 @@ fn find_mentor(recruits: [Recruit], plan: CheckedPlan, crew: Size) -> Mentor? {
       }
     }
 
+    invariant spare
+      == free_places(crew, recruits[..at], plan) - waiting_in(crew, recruits[..min(at, who)])
+
     if recruit.crew != crew { continue }
     if recruit.stage is :supervised(mentor) and not recruit.may_work_alone(skill) {
       filled.increment(mentor)
+      spare -= 1
+    } else if recruit.stage is :waiting(:mentoring) and at < who {
+      spare -= 1
     }
   }
 
-  for number in 0..plan.crews[crew].mentors {
+  if spare <= 0 { return none }
+  for number in 0..mentors {
     mentor = Mentor { crew, number }
     if (filled.get(mentor) else 0) < skill.trainee_limit { return mentor }
   }
 
+  proof full_mentors_leave_no_place(mentors, crew, recruits, plan)
   none
 }
 

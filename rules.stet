@@ -2,6 +2,7 @@
 // More of them are in rules/, and the lemmas about them are in proofs/.
 
 part proofs/counting
+part proofs/free_places
 part proofs/headcounts
 part proofs/output
 part rules/answers

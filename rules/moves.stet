@@ -53,16 +53,6 @@ pub spec fn waiting_in(crew: Size, recruits: [Recruit]) -> Int {
   recruits.count(each => each.crew == crew and each.stage is :waiting(:mentoring))
 }
 
-pub spec fn mentors_are_full(crew: Size, recruits: [Recruit], plan: CheckedPlan) -> Bool {
-  require crew < plan.crews.size
-
-  every mentor: Mentor {
-    if mentor.crew == crew and mentor.number < plan.crews[crew].mentors {
-      places_filled(mentor, recruits, plan) >= plan.skills[plan.crews[crew].skill].trainee_limit
-    }
-  }
-}
-
 // `after` is `before` in `crew`. Nothing else is different, unless they're a trainee who has
 // changed crew. Then they have a new mentor, or if they've finished, work alone from tomorrow.
 pub spec fn carries_on_in(

@@ -355,3 +355,13 @@ test "two trainees can't swap between full crews" {
   expect season.move(0, night) fails :no_mentor_with_room(night)
   expect season.move(1, early) fails :no_mentor_with_room(early)
 }
+
+test "a crew with the most mentors and the highest limit has a place to spare" {
+  most = u32.max_value()
+  var plan = two_shift_plan()
+  plan.skills[0] = Skill { ..picking(), trainee_limit: most, mentoring_cost: 0 }
+  plan.crews[night] = Crew { ..plan.crews[night], experienced: most, mentors: most }
+  var season = Season(plan, 1, until: 4)
+  season.move(0, night)
+  expect season.roster()[0].stage == with_mentor(night)
+}
