@@ -5,6 +5,9 @@ use std::process::{Command, Output};
 use std::{ffi::OsStr, os::unix::ffi::OsStrExt};
 use stet_onboarding::{Plan, Step};
 
+const WARNING: &str = "Each season is one random draw. \
+    A campaign that only just meets the target may miss it on another.\n";
+
 fn season(campaign: Campaign) -> Season {
     Season::run(&warehouse_plan(), campaign).unwrap()
 }
@@ -112,6 +115,19 @@ fn the_command_compares_its_campaigns_or_runs_the_one_it_is_given() {
     for args in [&["800"][..], &["800", "0"], &["-1", "5"]] {
         assert_eq!(planner(args).status.code(), Some(2));
     }
+}
+
+#[test]
+fn a_campaign_that_only_just_meets_the_target_comes_with_a_warning() {
+    let text = String::from_utf8(planner(&["750", "40"]).stdout).unwrap();
+    assert!(text.contains("  600 recruits are capable on day 66.\n"), "{text}");
+    assert!(text.ends_with(&format!(" person-days.\n\n{WARNING}")), "{text}");
+
+    // README.md gives this figure.
+    let campaign = Campaign { applicants: 750, days: 40 };
+    let seasons = (0..200).map(|seed| Season::run(&Plan { seed, ..warehouse_plan() }, campaign));
+    let target_days = seasons.map(|season| season.unwrap().target_day());
+    assert_eq!(target_days.filter(Option::is_none).count(), 79);
 }
 
 #[test]
