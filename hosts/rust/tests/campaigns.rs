@@ -131,6 +131,29 @@ fn a_campaign_that_only_just_meets_the_target_comes_with_a_warning() {
 }
 
 #[test]
+fn whatever_campaigns_are_printed_the_warning_comes_once_at_the_end() {
+    let mut campaigns = vec![vec![]];
+    for applicants in ["0", "1", "750", "800", "5000"] {
+        campaigns.extend(["1", "40", "200"].map(|days| vec![applicants, days]));
+    }
+    for numbers in campaigns {
+        for args in [numbers.clone(), [vec!["--rotas"], numbers].concat()] {
+            let text = String::from_utf8(planner(&args).stdout).unwrap();
+            let (seasons, ending) = text.rsplit_once("\n\n").unwrap();
+            assert_eq!(ending, WARNING, "{args:?}");
+            assert!(!seasons.contains(WARNING.trim_end()), "{args:?}");
+        }
+    }
+}
+
+#[test]
+fn the_usage_comes_alone() {
+    let output = planner(&["750"]);
+    let usage = "usage: planner [--rotas] [APPLICANTS DAYS], where DAYS is at least 1\n";
+    assert_eq!((&output.stdout[..], &output.stderr[..]), (&b""[..], usage.as_bytes()));
+}
+
+#[test]
 fn a_seven_day_warehouse_prints_what_it_did_before_there_were_rotas() {
     assert_eq!(String::from_utf8(planner(&[]).stdout).unwrap(), include_str!("seven_days.txt"));
 }
