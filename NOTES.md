@@ -51,6 +51,7 @@
 - Output adds up across skills, so the planner has to give them all in one unit.
 - The planner spreads a campaign evenly, so no two of its days differ by more than one applicant. Of a campaign that runs past the peak, it reports only on those who have applied by then.
 - With `--rotas`, applicants still come on all seven days, and the two halves of a crew get equal shares of them, apart from rounding.
+- The planner runs each campaign once, with one fixed seed. Whenever it prints campaigns, it ends with one warning that a season is a random draw, however far they are from the target.
 - The planner makes no moves. Its staff at the peak are those at work on day 90, which is a Saturday.
 - The planner's 600 counts capable recruits at work or not. Its worst day is the lowest in percent against that day's output without hiring, or the earliest of those that tie.
 - A plan is refused if two crews have the same shift, skill and working days, a crew has no working day or more mentors than workers, a full set of trainees would cost more than their mentor makes, or two needs have the same shift and skill. One with no screening days or no teaching days is accepted, and so is a need that no crew serves, which is wholly short.

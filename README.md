@@ -33,6 +33,8 @@ That warehouse works seven days a week. `--rotas` splits each crew equally betwe
 
 The 600 and the `capable` column count recruits at work or not.
 
+Each season is one random draw, so a campaign that only just meets the target may miss it on another, and the planner's last line says so. Given `750 40`, it reports that 600 recruits are capable on day 66. With the seeds 0 to 199 in place of its own, that campaign misses the target 79 times.
+
 ## Call it
 Add `stet_onboarding = { path = "dist/rust" }` to your dependencies. `cargo doc` explains each field.
 

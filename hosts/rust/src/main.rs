@@ -14,9 +14,7 @@ fn main() -> ExitCode {
     };
 
     let plan = if has_rotas { rota_plan() } else { warehouse_plan() };
-    let mut out = std::io::stdout().lock();
-    let print = |campaign| describe(&mut out, &plan, campaign, has_rotas);
-    match campaigns.into_iter().try_for_each(print) {
+    match describe_all(&mut std::io::stdout().lock(), &plan, &campaigns, has_rotas) {
         Ok(()) => ExitCode::SUCCESS,
         Err(error) => {
             eprintln!("planner: {error}");
@@ -34,6 +32,22 @@ fn parse_campaigns(args: &[String]) -> Option<Vec<Campaign>> {
         }
         _ => None,
     }
+}
+
+fn describe_all(
+    out: &mut impl Write,
+    plan: &Plan,
+    campaigns: &[Campaign],
+    has_rotas: bool,
+) -> Result<(), Box<dyn Error>> {
+    for &campaign in campaigns {
+        describe(out, plan, campaign, has_rotas)?;
+    }
+    Ok(writeln!(
+        out,
+        "Each season is one random draw. \
+        A campaign that only just meets the target may miss it on another."
+    )?)
 }
 
 fn describe(

@@ -12,6 +12,13 @@ fn printed(args: &[&str]) -> String {
     String::from_utf8(planner(args).stdout).unwrap()
 }
 
+/// Returns what's printed before the warning on the last line.
+fn seasons(args: &[&str]) -> String {
+    let text = printed(args);
+    let lines: Vec<_> = text.split_inclusive('\n').collect();
+    lines[..lines.len() - 1].concat()
+}
+
 #[test]
 fn each_crew_is_split_equally_between_the_two_rotas() {
     let (whole, split) = (warehouse_plan(), rota_plan());
@@ -30,7 +37,7 @@ fn each_crew_is_split_equally_between_the_two_rotas() {
 
 #[test]
 fn with_no_hiring_every_need_is_short() {
-    let text = printed(&["--rotas", "0", "1"]);
+    let text = seasons(&["--rotas", "0", "1"]);
     let ending = "  600 short on day 90.
   Capable staff at work on day 90, a Saturday: early 180, late 180, night 90.
   Largest shortfalls over days 84 to 90:
@@ -104,8 +111,8 @@ fn the_bottleneck_is_printed_with_its_own_delay_on_closed_days() {
 
 #[test]
 fn the_flag_comes_alone_or_before_the_two_numbers() {
-    let one_by_one = ["1", "10", "40"].map(|days| printed(&["--rotas", "800", days])).concat();
-    assert_eq!(printed(&["--rotas"]), one_by_one);
+    let one_by_one = ["1", "10", "40"].map(|days| seasons(&["--rotas", "800", days])).concat();
+    assert_eq!(seasons(&["--rotas"]), one_by_one);
     assert!(one_by_one.contains("160 short on day 90.") && one_by_one.contains("on day 67."));
 
     for args in [&["--rotas", "800"][..], &["800", "5", "--rotas"], &["--rotas", "--rotas"]] {

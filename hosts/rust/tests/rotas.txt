@@ -60,3 +60,4 @@
   154 failed the screening, and 16 gave up waiting.
   Most delay: classes, 470 person-days, of which 254 fell on closed days.
 
+Each season is one random draw. A campaign that only just meets the target may miss it on another.

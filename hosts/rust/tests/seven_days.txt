@@ -48,3 +48,4 @@
   154 failed the screening, and 0 gave up waiting.
   Most delay: classes, 228 person-days.
 
+Each season is one random draw. A campaign that only just meets the target may miss it on another.
