@@ -59,6 +59,14 @@ fn line_up(plan: Plan, arrivals: [Applicants], today: Day) -> List<Size> {
   crews
 }
 
+// The order that people walk in depends on each crew's total, and not on how the list gives them.
+pub proof fn only_totals_matter(plan: Plan, one: [Applicants], other: [Applicants], today: Day) {
+  require every applicants in one { applicants.crew < plan.crews.size }
+  require every applicants in other { applicants.crew < plan.crews.size }
+  require every crew: Size { applicants_to(crew, one) == applicants_to(crew, other) }
+  claim line_up(plan, one, today) == line_up(plan, other, today)
+}
+
 // Each applicant has their own stream, so two schedules are compared on the same people.
 fn invent(plan: Plan, number: Size, crew: Size, today: Day) -> Recruit {
   var rng = random.stream(plan.seed, number)

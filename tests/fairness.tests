@@ -1,6 +1,7 @@
 // Runs random seasons twice, with a difference that mustn't cost anyone anything.
 
 import random
+import /applicants { Applicants }
 import /onboarding { Warehouse }
 import /plan { Plan }
 import ./random_seasons { add_rotas, cramped, random_arrivals, random_plan }
@@ -45,5 +46,30 @@ test "a moved trainee never takes the place that an earlier applicant would have
       _ = warehouse.run_day(random_arrivals(edit rng, plan, cramped))
       move_trainees(edit warehouse, plan, edit rng)
     }
+  }
+}
+
+// Returns a list with the same total for each crew, in parts of any size and in any order.
+fn relisted(arrivals: [Applicants], edit rng: random.Rng) -> List<Applicants> {
+  var parts = List<Applicants>()
+  for applicants in arrivals {
+    count = u32(rng.between(0, applicants.count))
+    parts.push(Applicants { ..applicants, count })
+    parts.push(Applicants { ..applicants, count: applicants.count - count })
+  }
+
+  rng.shuffle(edit parts)
+  parts
+}
+
+test "the order of a day's list never changes a report or the roster" (seed: u64) {
+  var rng = random.new(seed)
+  var plan = random_plan(edit rng, cramped)
+  add_rotas(edit plan, edit rng, cramped)
+  var one = Warehouse.new(plan), other = Warehouse.new(plan)
+  for _ in 0..cramped.days {
+    arrivals = random_arrivals(edit rng, plan, cramped)
+    expect one.run_day(arrivals) == other.run_day(relisted(arrivals, edit rng))
+    expect one.roster() == other.roster()
   }
 }
