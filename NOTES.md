@@ -20,6 +20,7 @@
 14. A season with no moves has the figures that it had before there were moves.
 15. Rules 1 to 3 hold in the roster even straight after a move.
 16. A moved trainee never takes a place that an earlier applicant waiting in that crew would have had next.
+17. The order of a day's list of applicants never changes a report or the roster.
 
 ## Other rules
 - Day 1 is a Monday, and every week is the same. There are no holidays or absences, and nobody leaves except by failing the screening or giving up in a line.
@@ -30,7 +31,8 @@
 - "Capable" means an experienced worker, or a recruit who works alone and makes at least the skill's `capable_rate`. On a day off, a recruit is judged by what they would have made that day.
 - A shift's figures and a need's count only the crews at work that day. Headcounts by stage, and a crew's capable recruits, count everyone.
 - There's no limit on applicants.
-- An applicant applies to one crew, and stays in it unless they're moved. A day's applicants are lined up in an order that the seed shuffles.
+- An applicant applies to one crew, and stays in it unless they're moved. A day's applicants are put in the plan's order of crews, and then shuffled by the seed, so only each crew's total matters.
+- If a day's list names several unknown crews, the refusal gives the first that's listed.
 - Between days, a recruit may be moved to another crew in their skill, any number of times. They keep their position in the roster, their stage and the day that it began, and so their rank in a line and what's left of their patience. Delay so far stays as it was.
 - A trainee is finished once they've worked their last supervised shift. They then fill no place, and need no mentor to move. If they change crew, the roster shows them as working alone at once, dated from the next day.
 - If a moved trainee would put their new mentor over the limit in the roster, the earliest of that mentor's finished trainees is shown as working alone in the same way. The others stay with the mentor until the next day is run.

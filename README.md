@@ -80,7 +80,7 @@ fn main() -> Result<(), Box<dyn std::error::Error>> {
 ```
 
 Each call of `run_day` does this:
-1. Whoever finished a stage yesterday moves on, and the new applicants join the line for screening.
+1. Whoever finished a stage yesterday moves on, and the new applicants join the line for screening, in an order that the seed shuffles. Only each crew's total for the day matters, however it's listed.
 2. Screenings, class seats and mentors go to whoever applied first, if that step is open to them today.
 3. Everyone with no place adds a day to that step's delay, and leaves if they've now waited longer than their patience.
 4. Classes are taught, if it's a teaching day.
@@ -105,6 +105,7 @@ These hold for each day that's run, with any plan, any flow of applicants and an
 - Only those who pass the screening go further, and only those who fail it are recorded as failing. Someone gives up on exactly the day that their patience runs out with no place, and the record names the step that they were waiting for.
 - Nobody works alone, or ever has, without their skill's supervised shifts. A supervised shift is credited exactly when one of the crew's working days was spent with a mentor.
 - Each applicant's patience is in the plan's range. Nobody passes at 0%, and everyone does at 100%. The odds in between are only tested.
+- Two lists with the same total for each crew line up a day's applicants in the same order. That every report and the roster are then the same is only tested.
 
 **The week**
 - Nobody is screened except on a screening day. Nobody starts a class, or is credited with a day's teaching, except on a teaching day, and the class keeps its trainer in between.
@@ -155,7 +156,7 @@ The proofs end where the answers are handed to Rust. They don't cover a call tha
 - That a season with no moves gives the figures that it did before there were moves. The planner's output with `--rotas` is pinned too.
 - That the answers reach Rust unchanged, and the Rust planner.
 
-Besides the examples, each day of many seasons is compared with a plain model (tests/model.tests). There are small ones, full-size ones of 90 days, slow ones of 400 days, and a surge of 1,600 applicants. All but the surge are run without rotas, with random rotas, and with random moves as well. The model is told who applied, so it doesn't check the odds. Other random seasons are run on with and without each trainee's move, to compare who is mentored next (tests/fairness.tests). The built crate is audited from Rust, with and without rotas, with moves, and with up to 80,000 applicants (test/hosts.sh).
+Besides the examples, each day of many seasons is compared with a plain model (tests/model.tests). There are small ones, full-size ones of 90 days, slow ones of 400 days, and a surge of 1,600 applicants. All but the surge are run without rotas, with random rotas, and with random moves as well. The model is told who applied, so it doesn't check the odds. Other random seasons are run on with and without each trainee's move, to compare who is mentored next, and run again with each day's list split and shuffled (tests/fairness.tests). The built crate is audited from Rust, with and without rotas, with moves, and with up to 80,000 applicants (test/hosts.sh).
 
 ## What's checked at run time
 The ranges in a plan are checked as it's passed in, and a position over 2^56 is rejected as an invalid argument, and not as an unknown recruit or crew. The library's own indexes and sums are proved safe, apart from running totals that grow by one person or one day, which have room for at least 2^56. Those are checked at run time. A failure there, or a memory limit, ends the call with an error and closes the warehouse.

@@ -45,17 +45,30 @@ fn line_up(plan: Plan, arrivals: [Applicants], today: Day) -> List<Size> {
   claim every crew in result { crew < plan.crews.size }
   claim every crew: Size { result.count_of(crew) == applicants_to(crew, arrivals) }
 
-  var crews = List<Size>()
-  for at, applicants in arrivals {
-    invariant every crew: Size { crews.count_of(crew) == applicants_to(crew, arrivals[..at]) }
-
-    crews.grow_by(applicants.count, applicants.crew)
-  }
+  var crews = in_crew_order(arrivals)
 
   // Without this, the crew that's listed first would take every place during a surge. The streams
   // from 0 up belong to the applicants.
   var rng = random.stream(plan.seed, -today)
   rng.shuffle(edit crews)
+  crews
+}
+
+// Returns each applicant's crew, lowest first, so that the shuffle always starts from one order.
+fn in_crew_order(arrivals: [Applicants]) -> List<Size> {
+  claim result.size == arrivals.sum(applicants => applicants.count)
+  claim every crew: Size { result.count_of(crew) == applicants_to(crew, arrivals) }
+  claim result.is_sorted()
+
+  groups = arrivals.sorted_by(applicants => applicants.crew)
+  proof permutation_sum(groups, arrivals, applicants => applicants.count)
+  var crews = List<Size>()
+  for at, applicants in groups {
+    invariant every crew: Size { crews.count_of(crew) == applicants_to(crew, groups[..at]) }
+
+    crews.grow_by(applicants.count, applicants.crew)
+  }
+
   crews
 }
 
@@ -65,6 +78,8 @@ pub proof fn only_totals_matter(plan: Plan, one: [Applicants], other: [Applicant
   require every applicants in other { applicants.crew < plan.crews.size }
   require every crew: Size { applicants_to(crew, one) == applicants_to(crew, other) }
   claim line_up(plan, one, today) == line_up(plan, other, today)
+
+  permutation_sorted(in_crew_order(one), in_crew_order(other), (a, b) => a < b)
 }
 
 // Each applicant has their own stream, so two schedules are compared on the same people.

@@ -79,7 +79,8 @@ export fn Warehouse.new(plan: Plan) -> Warehouse fails BadPlan {
   Warehouse { plan: check(plan) }
 }
 
-// Runs the next day, on which `arrivals` apply. If it fails, the day hasn't been run.
+// Runs the next day, on which `arrivals` apply. Only each crew's total matters, and not the order
+// of the list. If it fails, the day hasn't been run.
 export fn Warehouse.run_day(edit self, arrivals: [Applicants]) -> DayReport fails UnknownCrew {
   claim fails == arrivals.any(applicants => applicants.crew >= @plan.crews.size)
   claim if fails UnknownCrew { crew } {
