@@ -24,3 +24,16 @@ fn the_learning_curve_says_where_it_starts_and_what_holds_after_its_end() {
         assert!(comment.contains(words), "{comment:?} doesn't say {words:?}");
     }
 }
+
+#[test]
+fn every_field_is_explained() {
+    let is_field = |line: &str| {
+        let declared = line.trim().strip_prefix("pub ").and_then(|rest| rest.split_once(": "));
+        declared.is_some_and(|(name, _)| !name.contains(' '))
+    };
+    let fields: Vec<_> = BINDINGS.lines().enumerate().filter(|(_, line)| is_field(line)).collect();
+    assert!(fields.len() >= 78, "found only {} fields", fields.len());
+
+    let bare: Vec<_> = fields.iter().filter(|(at, _)| comment_above(*at).is_empty()).collect();
+    assert!(bare.is_empty(), "{} of {} have no comment: {bare:?}", bare.len(), fields.len());
+}
