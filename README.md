@@ -86,6 +86,8 @@ Each call of `run_day` does this:
 4. Classes are taught, if it's a teaching day.
 5. In the crews at work, recruits on the floor make what their learning curve says, and each trainee takes `mentoring_cost` off their mentor's output.
 
+A learning curve's first value is for a recruit's first shift on the floor, and supervised shifts count, so don't start it at the first shift alone. After its end, its last value holds.
+
 The report has the day's figures for each shift, each crew and each need. The bottleneck is the step with the most delay since day 1, and `closed_delay` is the part of each step's delay that fell on days when it was closed. That isn't what opening would save, since the step might have been full too.
 
 Between days, `warehouse.move_recruit(recruit, crew)` moves someone to another crew in their skill, by their position in the roster and the crew's in the plan. The roster shows it at once, and the reports do from the next day. A move is refused with a `BadMove` for an unknown recruit, an unknown crew, someone who has left, a crew in another skill, or an unfinished trainee for whom the new crew has no mentor with room. The planner makes no moves.
@@ -154,7 +156,7 @@ The proofs end where the answers are handed to Rust. They don't cover a call tha
 - Which step is the bottleneck in a tie, and the wording of a refusal.
 - That a plan with all seven days open and worked gives the figures that it did before there were rotas. The examples from then still run, and the planner's output is pinned.
 - That a season with no moves gives the figures that it did before there were moves. The planner's output with `--rotas` is pinned too.
-- That the answers reach Rust unchanged, and the Rust planner.
+- That the answers reach Rust unchanged, that each field has a comment there, and the Rust planner.
 
 Besides the examples, each day of many seasons is compared with a plain model (tests/model.tests). There are small ones, full-size ones of 90 days, slow ones of 400 days, and a surge of 1,600 applicants. All but the surge are run without rotas, with random rotas, and with random moves as well. The model is told who applied, so it doesn't check the odds. Other random seasons are run on with and without each trainee's move, to compare who is mentored next, and run again with each day's list split and shuffled (tests/fairness.tests). The built crate is audited from Rust, with and without rotas, with moves, and with up to 80,000 applicants (test/hosts.sh).
 

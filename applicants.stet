@@ -9,6 +9,7 @@ import ./rules { applicants_to, fits_the_odds, is_new, join_their_crews }
 pub data Applicants {
   // The crew that they apply to, as a position in the plan's `crews`.
   crew: Size,
+  // How many apply. If a crew is listed more than once, its counts add up.
   count: u32,
 }
 

@@ -7,7 +7,14 @@ import ./week { falls_on }
 
 // For each step, the days on which someone was ready for it and got no place, added up over
 // everyone. That includes the day on which they gave up.
-pub data Delay { screening: Size = 0, class: Size = 0, mentoring: Size = 0 }
+pub data Delay {
+  // Person-days in the line for a screening.
+  screening: Size = 0,
+  // Person-days in the line for a class.
+  class: Size = 0,
+  // Person-days in the line for a mentor.
+  mentoring: Size = 0,
+}
 
 // Adds a day to `delay` for everyone who is waiting, and to `closed` if their step is closed to
 // them.

@@ -20,6 +20,7 @@ pub data ShiftReport {
   busy_mentors: Size = 0,
   // What the experienced workers would make if nobody were hired.
   baseline_output: i128 = 0,
+  // What the mentors didn't make: the skill's `mentoring_cost` for each trainee at work.
   lost_to_mentoring: i128 = 0,
   // What the recruits made, with a mentor or alone.
   recruit_output: i128 = 0,

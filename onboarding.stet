@@ -28,7 +28,10 @@ import ./rules {
 }
 
 // Some applicants named a crew that isn't in the plan.
-pub data UnknownCrew { crew: Size }
+pub data UnknownCrew {
+  // The position that they gave, which is past the end of the plan's `crews`.
+  crew: Size,
+}
 
 UnknownCrew is Shown {
   fn text(self) -> Text { "the plan has no crew {@crew}" }

@@ -11,12 +11,11 @@ pub type Units = u32
 pub type Positive = u32 where it >= 1
 pub type Percent = u8 where it <= 100
 
-// What a recruit makes on their first shift on the floor, their second, and so on. Supervised and
-// solo shifts both count as practice, and the last value holds from then on.
 pub type LearningCurve = List<Units> where not it.is_empty(), "a learning curve can't be empty"
 
 // A kind of work, and how it's taught.
 pub data Skill {
+  // A label for the caller's use, which changes no figure.
   name: Text,
   // The most recruits in one class.
   class_size: Positive,
@@ -32,6 +31,8 @@ pub data Skill {
   experienced_rate: Units,
   // What a recruit who works alone has to make to count as capable.
   capable_rate: Units,
+  // What a recruit makes on each shift that they work. The first value is for the first shift on
+  // the floor, and supervised shifts count as well as solo ones. The last value holds from then on.
   learning_curve: LearningCurve,
 }
 
@@ -41,6 +42,7 @@ pub data Crew {
   shift: Size,
   // A position in the plan's `skills`.
   skill: Size,
+  // How many experienced workers it has, including its mentors.
   experienced: u32,
   // How many of the experienced workers may take trainees.
   mentors: u32,
@@ -62,15 +64,24 @@ pub data Need {
 
 // How many days applicants will wait for any one step. Each gets a number from this range, which
 // includes both ends.
-pub data Patience { min_days: u32, max_days: u32 }
-  where min_days <= max_days, "the least patience can't be more than the most"
+pub data Patience {
+  // The least that anyone will wait. With 0, they give up on their first day without a place.
+  min_days: u32,
+  // The most that anyone will wait.
+  max_days: u32,
+} where min_days <= max_days, "the least patience can't be more than the most"
 
 pub data Plan {
   // The shifts' names.
   shifts: List<Text>,
+  // The kinds of work, which crews and needs name by position.
   skills: List<Skill>,
+  // The crews, which applicants and moves name by position. No two may have the same shift, skill
+  // and working days.
   crews: List<Crew>,
+  // The staffing that each day's report is compared with. No two may have the same shift and skill.
   needs: List<Need> = [],
+  // The most applicants who can be screened on a screening day, for all the crews together.
   screenings_per_day: u32,
   // The weekdays on which screenings are held, from Monday to Sunday.
   screening_days: Weekdays = every_day,
@@ -80,6 +91,7 @@ pub data Plan {
   trainers: u32,
   // The weekdays on which classes start and are taught, from Monday to Sunday.
   teaching_days: Weekdays = every_day,
+  // The range that each applicant's patience is drawn from. It starts again at each step.
   patience: Patience,
   // The same seed invents the same applicants.
   seed: u64,

@@ -35,18 +35,22 @@ pub type Stage =
 pub data Recruit {
   // The crew that they applied to or were last moved to, as a position in the plan's `crews`.
   crew: Size,
+  // The day that they applied. The first is day 1.
   applied_on: Day,
   // How many days they'll wait for any one step.
   patience: u32,
   // How their screening goes, if they get one.
   passes_screening: Bool,
+  // How far they've come, or why they left.
   stage: Stage,
   // The day that the stage began, or that they left. If a move has just ended their mentoring, it's
   // the next day to be run.
   since: Day,
   // The days on which their class has been taught.
   days_taught: Size = 0,
+  // The shifts that they've worked with a mentor, in any crew.
   supervised_shifts: Size = 0,
+  // The shifts that they've worked alone, in any crew.
   solo_shifts: Size = 0,
 }
 

@@ -9,18 +9,28 @@ import ./rules { has_one_more }
 
 // How many of all the applicants so far are in each stage, or have left for each reason.
 pub data Pipeline {
+  // Those in the line for a screening.
   waiting_for_screening: Size = 0,
+  // Those who were screened on this day.
   in_screening: Size = 0,
+  // Those who have passed the screening, and are in the line for a class.
   waiting_for_class: Size = 0,
+  // Those in a class, whether or not it was taught on this day.
   in_class: Size = 0,
+  // Those who have finished their class, and are in the line for a mentor.
   waiting_for_mentor: Size = 0,
+  // Trainees who have a mentor, at work or not.
   supervised: Size = 0,
+  // Recruits who work without a mentor, whether or not they're capable or at work.
   working_alone: Size = 0,
+  // Those who have left because they failed the screening.
   failed_screening: Size = 0,
+  // Those who have left a line, at any step, because their patience ran out.
   gave_up: Size = 0,
 }
 
 pub data DayReport {
+  // The day that was run. The first is day 1, which is a Monday.
   day: Day,
   // Counts everyone, at work or not.
   pipeline: Pipeline,
