@@ -33,7 +33,7 @@
 - There's no limit on applicants.
 - An applicant applies to one crew, and stays in it unless they're moved. A day's applicants are put in the plan's order of crews, and then shuffled by the seed, so only each crew's total matters.
 - If a day's list names several unknown crews, the refusal gives the first that's listed.
-- Between days, a recruit may be moved to another crew in their skill, any number of times. They keep their position in the roster, their stage and the day that it began, and so their rank in a line and what's left of their patience. Delay so far stays as it was.
+- Between days, a recruit may be moved to another crew in their skill, any number of times. They keep their position in the roster, and unless they're a finished trainee, their stage and the day that it began, and so their rank in a line and what's left of their patience. Delay so far stays as it was.
 - A trainee is finished once they've worked their last supervised shift. They then fill no place, and need no mentor to move. If they change crew, the roster shows them as working alone at once, dated from the next day.
 - If a moved trainee would put their new mentor over the limit in the roster, the earliest of that mentor's finished trainees is shown as working alone in the same way. The others stay with the mentor until the next day is run.
 - A move is refused for the first of these that applies: an unknown recruit, an unknown crew, someone who has left, a crew in another skill, and an unfinished trainee for whom the new crew has no mentor with room.

@@ -123,7 +123,7 @@ These hold for each day that's run, with any plan, any flow of applicants and an
 
 **Moves**
 - A move never costs anyone any training or practice. It changes that recruit's crew. A trainee who changes crew gets a new mentor, or if they've finished, works alone from the next day.
-- The only other change that a move can make is that a finished trainee works alone from the next day, and only if the moved trainee would otherwise put their mentor over the limit.
+- The only other change that a move can make is that one of the new mentor's finished trainees works alone from the next day, and only if that mentor would otherwise be over the limit.
 - Straight after a move, nobody is alone without their supervised shifts, and each trainee's mentor is still from their own crew, and within the limit.
 - A moved trainee leaves the new crew a free place for each earlier applicant who is waiting there for a mentor. That those people then get a mentor on the day that they would have without the move is only tested.
 
