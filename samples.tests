@@ -6,6 +6,8 @@ import ./week { Weekdays }
 pub const monday_to_friday: Weekdays = [true, true, true, true, true, false, false]
 pub const wednesday_to_sunday: Weekdays = [false, false, true, true, true, true, true]
 
+pub fn exactly(days: u32) -> Patience { Patience { min_days: days, max_days: days } }
+
 pub fn picking() -> Skill {
   Skill {
     name: "picking",
@@ -29,7 +31,20 @@ pub fn small_plan() -> Plan {
     screenings_per_day: 10,
     pass_percent: 100,
     trainers: 1,
-    patience: Patience { min_days: 99, max_days: 99 },
+    patience: exactly(99),
     seed: 1,
+  }
+}
+
+// That crew alone, in a warehouse that closes at weekends.
+pub fn weekday_plan(patience: u32 = 10) -> Plan {
+  Plan {
+    ..small_plan(),
+    shifts: ["day"],
+    skills: [picking()],
+    crews: [Crew { ..small_plan().crews[0], working_days: monday_to_friday }],
+    screening_days: monday_to_friday,
+    teaching_days: monday_to_friday,
+    patience: exactly(patience),
   }
 }

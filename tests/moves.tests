@@ -1,13 +1,12 @@
 // Moving recruits between an early crew, Monday to Friday, and a night crew, Wednesday to Sunday.
 // Day 1 is a Monday.
 
-import /applicants { Applicants }
 import /delay { Delay }
-import /onboarding { Warehouse }
-import /plan { Crew, Need, Patience, Plan, Skill }
-import /recruit { Mentor, Recruit, Stage }
-import /report { DayReport, Pipeline }
-import /samples { monday_to_friday, picking, small_plan, wednesday_to_sunday }
+import /plan { Crew, Need, Plan, Skill }
+import /recruit { Recruit, Stage }
+import /report { Pipeline }
+import /samples { picking, wednesday_to_sunday, weekday_plan }
+import /season { Season, with_mentor }
 import /week { every_day }
 
 // Each is the position of a crew, and of its shift.
@@ -15,25 +14,18 @@ const early = 0
 const night = 1
 
 fn two_shift_plan(patience: u32 = 10) -> Plan {
-  Plan {
-    ..small_plan(),
-    shifts: ["early", "night"],
-    skills: [picking()],
-    crews: [
-      Crew { shift: early, skill: 0, experienced: 4, mentors: 1, working_days: monday_to_friday },
-      Crew {
-        shift: night,
-        skill: 0,
-        experienced: 2,
-        mentors: 1,
-        working_days: wednesday_to_sunday,
-      },
-    ],
-    needs: [Need { shift: night, skill: 0, wanted: [3; 7] }],
-    screening_days: monday_to_friday,
-    teaching_days: monday_to_friday,
-    patience: Patience { min_days: patience, max_days: patience },
-  }
+  var plan = weekday_plan(patience)
+  plan.shifts = ["early", "night"]
+  plan.crews.push(Crew {
+    shift: night,
+    skill: 0,
+    experienced: 2,
+    mentors: 1,
+    working_days: wednesday_to_sunday,
+  })
+
+  plan.needs = [Need { shift: night, skill: 0, wanted: [3; 7] }]
+  plan
 }
 
 // Adds crew 2, in another skill.
@@ -51,45 +43,6 @@ fn daily_class_plan(trainee_limit: u32, patience: u32 = 10) -> Plan {
   Plan { ..plan, trainers: 2, screening_days: every_day, teaching_days: every_day }
 }
 
-fn with_mentor(crew: Size, number: Size = 0) -> Stage { :supervised(Mentor { crew, number }) }
-
-// A warehouse, with each day's report and roster from day 1.
-type Season {
-  warehouse: Warehouse,
-  reports: List<DayReport> = [],
-  rosters: List<List<Recruit>> = [],
-}
-
-// Has `count` apply to the early crew on day 1, and runs to the end of day `until`.
-fn Season.new(plan: Plan, count: u32, until: Int) -> Season {
-  var season = Season { warehouse: Warehouse.new(plan) }
-  season.hire(count, early)
-  season.run_until(until)
-  season
-}
-
-fn Season.hire(edit self, count: u32, crew: Size) {
-  @reports.push(@warehouse.run_day([Applicants { crew, count }]))
-  @rosters.push(@warehouse.roster())
-}
-
-fn Season.run_until(edit self, day: Int) {
-  while @reports.size < day { @hire(0, early) }
-}
-
-fn Season.move(edit self, who: Size, crew: Size) { @warehouse.move_recruit(who, crew) }
-fn Season.roster(self) -> List<Recruit> { @warehouse.roster() }
-fn Season.on(self, day: Int) -> DayReport { @reports[day - 1] }
-
-fn Season.output(self, shift: Size, first: Int, last: Int) -> List<i128> {
-  @reports[first - 1..last].map(report => report.shifts[shift].net_output)
-}
-
-// Returns where the recruit numbered `who` spent the days from `first` to `last`.
-fn Season.stages(self, who: Size, first: Int, last: Int) -> List<Stage> {
-  @rosters[first - 1..last].map(roster => roster[who].stage)
-}
-
 fn expect_the_same_from_here(take season: Season, take untouched: Season) {
   expect season.roster() == untouched.roster()
   season.run_until(21)
@@ -98,37 +51,37 @@ fn expect_the_same_from_here(take season: Season, take untouched: Season) {
 }
 
 test "someone who works alone keeps their practice, and counts in the new crew from the next day" {
-  var season = Season(two_shift_plan(), 1, until: 9)
+  var season = Season(two_shift_plan(), [1], until: 9)
   expect season.on(9).shifts[early].recruit_output == 80
   season.move(0, night)
   expect season.roster() == [Recruit { ..season.rosters[8][0], crew: night }]
 
   season.run_until(15)
-  expect season.output(night, 10, 15) == [290, 290, 290, 290, 290, 0]
+  expect season.output_of(night, 10, 15) == [290, 290, 290, 290, 290, 0]
   expect season.reports[9..].map(report => report.needs[0].shortfall) == [0, 0, 0, 0, 0, 3]
-  expect season.output(early, 10, 15) == [400, 400, 400, 0, 0, 400]
+  expect season.output_of(early, 10, 15) == [400, 400, 400, 0, 0, 400]
   for report in season.reports[9..] {
     expect report.crews.map(crew => crew.capable_recruits) == [0, 1]
   }
 }
 
 test "someone in a class finishes it, and is mentored in the new crew" {
-  var season = Season(two_shift_plan(), 1, until: 2)
+  var season = Season(two_shift_plan(), [1], until: 2)
   season.move(0, night)
   season.run_until(21)
-  expect season.stages(0, 2, 6)
+  expect season.stages_of(0, 2, 6)
     == [:in_class(0), :in_class(0), with_mentor(night), with_mentor(night), :working_alone]
-  expect season.output(night, 4, 7) == [180, 190, 260, 280]
+  expect season.output_of(night, 4, 7) == [180, 190, 260, 280]
   expect season.on(21).delay == Delay {}
 }
 
 test "someone who waits for a mentor gets the new crew's on the next day" {
-  var season = Season(two_shift_plan(), 3, until: 4)
+  var season = Season(two_shift_plan(), [1, 1, 1], until: 4)
   season.move(2, night)
   expect season.roster()[2].stage == :waiting(:mentoring)
 
   season.run_until(21)
-  expect season.stages(2, 4, 7)
+  expect season.stages_of(2, 4, 7)
     == [:waiting(:mentoring), with_mentor(night), with_mentor(night), :working_alone]
   expect season.on(21).delay == Delay { mentoring: 1 }
 }
@@ -136,10 +89,10 @@ test "someone who waits for a mentor gets the new crew's on the next day" {
 test "patience doesn't start again, and someone who has left can't be moved" {
   var plan = two_shift_plan(patience: 2)
   plan.crews[night].mentors = 0
-  var season = Season(plan, 3, until: 4)
+  var season = Season(plan, [1, 1, 1], until: 4)
   season.move(2, night)
   season.run_until(6)
-  expect season.stages(2, 5, 6) == [:waiting(:mentoring), :left(:gave_up(:mentoring))]
+  expect season.stages_of(2, 5, 6) == [:waiting(:mentoring), :left(:gave_up(:mentoring))]
   expect season.on(6).crews.map(crew => crew.pipeline)
     == [Pipeline { working_alone: 2 }, Pipeline { gave_up: 1 }]
   expect season.move(2, early) fails :has_left(2)
@@ -151,28 +104,28 @@ test "patience doesn't start again, and someone who has left can't be moved" {
 test "someone in a line keeps their rank by when they applied" {
   var plan = two_shift_plan()
   plan.crews[early].mentors = 0
-  var season = Season(plan, 1, until: 1)
-  season.hire(2, night)
+  var season = Season(plan, [1], until: 1)
+  _ = season.hire(2, night)
   season.run_until(5)
   season.move(0, night)
   season.run_until(21)
 
   waiting = Stage.waiting(:mentoring)
-  expect season.stages(0, 4, 6) == [waiting, waiting, with_mentor(night)]
-  expect season.stages(1, 6, 6) == [with_mentor(night)]
-  expect season.stages(2, 6, 10) == [waiting, waiting, waiting, waiting, with_mentor(night)]
+  expect season.stages_of(0, 4, 6) == [waiting, waiting, with_mentor(night)]
+  expect season.stages_of(1, 6, 6) == [with_mentor(night)]
+  expect season.stages_of(2, 6, 10) == [waiting, waiting, waiting, waiting, with_mentor(night)]
   expect season.on(21).delay.mentoring == 6 and season.on(21).closed_delay.mentoring == 2
 }
 
 test "moving there, back, and to the same crew again is as good as no move" {
-  untouched = Season(two_shift_plan(), 1, until: 9)
+  untouched = Season(two_shift_plan(), [1], until: 9)
   var season = untouched
   for crew in [night, early, early] { season.move(0, crew) }
   expect_the_same_from_here(season, untouched)
 }
 
 test "a refused move says why, and changes nothing" {
-  untouched = Season(two_skill_plan(), 1, until: 9)
+  untouched = Season(two_skill_plan(), [1], until: 9)
   var season = untouched
   expect season.move(1, 3) fails :unknown_recruit(1)
   expect season.move(0, 3) fails :unknown_crew(3)
@@ -181,38 +134,38 @@ test "a refused move says why, and changes nothing" {
 }
 
 test "having left comes after an unknown crew, and before another skill or their own crew" {
-  var season = Season(Plan { ..two_skill_plan(), pass_percent: 0 }, 1, until: 2)
+  var season = Season(Plan { ..two_skill_plan(), pass_percent: 0 }, [1], until: 2)
   expect season.move(0, 3) fails :unknown_crew(3)
   expect season.move(0, 2) fails :has_left(0)
   expect season.move(0, early) fails :has_left(0)
 }
 
 test "before the first day, there's nobody to move" {
-  var warehouse = Warehouse.new(two_shift_plan())
-  expect warehouse.move_recruit(0, night) fails :unknown_recruit(0)
+  var season = Season(two_shift_plan())
+  expect season.move(0, night) fails :unknown_recruit(0)
 }
 
 test "a trainee keeps their shifts with the new crew's mentor, and frees their old place" {
-  var season = Season(two_shift_plan(), 3, until: 4)
+  var season = Season(two_shift_plan(), [1, 1, 1], until: 4)
   season.move(0, night)
   expect season.roster()[0]
     == Recruit { ..season.rosters[3][0], crew: night, stage: with_mentor(night) }
 
   season.run_until(7)
-  expect season.stages(0, 4, 6) == [with_mentor(early), with_mentor(night), :working_alone]
-  expect season.stages(2, 4, 5) == [:waiting(:mentoring), with_mentor(early)]
-  expect season.output(night, 4, 7) == [200, 190, 260, 280]
+  expect season.stages_of(0, 4, 6) == [with_mentor(early), with_mentor(night), :working_alone]
+  expect season.stages_of(2, 4, 5) == [:waiting(:mentoring), with_mentor(early)]
+  expect season.output_of(night, 4, 7) == [200, 190, 260, 280]
 }
 
 test "a trainee who is moved before the new crew's days off earns no shift on them" {
   var plan = two_shift_plan()
   plan.skills[0].supervised_shifts = 3
-  var season = Season(plan, 1, until: 7)
+  var season = Season(plan, [1], until: 7)
   season.move(0, night)
   season.run_until(11)
   expect season.rosters[6..].map(roster => roster[0].supervised_shifts) == [2, 2, 2, 3, 3]
-  expect season.stages(0, 10, 11) == [with_mentor(night), :working_alone]
-  expect season.output(night, 8, 11) == [0, 0, 230, 280]
+  expect season.stages_of(0, 10, 11) == [with_mentor(night), :working_alone]
+  expect season.output_of(night, 8, 11) == [0, 0, 230, 280]
 }
 
 test "moved trainees fill the new crew's mentors in order, and then are refused" {
@@ -220,9 +173,9 @@ test "moved trainees fill the new crew's mentors in order, and then are refused"
   plan.skills[0].class_size = 5
   plan.crews[early].mentors = 3
   plan.crews[night].mentors = 2
-  var season = Season(plan, 5, until: 4)
+  var season = Season(plan, [1, 1, 1, 1, 1], until: 4)
   for who in reverse 1..5 { season.move(who, night) }
-  expect season.roster()[1..].map(recruit => recruit.stage)
+  expect season.stages()[1..]
     == [with_mentor(night, 1), with_mentor(night, 1), with_mentor(night), with_mentor(night)]
 
   untouched = season
@@ -233,7 +186,7 @@ test "moved trainees fill the new crew's mentors in order, and then are refused"
 test "a trainee can't go to a crew with no mentors until they've worked their last shift with one" {
   var plan = Plan { ..two_shift_plan(), trainers: 2 }
   plan.crews[night].mentors = 0
-  var season = Season(plan, 1, until: 4)
+  var season = Season(plan, [1], until: 4)
   expect season.move(0, night) fails :no_mentor_with_room(night)
 
   season.run_until(5)
@@ -242,31 +195,31 @@ test "a trainee can't go to a crew with no mentors until they've worked their la
     == [Recruit { ..season.rosters[4][0], crew: night, stage: :working_alone, since: 6 }]
 
   season.run_until(7)
-  expect season.output(night, 6, 7) == [260, 280]
+  expect season.output_of(night, 6, 7) == [260, 280]
 }
 
 test "finished trainees fill no place, and only one has to make way for a moved trainee" {
-  var season = Season { warehouse: Warehouse.new(Plan { ..two_shift_plan(), trainers: 2 }) }
-  season.hire(2, night)
-  season.hire(1, early)
+  var season = Season(Plan { ..two_shift_plan(), trainers: 2 })
+  _ = season.hire(2, night)
+  _ = season.hire(1, early)
   season.run_until(5)
   season.move(2, night)
   expect season.roster().map(recruit => (recruit.stage, recruit.since))
     == [(:working_alone, 6), (with_mentor(night), 4), (with_mentor(night), 5)]
 
   season.run_until(7)
-  expect season.stages(2, 6, 7) == [with_mentor(night), :working_alone]
+  expect season.stages_of(2, 6, 7) == [with_mentor(night), :working_alone]
   expect season.roster().map(recruit => (recruit.stage, recruit.since))
     == [(:working_alone, 6), (:working_alone, 6), (:working_alone, 7)]
-  expect season.output(night, 6, 7) == [310, 420]
+  expect season.output_of(night, 6, 7) == [310, 420]
 }
 
 test "a finished trainee stays with their mentor until morning if no move needs them to go" {
   var plan = Plan { ..two_shift_plan(), trainers: 2 }
   plan.crews[night].mentors = 2
-  var season = Season { warehouse: Warehouse.new(plan) }
-  season.hire(1, night)
-  season.hire(2, early)
+  var season = Season(plan)
+  _ = season.hire(1, night)
+  _ = season.hire(2, early)
   season.run_until(5)
   season.move(0, night)
   season.move(1, night)
@@ -274,14 +227,13 @@ test "a finished trainee stays with their mentor until morning if no move needs 
 
   // The first mentor still has a free place, so the second isn't used.
   season.move(2, night)
-  expect season.roster().map(recruit => recruit.stage)
-    == [:working_alone, with_mentor(night), with_mentor(night)]
+  expect season.stages() == [:working_alone, with_mentor(night), with_mentor(night)]
 }
 
 test "a trainee who is moved to their own crew keeps their mentor, full or not" {
   var plan = two_shift_plan()
   plan.crews[early].mentors = 2
-  var season = Season(plan, 3, until: 4)
+  var season = Season(plan, [1, 1, 1], until: 4)
   season.move(0, early)
   expect season.roster() == season.rosters[3]
 
@@ -293,9 +245,8 @@ test "a trainee who is moved to their own crew keeps their mentor, full or not" 
 
 // One applies on day 3 and one on day 4, and the season runs to the end of the first Sunday.
 fn two_by_sunday(plan: Plan, first_crew: Size, second_crew: Size) -> Season {
-  var season = Season(plan, 0, until: 2)
-  season.hire(1, first_crew)
-  season.hire(1, second_crew)
+  var season = Season(plan, [3], until: 3, crew: first_crew)
+  _ = season.hire(1, second_crew)
   season.run_until(7)
   season
 }
@@ -307,7 +258,7 @@ test "a trainee can't take the place that an earlier applicant has waited all we
   expect_the_same_from_here(season, untouched)
 
   season.run_until(11)
-  expect season.stages(0, 7, 10)
+  expect season.stages_of(0, 7, 10)
     == [:waiting(:mentoring), with_mentor(early), with_mentor(early), :working_alone]
   expect season.roster()[1] is Recruit { crew: 1, stage: :working_alone, since: 11, .. }
   expect season.on(11).pipeline == Pipeline { working_alone: 2 }
@@ -318,7 +269,7 @@ test "a trainee may join a crew that has a place for them and for each earlier a
   season.move(1, early)
   season.run_until(10)
   expect season.rosters[7].map(recruit => recruit.stage) == [with_mentor(early), with_mentor(early)]
-  expect season.output(early, 8, 10) == [370, 450, 540]
+  expect season.output_of(early, 8, 10) == [370, 450, 540]
 }
 
 test "a later applicant in the line doesn't stop a move" {
@@ -328,8 +279,8 @@ test "a later applicant in the line doesn't stop a move" {
   expect season.roster()[1].stage == :waiting(:mentoring)
   season.move(0, early)
   season.run_until(21)
-  expect season.stages(0, 8, 9) == [with_mentor(early), :working_alone]
-  expect season.stages(1, 8, 9) == [:waiting(:mentoring), with_mentor(early)]
+  expect season.stages_of(0, 8, 9) == [with_mentor(early), :working_alone]
+  expect season.stages_of(1, 8, 9) == [:waiting(:mentoring), with_mentor(early)]
   expect season.on(21).delay.mentoring == 2
 }
 
@@ -337,19 +288,18 @@ test "an earlier applicant's place is kept for them even if the crew is off the 
   var plan = two_shift_plan()
   plan.skills[0].trainee_limit = 1
   plan.crews[night].working_days = [false, false, false, true, false, false, true]
-  var season = Season(plan, 3, until: 3)
+  var season = Season(plan, [1, 1, 1], until: 3)
   season.move(2, night)
 
   // On Saturday the first goes solo, and the second has to wait until Monday for that place.
   season.run_until(6)
   expect season.move(2, early) fails :no_mentor_with_room(early)
-  expect season.roster().map(recruit => recruit.stage)
-    == [:working_alone, :waiting(:mentoring), with_mentor(night)]
+  expect season.stages() == [:working_alone, :waiting(:mentoring), with_mentor(night)]
 }
 
 test "two trainees can't swap between full crews" {
-  var season = Season { warehouse: Warehouse.new(daily_class_plan(trainee_limit: 1)) }
-  season.hire(2, early)
+  var season = Season(daily_class_plan(trainee_limit: 1))
+  _ = season.hire(2, early)
   season.move(1, night)
   season.run_until(4)
   expect season.move(0, night) fails :no_mentor_with_room(night)
@@ -361,7 +311,7 @@ test "a crew with the most mentors and the highest limit has a place to spare" {
   var plan = two_shift_plan()
   plan.skills[0] = Skill { ..picking(), trainee_limit: most, mentoring_cost: 0 }
   plan.crews[night] = Crew { ..plan.crews[night], experienced: most, mentors: most }
-  var season = Season(plan, 1, until: 4)
+  var season = Season(plan, [1], until: 4)
   season.move(0, night)
   expect season.roster()[0].stage == with_mentor(night)
 }
