@@ -1,7 +1,9 @@
 //! What the planner finds out about its campaigns.
+mod command;
+
+use command::{planner, printed};
 use planner::{capable_recruits, output_change, rota_plan, warehouse_plan, Campaign, Season};
 use planner::{ALL_AT_ONCE, PEAK_DAY, STEADY, TARGET};
-use std::process::{Command, Output};
 use std::{ffi::OsStr, os::unix::ffi::OsStrExt};
 use stet_onboarding::{Plan, Step};
 
@@ -10,10 +12,6 @@ const WARNING: &str = "Each season is one random draw. \
 
 fn season(campaign: Campaign) -> Season {
     Season::run(&warehouse_plan(), campaign).unwrap()
-}
-
-fn planner(args: &[&str]) -> Output {
-    Command::new(env!("CARGO_BIN_EXE_planner")).args(args).output().unwrap()
 }
 
 #[test]
@@ -106,10 +104,10 @@ fn every_crew_gets_its_share_throughout_a_campaign() {
 
 #[test]
 fn the_command_compares_its_campaigns_or_runs_the_one_it_is_given() {
-    let all = String::from_utf8(planner(&[]).stdout).unwrap();
+    let all = printed(&[]);
     assert!(all.contains("79 short on day 90.") && all.contains("capable on day 58."), "{all}");
 
-    let none = String::from_utf8(planner(&["0", "5"]).stdout).unwrap();
+    let none = printed(&["0", "5"]);
     assert!(none.starts_with("0 applicants over 5 days") && none.contains("Nobody had to wait."));
 
     for args in [&["800"][..], &["800", "0"], &["-1", "5"]] {
@@ -119,7 +117,7 @@ fn the_command_compares_its_campaigns_or_runs_the_one_it_is_given() {
 
 #[test]
 fn a_campaign_that_only_just_meets_the_target_comes_with_a_warning() {
-    let text = String::from_utf8(planner(&["750", "40"]).stdout).unwrap();
+    let text = printed(&["750", "40"]);
     assert!(text.contains("  600 recruits are capable on day 66.\n"), "{text}");
     assert!(text.ends_with(&format!(" person-days.\n\n{WARNING}")), "{text}");
 
@@ -138,7 +136,7 @@ fn whatever_campaigns_are_printed_the_warning_comes_once_at_the_end() {
     }
     for numbers in campaigns {
         for args in [numbers.clone(), [vec!["--rotas"], numbers].concat()] {
-            let text = String::from_utf8(planner(&args).stdout).unwrap();
+            let text = printed(&args);
             let (seasons, ending) = text.rsplit_once("\n\n").unwrap();
             assert_eq!(ending, WARNING, "{args:?}");
             assert!(!seasons.contains(WARNING.trim_end()), "{args:?}");
@@ -154,14 +152,14 @@ fn the_usage_comes_alone() {
 }
 
 #[test]
-fn a_seven_day_warehouse_prints_what_it_did_before_there_were_rotas() {
-    assert_eq!(String::from_utf8(planner(&[]).stdout).unwrap(), include_str!("seven_days.txt"));
+fn the_printout_for_a_seven_day_warehouse_is_pinned() {
+    assert_eq!(printed(&[]), include_str!("seven_days.txt"));
 }
 
 #[test]
 fn an_argument_that_is_not_text_gets_the_usage() {
     let args = [OsStr::from_bytes(b"800\xa0"), OsStr::new("5")];
-    let output = Command::new(env!("CARGO_BIN_EXE_planner")).args(args).output().unwrap();
+    let output = planner(&args);
     assert_eq!(output.status.code(), Some(2));
     assert!(output.stderr.starts_with(b"usage:"));
 }

@@ -1,16 +1,10 @@
 //! What the planner does with `--rotas`.
+mod command;
+
+use command::{planner, printed};
 use planner::{capable_recruits, output_change, rota_plan, warehouse_plan};
 use planner::{Campaign, Season, ALL_AT_ONCE, STEADY};
-use std::process::{Command, Output};
 use stet_onboarding::Step;
-
-fn planner(args: &[&str]) -> Output {
-    Command::new(env!("CARGO_BIN_EXE_planner")).args(args).output().unwrap()
-}
-
-fn printed(args: &[&str]) -> String {
-    String::from_utf8(planner(args).stdout).unwrap()
-}
 
 /// Returns what's printed before the warning on the last line.
 fn seasons(args: &[&str]) -> String {
@@ -121,6 +115,6 @@ fn the_flag_comes_alone_or_before_the_two_numbers() {
 }
 
 #[test]
-fn a_season_with_no_moves_prints_the_figures_that_it_did_before_there_were_moves() {
+fn the_printout_with_rotas_is_pinned() {
     assert_eq!(printed(&["--rotas"]), include_str!("rotas.txt"));
 }

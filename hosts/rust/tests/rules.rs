@@ -1,9 +1,9 @@
 //! Audits the built library from outside, by what its daily rosters show.
 use planner::{capable_recruits, rota_plan, warehouse_plan, Campaign};
 use planner::{ALL_AT_ONCE, PEAK_DAY, RUSHED, STEADY};
-use std::collections::HashMap;
+use std::collections::{HashMap, HashSet};
 use stet_onboarding::{stet, BadMove};
-use stet_onboarding::{DayReport, Pipeline, Plan, Reason, Recruit, Stage, Step, Warehouse};
+use stet_onboarding::{DayReport, Pipeline, Plan, Reason, Recruit, Skill, Stage, Step, Warehouse};
 
 fn audit(plan: &Plan, campaign: Campaign) {
     audit_with(plan, campaign, |_, _| {});
@@ -172,55 +172,86 @@ fn the_rules_hold_on_every_day_of_each_campaign() {
 #[test]
 fn they_hold_when_recruits_are_moved_every_day() {
     let plan = rota_plan();
-    let (mut asked, mut trainees_moved, mut trainees_refused) = (0, 0, 0);
-    let (mut finished_moved, mut made_way) = (0, 0);
+    let mut asked = 0;
+    let mut seen = HashSet::new();
     audit_with(&plan, RUSHED, |warehouse, day| {
-        let go_solo = |recruit: &mut Recruit| {
-            (recruit.stage, recruit.since) = (Stage::WorkingAlone, day + 1);
-        };
         for _ in 0..60 {
             asked += 1;
-            let mut expected = warehouse.roster().unwrap();
-            let (who, crew) = (asked * 37 % expected.len(), asked % 19);
-            let outcome = warehouse.move_recruit(who, crew);
-            let roster = warehouse.roster().unwrap();
-            match outcome {
-                Ok(()) if expected[who].crew != crew => {
-                    expected[who].crew = crew;
-                    let skill = &plan.skills[plan.crews[crew].skill];
-                    let is_finished = |recruit: &Recruit| {
-                        matches!(recruit.stage, Stage::Supervised(_))
-                            && recruit.supervised_shifts == skill.supervised_shifts as usize
-                    };
-                    if is_finished(&expected[who]) {
-                        go_solo(&mut expected[who]);
-                        finished_moved += 1;
-                    } else if let (Stage::Supervised(mentor), Stage::Supervised(now)) =
-                        (&mut expected[who].stage, &roster[who].stage)
-                    {
-                        (mentor.crew, mentor.number) = (crew, now.number);
-                        trainees_moved += 1;
-
-                        let shares_mentor = |other: &Recruit| other.stage == roster[who].stage;
-                        let trainees = expected.iter().filter(|other| shares_mentor(other)).count();
-                        if trainees > skill.trainee_limit as usize {
-                            let mut others = expected.iter_mut();
-                            go_solo(
-                                others.find(|it| shares_mentor(it) && is_finished(it)).unwrap(),
-                            );
-                            made_way += 1;
-                        }
-                    }
-                }
-                Err(stet::Error::Failed(BadMove::NoMentorWithRoom { .. })) => trainees_refused += 1,
-                Ok(()) | Err(stet::Error::Failed(_)) => {}
-                Err(error) => panic!("{error}"),
-            }
-            assert_eq!(roster, expected);
+            let who = asked * 37 % warehouse.roster().unwrap().len();
+            seen.insert(audit_move(&plan, warehouse, who, asked % 19, day + 1));
         }
     });
-    let counts = [trainees_moved, trainees_refused, finished_moved, made_way];
-    assert!(!counts.contains(&0), "{counts:?}");
+    for kind in [Move::Trainee, Move::TraineeGivenWay, Move::FinishedTrainee, Move::NoRoom] {
+        assert!(seen.contains(&kind), "no move was a {kind:?}");
+    }
+}
+
+/// What came of asking for a move.
+#[derive(Debug, PartialEq, Eq, Hash)]
+enum Move {
+    Trainee,
+    /// A trainee was moved, and a finished one made way for them.
+    TraineeGivenWay,
+    FinishedTrainee,
+    NoRoom,
+    Other,
+}
+
+/// Asks for a move, and checks that the roster changes just as it should.
+fn audit_move(
+    plan: &Plan,
+    warehouse: &mut Warehouse,
+    who: usize,
+    crew: usize,
+    tomorrow: i64,
+) -> Move {
+    let mut expected = warehouse.roster().unwrap();
+    let outcome = warehouse.move_recruit(who, crew);
+    let roster = warehouse.roster().unwrap();
+    let kind = match outcome {
+        Ok(()) if expected[who].crew != crew => {
+            expected[who].crew = crew;
+            carry_on(plan, &mut expected, who, &roster[who].stage, tomorrow)
+        }
+        Err(stet::Error::Failed(BadMove::NoMentorWithRoom { .. })) => Move::NoRoom,
+        Ok(()) | Err(stet::Error::Failed(_)) => Move::Other,
+        Err(error) => panic!("{error}"),
+    };
+    assert_eq!(roster, expected);
+    kind
+}
+
+/// Makes the changes to `roster` that have to follow when `who` changes crew. Only the number of a
+/// new mentor is taken from `given`, the stage that the library gave them.
+fn carry_on(plan: &Plan, roster: &mut [Recruit], who: usize, given: &Stage, tomorrow: i64) -> Move {
+    let crew = roster[who].crew;
+    let skill = &plan.skills[plan.crews[crew].skill];
+    if is_finished(&roster[who], skill) {
+        go_solo(&mut roster[who], tomorrow);
+        return Move::FinishedTrainee;
+    }
+
+    let (Stage::Supervised(mentor), Stage::Supervised(new)) = (&mut roster[who].stage, given)
+    else {
+        return Move::Other;
+    };
+    (mentor.crew, mentor.number) = (crew, new.number);
+
+    let trainees: Vec<_> = roster.iter_mut().filter(|other| other.stage == *given).collect();
+    if trainees.len() <= skill.trainee_limit as usize {
+        return Move::Trainee;
+    }
+    go_solo(trainees.into_iter().find(|other| is_finished(other, skill)).unwrap(), tomorrow);
+    Move::TraineeGivenWay
+}
+
+fn is_finished(recruit: &Recruit, skill: &Skill) -> bool {
+    matches!(recruit.stage, Stage::Supervised(_))
+        && recruit.supervised_shifts == skill.supervised_shifts as usize
+}
+
+fn go_solo(recruit: &mut Recruit, tomorrow: i64) {
+    (recruit.stage, recruit.since) = (Stage::WorkingAlone, tomorrow);
 }
 
 #[test]
