@@ -2,7 +2,7 @@ import ./floor { ShiftReport }
 import ./plan { Crew, Patience }
 import ./recruit { Stage }
 import ./report { Pipeline }
-import ./samples { exactly, small_plan }
+import ./samples { exactly, small_plan, wednesday_to_sunday, weekday_plan }
 import ./season { Season, with_mentor }
 
 test "the earliest applicants are screened first, and a screening takes a day" {
@@ -43,6 +43,29 @@ test "a day with an unknown crew isn't run" {
   arrivals = [Applicants { crew: 0, count: 2 }, Applicants { crew: 1, count: 0 }]
   expect season.run_day(arrivals) fails UnknownCrew { crew: 1 }
   expect season.hire(0).day == 1 and season.roster().is_empty()
+}
+
+test "of several unknown crews, the first that's listed is named, even if nobody applies to it" {
+  var plan = weekday_plan()
+  plan.crews.push(Crew { ..plan.crews[0], working_days: wednesday_to_sunday })
+  var season = Season(plan)
+  arrivals = [
+    Applicants { crew: 0, count: 3 },
+    Applicants { crew: 9, count: 0 },
+    Applicants { crew: 5, count: 1 },
+  ]
+
+  expect season.run_day(arrivals) fails UnknownCrew { crew: 9 }
+  expect UnknownCrew { crew: 9 }.text() == "the plan has no crew 9"
+  expect season.roster().is_empty() and season.run_day().day == 1
+}
+
+test "an empty plan is accepted, and has nothing to report and no crew to apply to" {
+  var season = Season(Plan { ..small_plan(), shifts: [], skills: [], crews: [] })
+  report = season.run_day()
+  expect report.day == 1 and report.net_output == 0 and report.bottleneck is none
+  expect report.shifts.is_empty() and report.crews.is_empty() and report.needs.is_empty()
+  expect season.hire(0) fails UnknownCrew { crew: 0 }
 }
 
 test "the invented applicants follow the plan's odds, and its seed" {

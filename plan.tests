@@ -1,4 +1,4 @@
-import ./samples { monday_to_friday, picking, small_plan, wednesday_to_sunday }
+import ./samples { monday_to_friday, picking, small_plan, wednesday_to_sunday, weekday_plan }
 
 fn with_crew(crew: Crew) -> Plan {
   var plan = small_plan()
@@ -46,6 +46,33 @@ test "trainees may take up all of a mentor's shift, but no more" {
 
   plan.skills[1].mentoring_cost = each(51, u32.max_value())
   expect check(plan) fails :mentoring_exceeds_shift(1)
+}
+
+fn refusal(plan: Plan) -> Text {
+  _ = check(plan) catch fault { return fault.text() }
+  "accepted"
+}
+
+test "of several faults, a skill's is given first, and then the earliest crew's" {
+  var plan = Plan { ..weekday_plan(), shifts: ["early", "night"] }
+  plan.skills[0].mentoring_cost = 51
+  plan.crews[0].skill = 1
+  plan.crews.push(Crew {
+    shift: 2,
+    skill: 0,
+    experienced: 2,
+    mentors: 1,
+    working_days: wednesday_to_sunday,
+  })
+
+  expect refusal(plan)
+    == "in skill 0, a full set of trainees would cost more than their mentor makes"
+
+  plan.skills[0].mentoring_cost = 30
+  expect refusal(plan) == "crew 0 has a skill that isn't in the plan"
+
+  plan.crews[0].skill = 0
+  expect refusal(plan) == "crew 1 has a shift that isn't in the plan"
 }
 
 fn with_need(shift: Size, skill: Size) -> Plan {

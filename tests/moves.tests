@@ -306,7 +306,58 @@ test "two trainees can't swap between full crews" {
   expect season.move(1, early) fails :no_mentor_with_room(early)
 }
 
-test "a crew with the most mentors and the highest limit has a place to spare" {
+test "each move is judged alone, so the order of two can decide whether both are accepted" {
+  var plan = daily_class_plan(trainee_limit: 2)
+  plan.skills[0].supervised_shifts = 4
+  var season = Season(plan, until: 1)
+  for crew in [night, early, night] { _ = season.hire(1, crew) }
+  season.run_until(7)
+  var other_order = copy season
+
+  season.move(2, early)
+  season.move(0, early)
+  season.run_until(9)
+  expect season.stages_of(1, 8, 9) == [:waiting(:mentoring), with_mentor(early)]
+
+  other_order.move(0, early)
+  expect other_order.move(2, early) fails :no_mentor_with_room(early)
+  other_order.run_until(8)
+  expect other_order.stages_of(1, 7, 8) == [:waiting(:mentoring), with_mentor(early)]
+}
+
+test "an earlier applicant's place is kept even if they'll give up before the crew next works" {
+  var season = Season(daily_class_plan(trainee_limit: 1, patience: 1), [3, 3], until: 3)
+  season.move(1, night)
+  season.run_until(6)
+  expect season.move(1, early) fails :no_mentor_with_room(early)
+
+  season.run_until(7)
+  expect season.stages_of(0, 6, 7) == [:waiting(:mentoring), :left(:gave_up(:mentoring))]
+}
+
+test "a trainee who is moved away and back gets the first mentor with a free place" {
+  var plan = Plan { ..two_shift_plan(), trainers: 2 }
+  plan.crews[early].mentors = 2
+  var season = Season(plan, [1, 1, 1], until: 4)
+  expect season.stages()[2] == with_mentor(early, 1)
+
+  season.move(0, night)
+  for crew in [night, early] { season.move(2, crew) }
+  expect season.stages()[2] == with_mentor(early, 0) and season.roster()[2].since == 4
+}
+
+test "a finished trainee who is moved away and back is shown alone, and changes no report" {
+  var untouched = Season(Plan { ..two_shift_plan(), trainers: 2 }, [1], until: 5)
+  var season = copy untouched
+  for crew in [night, early] { season.move(0, crew) }
+  expect season.roster() == [Recruit { ..untouched.roster()[0], stage: :working_alone, since: 6 }]
+
+  season.run_until(8)
+  untouched.run_until(8)
+  expect season.reports == untouched.reports
+}
+
+test "a crew with the most mentors and the highest limit has room" {
   most = u32.max_value()
   var plan = two_shift_plan()
   plan.skills[0] = Skill { ..picking(), trainee_limit: most, mentoring_cost: 0 }
