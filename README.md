@@ -96,7 +96,7 @@ People carry on in the same stage, so a trainee goes to the new crew's lowest-nu
 
 The planner's 90 days take about 3 ms, and took 21 s and 350 MB with 4 million applicants. Each day goes through everyone who has ever applied, so a steady flow for twice as long takes four times as long to run. Moving an unfinished trainee goes through everyone too, and other moves don't.
 
-Neither the library nor the planner limits applicants, and each takes about 90 bytes, so if the counts aren't your own, cap their running total. `stet::Limits::new().memory(…)` isn't enough alone: it limits what one day adds and not what the warehouse holds, and a day that goes over it closes the warehouse, whose season is then lost.
+Neither the library nor the planner limits applicants, and each takes about 90 bytes, so if the counts aren't your own, cap their running total. `stet::Limits::new().memory(…)` isn't enough alone: it limits what one day adds and not what the warehouse holds, and a day that it cuts short closes the warehouse, whose season is then lost. If the limit is only too small for the report, the call returns `AnswerLost`, the warehouse stays open, and the day has been run. Don't try that day again, or its applicants are added twice.
 
 ## What's proved
 These hold for each day that's run, with any plan, any flow of applicants and any moves between days. Someone "goes without" if they're in a step's line and get no place that day. Of those who apply on the same day, the earlier is the one who is first in the roster. The claims are in onboarding.stet, and their terms are in rules.stet and rules/.
@@ -161,4 +161,4 @@ The proofs end where the answers are handed to Rust. They don't cover a call tha
 Besides the examples, each day of many seasons is compared with a plain model (tests/model.tests). There are small ones, full-size ones of 90 days, slow ones of 400 days, and a surge of 1,600 applicants. All but the surge are run without rotas, with random rotas, and with random moves as well. The model is told who applied, so it doesn't check the odds. Other random seasons are run on with and without each trainee's move, to compare who is mentored next, and run again with each day's list split and shuffled (tests/fairness.tests). The built crate is audited from Rust, with and without rotas, with moves, and with up to 80,000 applicants (test/hosts.sh).
 
 ## What's checked at run time
-The ranges in a plan are checked as it's passed in, and a position over 2^56 is rejected as an invalid argument, and not as an unknown recruit or crew. The library's own indexes and sums are proved safe, apart from running totals that grow by one person or one day, which have room for at least 2^56. Those are checked at run time. A failure there, or a memory limit, ends the call with an error and closes the warehouse.
+The ranges in a plan are checked as it's passed in, and a position over 2^56 is rejected as an invalid argument, and not as an unknown recruit or crew. The library's own indexes and sums are proved safe, apart from running totals that grow by one person or one day, which have room for at least 2^56. Those are checked at run time. A failure there ends the call with an error and closes the warehouse.

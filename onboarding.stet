@@ -83,7 +83,11 @@ export fn Warehouse.new(plan: Plan) -> Warehouse fails BadPlan {
 }
 
 // Runs the next day, on which `arrivals` apply. Only each crew's total matters, and not the order
-// of the list. If it fails, the day hasn't been run.
+// of the list. If it fails with `UnknownCrew`, the day hasn't been run.
+//
+// A memory limit can also end the call. With `AnswerLost`, the limit was too small for the report:
+// the day has been run, and the warehouse stays open. Don't try that day again, or its applicants
+// are added twice. With `TooLarge`, a day that had begun is cut short, and the warehouse is closed.
 export fn Warehouse.run_day(edit self, arrivals: [Applicants]) -> DayReport fails UnknownCrew {
   claim fails == arrivals.any(applicants => applicants.crew >= @plan.crews.size)
   claim if fails UnknownCrew { crew } {

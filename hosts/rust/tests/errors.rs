@@ -1,6 +1,7 @@
 //! How the library's refusals reach Rust.
 use planner::warehouse_plan;
-use stet_onboarding::{stet, Applicants, BadMove, BadPlan, Need, Plan, UnknownCrew, Warehouse};
+use stet_onboarding::{stet, BadMove, BadPlan, UnknownCrew};
+use stet_onboarding::{Applicants, Crew, Need, Plan, Warehouse};
 
 #[test]
 fn a_bad_plan_is_refused_with_its_reason() {
@@ -114,4 +115,21 @@ fn a_memory_limit_stops_an_absurd_number_of_applicants_and_closes_the_warehouse(
     let Err(stet::Error::Call(error)) = result else { panic!("got {result:?}") };
     assert_eq!(error.kind, stet::ErrorKind::TooLarge);
     assert_eq!(warehouse.roster().unwrap_err().kind, stet::ErrorKind::HandleClosed);
+}
+
+#[test]
+fn a_day_whose_report_is_over_the_memory_limit_has_still_been_run() {
+    let mut plan = warehouse_plan();
+    plan.skills.truncate(1);
+    plan.shifts = (0..2000).map(|shift| shift.to_string()).collect();
+    plan.crews = (0..2000).map(|shift| Crew { shift, ..plan.crews[0] }).collect();
+    let mut warehouse = Warehouse::new(&plan).unwrap();
+    let three = [Applicants { crew: 0, count: 3 }];
+    warehouse.run_day(&three).unwrap();
+
+    let result = stet::Limits::new().memory(10_000).run(|| warehouse.run_day(&three));
+    let Err(stet::Error::Call(error)) = result else { panic!("got {result:?}") };
+    assert_eq!(error.kind, stet::ErrorKind::AnswerLost);
+    assert_eq!(warehouse.roster().unwrap().len(), 6);
+    assert_eq!(warehouse.run_day(&[]).unwrap().day, 3);
 }
