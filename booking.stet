@@ -1,13 +1,14 @@
 // Gives out a day's places. Whoever applied first is served first.
 
+import ./mentors { count_trainees }
 import ./plan { CheckedPlan }
 import ./recruit { Day, Mentor, Recruit, Step }
 import ./rules {
-  classes_stay_filled, fills_classes, fills_mentors, fills_screenings, has_suitable_mentor,
-  keeps_class_limits, keeps_trainee_limits, limits_survive, nobody_gave_up_yet, nobody_started_yet,
-  opens_classes_in_order, packs_classes, screening_count, screenings_stay_filled, serves_in_order,
-  skill_for, skill_number, started_while_open, starts_today, student_count, trainee_count,
-  went_without,
+  classes_stay_filled, fills_classes, fills_mentors, fills_screenings, has_shifts_left_if_mentored,
+  has_suitable_mentor, keeps_class_limits, keeps_trainee_limits, limits_survive, nobody_gave_up_yet,
+  nobody_started_yet, opens_classes_in_order, packs_classes, screening_count,
+  screenings_stay_filled, serves_in_order, skill_for, skill_number, started_while_open,
+  starts_today, student_count, trainee_count, went_without,
 }
 import ./week { falls_on }
 
@@ -40,15 +41,14 @@ pub fn book_places(edit recruits: [Recruit], plan: CheckedPlan, today: Day) {
   proved require every recruit in recruits { recruit.stage is not :in_screening }
   proved require keeps_class_limits(recruits, plan), nobody_started_yet(:class, recruits, today)
   proved require nobody_started_yet(:mentoring, recruits, today)
+  proved require every recruit in recruits { has_suitable_mentor(recruit, plan) }
+  proved require every recruit in recruits { has_shifts_left_if_mentored(recruit, plan) }
   claim every step: Step { serves_in_order(step, recruits, plan, today) }
   claim fills_screenings(recruits, plan, today) and fills_mentors(recruits, plan, today)
   claim keeps_class_limits(recruits, plan) and fills_classes(recruits, plan, today)
   claim packs_classes(recruits, plan, today) and opens_classes_in_order(recruits, today)
   claim every at, before in old recruits { is_offered_a_place(before, recruits[at], today) }
-  claim every at, before in old recruits {
-    if has_suitable_mentor(before, plan) { has_suitable_mentor(recruits[at], plan) }
-  }
-
+  claim every recruit in recruits { has_suitable_mentor(recruit, plan) }
   claim every at, before in old recruits {
     if started_while_open(before, plan) { started_while_open(recruits[at], plan) }
   }
@@ -189,38 +189,38 @@ fn book_classes(edit recruits: [Recruit], plan: CheckedPlan, today: Day) {
   }
 }
 
-// A recruit goes to the first mentor in their crew who has room, and stays with them over days off.
+// A recruit goes to the first mentor in their crew who has a free place, and stays with them over
+// days off.
 fn book_mentors(edit recruits: [Recruit], plan: CheckedPlan, today: Day) {
   proved require every recruit in recruits { recruit.crew < plan.crews.size }
   proved require nobody_gave_up_yet(recruits, today)
   proved require nobody_started_yet(:mentoring, recruits, today)
+  proved require every recruit in recruits { has_suitable_mentor(recruit, plan) }
+  proved require every recruit in recruits { has_shifts_left_if_mentored(recruit, plan) }
   claim fills_mentors(recruits, plan, today) and serves_in_order(:mentoring, recruits, plan, today)
   claim every at, before in old recruits {
     is_booked_or_same(before, recruits[at], :mentoring, today)
   }
 
-  claim every at, before in old recruits {
-    if has_suitable_mentor(before, plan) { has_suitable_mentor(recruits[at], plan) }
-  }
-
+  claim every recruit in recruits { has_suitable_mentor(recruit, plan) }
   claim every at, before in old recruits {
     if started_while_open(before, plan) { started_while_open(recruits[at], plan) }
   }
 
   claim if keeps_trainee_limits(old recruits, plan) { keeps_trainee_limits(recruits, plan) }
 
-  var trainees = count_trainees(recruits)
+  var workloads = count_trainees(recruits, plan)
 
   // In each crew, the mentors before this number are known to be full.
   var first_open = List<Size>.filled(plan.crews.size, 0)
   for at, edit recruit in recruits {
     invariant every mentor: Mentor {
-      (trainees.get(mentor) else 0) == trainee_count(recruits, mentor)
+      workloads.of(mentor).unfinished == trainee_count(recruits, mentor)
     }
 
     invariant every mentor: Mentor {
       if mentor.crew < plan.crews.size and mentor.number < first_open[mentor.crew] {
-        (trainees.get(mentor) else 0) >= plan.skill_of(mentor.crew).trainee_limit
+        workloads.of(mentor).unfinished >= plan.skill_of(mentor.crew).trainee_limit
       }
     }
 
@@ -228,9 +228,7 @@ fn book_mentors(edit recruits: [Recruit], plan: CheckedPlan, today: Day) {
       crew = recruits[done].crew
       if recruits[done].stage is :waiting(:mentoring) {
         crew < plan.crews.size
-          and (first_open[crew] >= plan.crews[crew].mentors
-            or plan.skill_of(crew).trainee_limit == 0
-            or not plan.crews[crew].works_on(today))
+          and (first_open[crew] >= plan.crews[crew].mentors or not plan.crews[crew].works_on(today))
       }
     }
 
@@ -239,37 +237,18 @@ fn book_mentors(edit recruits: [Recruit], plan: CheckedPlan, today: Day) {
     if recruit.stage is not :waiting(:mentoring) { continue }
     if not plan.crews[recruit.crew].works_on(today) { continue }
 
-    limit = plan.skill_of(recruit.crew).trainee_limit
-
-    // The search would go through all the crew's mentors, and find that each is full.
-    if limit == 0 { continue }
-
-    mentors = plan.crews[recruit.crew].mentors
-    var mentor = Mentor { crew: recruit.crew, number: first_open[recruit.crew] }
-    while mentor.number < mentors and (trainees.get(mentor) else 0) >= limit { mentor.number += 1 }
-    first_open[recruit.crew] = mentor.number
-
-    if mentor.number < mentors {
-      prove every done in 0..at {
-        if went_without(recruits[done], :mentoring, today) { recruits[done].crew != recruit.crew }
-      }
-
-      trainees.increment(mentor)
-      recruit.enter(:supervised(mentor), today)
+    edit first = first_open[recruit.crew]
+    mentor = workloads.first_with_free_place(plan, recruit.crew, from: first) else {
+      first = plan.crews[recruit.crew].mentors
+      continue
     }
-  }
-}
 
-// Mentors who have no trainees are left out.
-fn count_trainees(recruits: [Recruit]) -> Map<Mentor, Int> {
-  claim every mentor: Mentor {
-    (result.get(mentor) else 0) == trainee_count(recruits, mentor)
-  }
+    prove every done in 0..at {
+      if went_without(recruits[done], :mentoring, today) { recruits[done].crew != recruit.crew }
+    }
 
-  var trainees = Map<Mentor, Int>()
-  for recruit in recruits {
-    if recruit.stage is :supervised(mentor) { trainees.increment(mentor) }
+    first = mentor.number
+    recruit.enter(:supervised(mentor), today)
+    workloads.add(recruit, plan.skill_of(recruit.crew))
   }
-
-  trainees
 }

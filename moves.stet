@@ -1,10 +1,9 @@
 // Moves a recruit to another crew, between days.
 
+import ./mentors { Workloads }
 import ./plan { CheckedPlan, Skill }
 import ./recruit { Day, Mentor, Recruit }
-import ./rules {
-  free_places, full_mentors_leave_no_place, has_suitable_mentor, places_filled, waiting_in,
-}
+import ./rules { free_places, full_mentors_leave_no_place, has_suitable_mentor, waiting_in }
 
 // Why a move can't be made. Each case has the position of the recruit or the crew that was asked
 // for, and if several apply, the first is given.
@@ -41,6 +40,8 @@ pub fn move_to_crew(
     recruit.crew < plan.crews.size and has_suitable_mentor(recruit, plan)
   }
 
+  claim never panics
+
   recruit = recruits.get(who) else fail :unknown_recruit(who)
   if crew >= plan.crews.size { fail :unknown_crew(crew) }
   if recruit.stage is :left(_) { fail :has_left(who) }
@@ -48,78 +49,82 @@ pub fn move_to_crew(
   if crew == recruit.crew { return }
 
   // A trainee can't keep a mentor who isn't from their own crew.
-  if recruit.stage is :supervised(_) {
-    skill = plan.skill_of(crew)
-    if recruit.may_work_alone(skill) {
-      recruits[who].enter(:working_alone, tomorrow)
-    } else {
-      mentor = find_mentor(recruits, plan, who, crew) else fail :no_mentor_with_room(crew)
-      make_room(edit recruits, mentor, skill, tomorrow)
-      recruits[who].stage = :supervised(mentor)
+  skill = plan.skill_of(crew)
+  if recruit.is_finished_trainee(skill) {
+    recruits[who].enter(:working_alone, tomorrow)
+  } else if recruit.stage is :supervised(_) {
+    places = count_places(recruits, plan, who, crew)
+    if not places.has_room() { fail :no_mentor_with_room(crew) }
+
+    mentor = places.workloads.first_with_free_place(plan, crew) else {
+      proof full_mentors_leave_no_place(plan.crews[crew].mentors, crew, recruits, plan)
+      panic("a crew that has room has a mentor with a free place")
     }
+
+    // The roster mustn't show a mentor over the limit, even with trainees who have finished.
+    if places.workloads.of(mentor).total() >= skill.trainee_limit {
+      make_way(edit recruits, mentor, skill, tomorrow)
+    }
+
+    recruits[who].stage = :supervised(mentor)
   }
 
   recruits[who].crew = crew
 }
 
-// Returns the crew's first mentor who has a free place, if the crew has one to spare for the
-// trainee at position `who`. Earlier applicants in its line come first, and finished trainees fill
-// no place.
-fn find_mentor(recruits: [Recruit], plan: CheckedPlan, who: Size, crew: Size) -> Mentor? {
+// The places with one crew's mentors, as a trainee who is to be moved there finds them.
+type Places {
+  workloads: Workloads,
+  free: i128,
+  // Those who applied before the trainee, and are in the crew's line for a mentor.
+  waiting_ahead: Size = 0,
+}
+
+// A crew has room if a place would still be free once the earlier applicants had theirs.
+fn Places.has_room(self) -> Bool { @free > @waiting_ahead }
+
+// Counts a crew's places for the trainee at position `who`. It takes one pass, since a move's time
+// goes on reading the records.
+fn count_places(recruits: [Recruit], plan: CheckedPlan, who: Size, crew: Size) -> Places {
   proved require who < recruits.size, crew < plan.crews.size
   proved require every recruit in recruits { has_suitable_mentor(recruit, plan) }
-  claim (result is none) == (free_places(crew, recruits, plan) <= waiting_in(crew, recruits[..who]))
-  claim if result is some(mentor) {
-    mentor.crew == crew
-      and mentor.number < plan.crews[crew].mentors
-      and places_filled(mentor, recruits, plan) < plan.skill_of(crew).trainee_limit
+  claim result.free == free_places(crew, recruits, plan)
+  claim result.waiting_ahead == waiting_in(crew, recruits[..who])
+  claim every mentor: Mentor {
+    if mentor.crew == crew { result.workloads.is_right_about(mentor, recruits, plan) }
   }
 
   skill = plan.skill_of(crew)
-  mentors = plan.crews[crew].mentors
-  var filled = Map<Mentor, Int>()
-  var spare = i128(mentors) * skill.trainee_limit
+  var places = Places {
+    workloads: Workloads(),
+    free: i128(plan.crews[crew].mentors) * skill.trainee_limit,
+  }
+
   for at, recruit in recruits {
+    invariant places.free == free_places(crew, recruits[..at], plan)
+    invariant places.waiting_ahead == waiting_in(crew, recruits[..min(at, who)])
     invariant every mentor: Mentor {
       if mentor.crew == crew {
-        (filled.get(mentor) else 0) == places_filled(mentor, recruits[..at], plan)
+        places.workloads.is_right_about(mentor, recruits[..at], plan)
       }
     }
 
-    invariant spare
-      == free_places(crew, recruits[..at], plan) - waiting_in(crew, recruits[..min(at, who)])
-
     if recruit.crew != crew { continue }
-    if recruit.stage is :supervised(mentor) and not recruit.may_work_alone(skill) {
-      filled.increment(mentor)
-      spare -= 1
+    if recruit.stage is :supervised(_) {
+      places.workloads.add(recruit, skill)
+      if not recruit.is_finished_trainee(skill) { places.free -= 1 }
     } else if recruit.stage is :waiting(:mentoring) and at < who {
-      spare -= 1
+      places.waiting_ahead += 1
     }
   }
 
-  if spare <= 0 { return none }
-  for number in 0..mentors {
-    mentor = Mentor { crew, number }
-    if (filled.get(mentor) else 0) < skill.trainee_limit { return mentor }
-  }
-
-  proof full_mentors_leave_no_place(mentors, crew, recruits, plan)
-  none
+  places
 }
 
-// The roster shows finished trainees with their mentor until the morning. If one more trainee would
-// put `mentor` over the limit there, the first of those moves on now.
-fn make_room(edit recruits: [Recruit], mentor: Mentor, skill: Skill, tomorrow: Day) {
-  proved require recruits.count(
-    each => each.stage == :supervised(mentor) and not each.may_work_alone(skill)
-  ) < skill.trainee_limit
-  claim never panics
-
-  if recruits.count(each => each.stage == :supervised(mentor)) < skill.trainee_limit { return }
-
+// Has the first of the mentor's finished trainees move on now, and not in the morning.
+fn make_way(edit recruits: [Recruit], mentor: Mentor, skill: Skill, tomorrow: Day) {
   edit finished = recruits.first_where(
-    each => each.stage == :supervised(mentor) and each.may_work_alone(skill)
+    each => each.stage == :supervised(mentor) and each.is_finished_trainee(skill)
   ) else panic("a mentor who is at the limit and has a free place has a finished trainee")
   finished.enter(:working_alone, tomorrow)
 }

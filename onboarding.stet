@@ -216,8 +216,8 @@ export fn Warehouse.run_day(edit self, arrivals: [Applicants]) -> DayReport fail
 // the roster, and `crew` is one in the plan's `crews`. If it fails, nothing has changed.
 //
 // They carry on in the same stage, so a trainee needs a free place with one of that crew's mentors,
-// besides one for each earlier applicant who is waiting there. But a trainee who has worked their
-// last supervised shift needs no mentor, and fills no place.
+// besides one for each earlier applicant who is waiting there. But a finished trainee, who has
+// worked their last supervised shift, needs no mentor and fills no place.
 export fn Warehouse.move_recruit(edit self, recruit: Size, crew: Size) fails BadMove {
   spec refusal = reason_to_refuse(old @recruits, old @plan, recruit, crew)
 

@@ -59,8 +59,13 @@ pub fn Recruit.enter(edit self, stage: Stage, today: Day) {
   @since = today
 }
 
-pub fn Recruit.may_work_alone(self, skill: Skill) -> Bool {
+fn Recruit.may_work_alone(self, skill: Skill) -> Bool {
   @supervised_shifts >= skill.supervised_shifts
+}
+
+// They've worked their last supervised shift, and will work alone from the next day.
+pub fn Recruit.is_finished_trainee(self, skill: Skill) -> Bool {
+  @stage is :supervised(_) and @may_work_alone(skill)
 }
 
 // Starts the day, by moving on everyone who finished a stage yesterday.
@@ -100,7 +105,7 @@ fn Recruit.move_on(edit self, skill: Skill, today: Day) {
     :in_class(_) => if @days_taught >= skill.class_days {
       @enter(if @may_work_alone(skill) { :working_alone } else { :waiting(:mentoring) }, today)
     }
-    :supervised(_) => if @may_work_alone(skill) { @enter(:working_alone, today) }
+    :supervised(_) => if @is_finished_trainee(skill) { @enter(:working_alone, today) }
     :waiting(_) | :working_alone | :left(_) => {}
   }
 }

@@ -30,6 +30,14 @@ pub spec fn has_finished(recruit: Recruit, plan: CheckedPlan) -> Bool {
     and recruit.supervised_shifts >= skill_for(recruit, plan).supervised_shifts
 }
 
+// If they're with a mentor or in the line for one, they have supervised shifts still to work.
+pub spec fn has_shifts_left_if_mentored(recruit: Recruit, plan: CheckedPlan) -> Bool {
+  if recruit.stage is :waiting(:mentoring) | :supervised(_) {
+    recruit.crew < plan.crews.size
+      and recruit.supervised_shifts < skill_for(recruit, plan).supervised_shifts
+  }
+}
+
 pub spec fn fills_a_place(recruit: Recruit, plan: CheckedPlan) -> Bool {
   recruit.stage is :supervised(_) and not has_finished(recruit, plan)
 }
