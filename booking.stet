@@ -10,7 +10,6 @@ import ./rules {
   screenings_stay_filled, serves_in_order, skill_for, skill_number, started_while_open,
   starts_today, student_count, trainee_count, went_without,
 }
-import ./week { falls_on }
 
 // A booking changes nothing but the stage of someone who was waiting for that step.
 pub spec fn is_booked_or_same(before: Recruit, after: Recruit, step: Step, today: Day) -> Bool {
@@ -78,7 +77,7 @@ fn book_screenings(edit recruits: [Recruit], plan: CheckedPlan, today: Day) {
     if started_while_open(before, plan) { started_while_open(recruits[at], plan) }
   }
 
-  if not falls_on(today, plan.screening_days) { return }
+  if not plan.is_open(:screening, today) { return }
 
   var places = plan.screenings_per_day
   for edit recruit in recruits {
@@ -109,7 +108,7 @@ fn book_classes(edit recruits: [Recruit], plan: CheckedPlan, today: Day) {
     if started_while_open(before, plan) { started_while_open(recruits[at], plan) }
   }
 
-  if not falls_on(today, plan.teaching_days) { return }
+  if not plan.is_open(:class, today) { return }
 
   var busy = Set<Size>()
   for at, recruit in recruits {
@@ -228,14 +227,15 @@ fn book_mentors(edit recruits: [Recruit], plan: CheckedPlan, today: Day) {
       crew = recruits[done].crew
       if recruits[done].stage is :waiting(:mentoring) {
         crew < plan.crews.size
-          and (first_open[crew] >= plan.crews[crew].mentors or not plan.crews[crew].works_on(today))
+          and (first_open[crew] >= plan.crews[crew].mentors
+            or not plan.is_open(:mentoring(crew), today))
       }
     }
 
     invariant serves_in_order(:mentoring, recruits, plan, today)
 
     if recruit.stage is not :waiting(:mentoring) { continue }
-    if not plan.crews[recruit.crew].works_on(today) { continue }
+    if not plan.is_open(:mentoring(recruit.crew), today) { continue }
 
     edit first = first_open[recruit.crew]
     mentor = workloads.first_with_free_place(plan, recruit.crew, from: first) else {

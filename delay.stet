@@ -3,7 +3,6 @@
 import ./plan { CheckedPlan }
 import ./recruit { Day, Recruit, Step }
 import ./rules { delay_at, is_closed_to }
-import ./week { falls_on }
 
 // For each step, the days on which someone was ready for it and got no place, added up over
 // everyone. That includes the day on which they gave up.
@@ -40,14 +39,8 @@ pub fn add_delay(
 
   for recruit in recruits {
     :waiting(step) = recruit.stage else continue
-    is_open = match step {
-      :screening => falls_on(today, plan.screening_days)
-      :class => falls_on(today, plan.teaching_days)
-      :mentoring => plan.crews[recruit.crew].works_on(today)
-    }
-
     delay.add_one(step)
-    if not is_open { closed.add_one(step) }
+    if not plan.is_open(recruit.line_for(step), today) { closed.add_one(step) }
   }
 }
 

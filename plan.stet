@@ -2,7 +2,7 @@
 // person: staff are headcounts, and applicants are invented from the seed.
 
 import ./recruit { Day }
-import ./rules { has_distinct_crews, has_distinct_needs, has_fault, is_sound }
+import ./rules { has_fault, is_sound }
 import ./week { Weekdays, every_day, falls_on }
 
 // Whole units of work, such as parcels, that one person gets through in one shift.
@@ -183,4 +183,18 @@ pub fn Plan.skill_of(self, crew: Size) -> read Skill {
   proved require crew < @crews.size and @crews[crew].skill < @skills.size
 
   @skills[@crews[crew].skill]
+}
+
+// What people wait in for a step. Each crew has its own line for its mentors.
+pub type Line = screening | class | mentoring(crew: Size)
+
+// Whether places are given out in a line on `day`. It may be open and have none to give.
+pub fn Plan.is_open(self, line: Line, day: Day) -> Bool {
+  proved require if line is :mentoring(crew) { crew < @crews.size }
+
+  match line {
+    :screening => falls_on(day, @screening_days)
+    :class => falls_on(day, @teaching_days)
+    :mentoring(crew) => @crews[crew].works_on(day)
+  }
 }

@@ -1,6 +1,6 @@
 // One invented person's way from applying to working alone.
 
-import ./plan { CheckedPlan, Skill }
+import ./plan { CheckedPlan, Line, Skill }
 import ./rules { is_a_day_later, is_trained_if_alone, went_without }
 import ./week { falls_on }
 
@@ -57,6 +57,14 @@ pub data Recruit {
 pub fn Recruit.enter(edit self, stage: Stage, today: Day) {
   @stage = stage
   @since = today
+}
+
+pub fn Recruit.line_for(self, step: Step) -> Line {
+  match step {
+    :screening => :screening
+    :class => :class
+    :mentoring => :mentoring(@crew)
+  }
 }
 
 fn Recruit.may_work_alone(self, skill: Skill) -> Bool {
