@@ -1,6 +1,6 @@
 // Adds up a day for each crew, whether or not it worked.
 
-import ./floor { can_be_on_the_floor, days_output }
+import ./floor { can_be_on_the_floor, days_work }
 import ./plan { CheckedPlan }
 import ./recruit { Day, Recruit }
 import ./report { Pipeline }
@@ -43,10 +43,8 @@ pub fn report_crews(
     edit crew = crews[recruit.crew]
     crew.pipeline.add(recruit.stage)
     if recruit.stage is :working_alone {
-      skill = plan.skill_of(recruit.crew)
-      if days_output(recruit, skill, crew.worked) >= skill.capable_rate {
-        crew.capable_recruits += 1
-      }
+      work = days_work(recruit, plan.skill_of(recruit.crew), crew.worked)
+      if work.is_capable { crew.capable_recruits += 1 }
     }
 
     proof counts_the_next(everyone_before, everyone, recruits[..at], recruit)

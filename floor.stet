@@ -37,6 +37,21 @@ pub fn report_shifts(recruits: [Recruit], plan: CheckedPlan, today: Day) -> List
   // So the caller can add them up in an i128.
   claim result.sum(shift => shift.net_output) <= 1 << 121
 
+  var shifts = count_experienced_workers(plan, today)
+  add_recruits(edit shifts, recruits, plan, today)
+  for edit shift in shifts { shift.work_out_net_output() }
+  shifts
+}
+
+// Returns each shift's figures as they would be with no recruits, apart from the net output.
+fn count_experienced_workers(plan: CheckedPlan, today: Day) -> List<ShiftReport> {
+  claim has_tallied(result, [], plan, today)
+  claim result.size == plan.shifts.size and every shift in result {
+    0 <= shift.baseline_output <= 1 << 120
+      and shift.lost_to_mentoring == 0
+      and shift.recruit_output == 0
+  }
+
   var shifts = List.filled(plan.shifts.size, ShiftReport {})
   for at, crew in plan.crews {
     invariant every number, shift in shifts {
@@ -57,6 +72,21 @@ pub fn report_shifts(recruits: [Recruit], plan: CheckedPlan, today: Day) -> List
     shift.baseline_output += i128(crew.experienced) * plan.skills[crew.skill].experienced_rate
   }
 
+  shifts
+}
+
+// Adds the recruits who were at work to their shifts' figures. It's inline so that its sums are
+// known to start at 0, and need no test for overflow.
+inline fn add_recruits(
+  edit shifts: [ShiftReport],
+  recruits: [Recruit],
+  plan: CheckedPlan,
+  today: Day,
+) {
+  proved require every recruit in recruits { can_be_on_the_floor(recruit, plan, today) }
+  proved require has_tallied(shifts, [], plan, today)
+  claim has_tallied(shifts, recruits, plan, today)
+
   var busy = Set<Mentor>()
   for at, recruit in recruits {
     invariant every mentor: Mentor {
@@ -65,11 +95,9 @@ pub fn report_shifts(recruits: [Recruit], plan: CheckedPlan, today: Day) -> List
       }
     }
 
-    invariant every number, shift in shifts { tallies(shift, number, recruits[..at], plan, today) }
-    invariant shifts.sum(gross_less_cost) == total_output(recruits[..at], plan, today)
+    invariant has_tallied(shifts, recruits[..at], plan, today)
 
     // A recruit makes less than 2^32, and costs less than that.
-    invariant shifts.sum(gross_less_cost) <= (1 << 120) + at * (1 << 32)
     invariant every shift in shifts {
       0 <= shift.baseline_output <= 1 << 120
         and 0 <= shift.lost_to_mentoring <= at * (1 << 32)
@@ -82,35 +110,39 @@ pub fn report_shifts(recruits: [Recruit], plan: CheckedPlan, today: Day) -> List
     if not crew.works_on(today) { continue }
 
     skill = plan.skill_of(recruit.crew)
+    work = days_work(recruit, skill, worked: true)
     edit shift = shifts[crew.shift]
-    output = days_output(recruit, skill, worked: true)
-    shift.recruit_output += output
+    shift.recruit_output += work.output
     if recruit.stage is :supervised(mentor) {
       shift.trainees += 1
       shift.lost_to_mentoring += skill.mentoring_cost
-      if not busy.has(mentor) { shift.busy_mentors += 1 }
-      busy.add(mentor)
-    } else if output >= skill.capable_rate {
+      if not busy.has(mentor) {
+        busy.add(mentor)
+        shift.busy_mentors += 1
+      }
+    } else if work.is_capable {
       shift.capable += 1
     } else {
       shift.learning += 1
     }
   }
-
-  for edit shift in shifts {
-    shift.net_output = shift.baseline_output - shift.lost_to_mentoring + shift.recruit_output
-  }
-
-  shifts
 }
 
-// Returns what a recruit made today, or on a day off, what they would have made.
-pub fn days_output(recruit: Recruit, skill: Skill, worked: Bool) -> Units {
+inline fn ShiftReport.work_out_net_output(edit self) {
+  @net_output = @baseline_output - @lost_to_mentoring + @recruit_output
+}
+
+// A recruit's day on the floor. They're capable if they work alone, at the capable rate or better.
+pub data Work { output: Units, is_capable: Bool }
+
+// Returns what a recruit did today, or on a day off, what they would have done.
+pub fn days_work(recruit: Recruit, skill: Skill, worked: Bool) -> Work {
   proved require if worked { recruit.supervised_shifts + recruit.solo_shifts >= 1 }
 
   // If they worked, today's shift is already in their record.
   earlier_shifts = recruit.supervised_shifts + recruit.solo_shifts - Int(worked)
-  skill.learning_curve[min(earlier_shifts, skill.learning_curve.size - 1)]
+  output = skill.learning_curve[min(earlier_shifts, skill.learning_curve.size - 1)]
+  Work { output, is_capable: recruit.stage is :working_alone and output >= skill.capable_rate }
 }
 
 // Their crew and any mentor are the plan's, and if they worked today, they've been credited with
@@ -121,6 +153,19 @@ pub spec fn can_be_on_the_floor(recruit: Recruit, plan: CheckedPlan, today: Day)
     and if is_at_work(recruit, plan, today) and recruit.stage is :supervised(_) | :working_alone {
       recruit.supervised_shifts + recruit.solo_shifts >= 1
     }
+}
+
+// The figures are right for the experienced workers and for `recruits`, and their sum fits.
+spec fn has_tallied(
+  shifts: [ShiftReport],
+  recruits: [Recruit],
+  plan: CheckedPlan,
+  today: Day,
+) -> Bool {
+  shifts.size == plan.shifts.size
+    and (every number, shift in shifts { tallies(shift, number, recruits, plan, today) })
+    and shifts.sum(gross_less_cost) == total_output(recruits, plan, today)
+    and shifts.sum(gross_less_cost) <= (1 << 120) + recruits.size * (1 << 32)
 }
 
 spec fn gross_less_cost(shift: ShiftReport) -> Int {
