@@ -214,12 +214,12 @@ fn book_mentors(edit recruits: [Recruit], plan: CheckedPlan, today: Day) {
   var first_open = List<Size>.filled(plan.crews.size, 0)
   for at, edit recruit in recruits {
     invariant every mentor: Mentor {
-      workloads.of(mentor).unfinished == trainee_count(recruits, mentor)
+      workloads.places_filled(mentor) == trainee_count(recruits, mentor)
     }
 
     invariant every mentor: Mentor {
       if mentor.crew < plan.crews.size and mentor.number < first_open[mentor.crew] {
-        workloads.of(mentor).unfinished >= plan.skill_of(mentor.crew).trainee_limit
+        workloads.places_filled(mentor) >= plan.skill_of(mentor.crew).trainee_limit
       }
     }
 

@@ -8,27 +8,34 @@ import ./plan { CheckedPlan, Skill }
 import ./recruit { Mentor, Recruit }
 import ./rules { has_suitable_mentor, places_filled, trainee_count }
 
-// How many trainees one mentor has.
-pub data Trainees { unfinished: Size = 0, finished: Size = 0 }
+// How many trainees each mentor has, of those who have been added. Mentors with none are left out.
+pub type Workloads { unfinished: Map<Mentor, Int>, finished: Map<Mentor, Int> }
+  claim every _, count in @unfinished { count > 0 }
 
-pub fn Trainees.total(self) -> Int { @unfinished + @finished }
-
-// Each mentor's trainees, of those who have been added.
-pub type Workloads { by_mentor: Map<Mentor, Trainees> }
-
-pub fn Workloads.new() -> Workloads { Workloads { by_mentor: Map() } }
-
-pub fn Workloads.of(self, mentor: Mentor) -> Trainees { @by_mentor.get(mentor) else Trainees {} }
+pub fn Workloads.new() -> Workloads { Workloads { unfinished: Map(), finished: Map() } }
 
 // Counts a recruit towards their mentor, if they have one.
 pub fn Workloads.add(edit self, recruit: Recruit, skill: Skill) {
   :supervised(mentor) = recruit.stage else return
-  edit trainees = @by_mentor.get_or_insert(mentor, Trainees {})
-  if recruit.is_finished_trainee(skill) { trainees.finished += 1 } else { trainees.unfinished += 1 }
+  if recruit.is_finished_trainee(skill) {
+    @finished.increment(mentor)
+  } else {
+    @unfinished.increment(mentor)
+  }
 }
 
-// Returns the crew's first mentor who has a free place, starting at the one numbered `from`.
-pub fn Workloads.first_with_free_place(
+pub inline fn Workloads.places_filled(self, mentor: Mentor) -> Int {
+  @unfinished.get(mentor) else 0
+}
+
+// Counts the finished ones too, as the roster does.
+pub fn Workloads.trainees(self, mentor: Mentor) -> i128 {
+  @places_filled(mentor) + (@finished.get(mentor) else 0)
+}
+
+// Returns the crew's first mentor who has a free place, starting at the one numbered `from`. It and
+// `places_filled` are inline because the calls showed up in a day's cost.
+pub inline fn Workloads.first_with_free_place(
   self,
   plan: CheckedPlan,
   crew: Size,
@@ -38,13 +45,13 @@ pub fn Workloads.first_with_free_place(
   claim if result is some(mentor) {
     mentor.crew == crew
       and from <= mentor.number < plan.crews[crew].mentors
-      and @of(mentor).unfinished < plan.skill_of(crew).trainee_limit
+      and @places_filled(mentor) < plan.skill_of(crew).trainee_limit
   }
 
   claim every passed: Mentor {
     if passed.crew == crew
         and from <= passed.number < (result?.number else plan.crews[crew].mentors) {
-      @of(passed).unfinished >= plan.skill_of(crew).trainee_limit
+      @places_filled(passed) >= plan.skill_of(crew).trainee_limit
     }
   }
 
@@ -55,7 +62,7 @@ pub fn Workloads.first_with_free_place(
 
   for number in from..plan.crews[crew].mentors {
     mentor = Mentor { crew, number }
-    if @of(mentor).unfinished < limit { return mentor }
+    if @places_filled(mentor) < limit { return mentor }
   }
 
   none
@@ -81,6 +88,6 @@ pub spec fn Workloads.is_right_about(
   recruits: [Recruit],
   plan: CheckedPlan,
 ) -> Bool {
-  @of(mentor).unfinished == places_filled(mentor, recruits, plan)
-    and @of(mentor).total() == trainee_count(recruits, mentor)
+  @places_filled(mentor) == places_filled(mentor, recruits, plan)
+    and @trainees(mentor) == trainee_count(recruits, mentor)
 }

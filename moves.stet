@@ -62,7 +62,7 @@ pub fn move_to_crew(
     }
 
     // The roster mustn't show a mentor over the limit, even with trainees who have finished.
-    if places.workloads.of(mentor).total() >= skill.trainee_limit {
+    if places.workloads.trainees(mentor) >= skill.trainee_limit {
       make_way(edit recruits, mentor, skill, tomorrow)
     }
 
