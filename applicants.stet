@@ -1,9 +1,12 @@
 // Invents the people behind the planner's applicant counts.
 
 import random
-import ./plan { Plan }
+import ./plan { CheckedPlan, Plan }
 import ./recruit { Day, Recruit }
-import ./rules { applicants_to, fits_the_odds, is_new, join_their_crews }
+import ./rules {
+  applicants_to, class_limits_survive, fits_the_odds, is_new, join_their_crews, keeps_limits,
+  limits_survive,
+}
 
 // Some of a day's applicants.
 pub data Applicants {
@@ -14,8 +17,9 @@ pub data Applicants {
 }
 
 // Adds the day's applicants to `recruits`, in the order that they walk in.
-pub fn admit(edit recruits: List<Recruit>, plan: Plan, arrivals: [Applicants], today: Day) {
+pub fn admit(edit recruits: List<Recruit>, plan: CheckedPlan, arrivals: [Applicants], today: Day) {
   require every applicants in arrivals { applicants.crew < plan.crews.size }
+  proved require keeps_limits(recruits, plan)
   claim recruits.size == (old recruits).size + arrivals.sum(applicants => applicants.count)
   claim every at, before in old recruits { recruits[at] == before }
   claim every at in (old recruits).size..recruits.size {
@@ -27,6 +31,7 @@ pub fn admit(edit recruits: List<Recruit>, plan: Plan, arrivals: [Applicants], t
   }
 
   claim join_their_crews(recruits[(old recruits).size..], arrivals)
+  claim keeps_limits(recruits, plan)
 
   crews = line_up(plan, arrivals, today)
   for at, crew in crews {
@@ -37,6 +42,9 @@ pub fn admit(edit recruits: List<Recruit>, plan: Plan, arrivals: [Applicants], t
 
     recruits.push(invent(plan, recruits.size, crew, today))
   }
+
+  proof limits_survive(old recruits, recruits, plan)
+  proof class_limits_survive(old recruits, recruits, plan)
 }
 
 // Returns each applicant's crew.

@@ -7,24 +7,18 @@ part proofs/one_day
 
 import ./applicants { Applicants, admit }
 import ./booking { book_places, is_offered_a_place }
-import ./crews { report_crews }
 import ./delay { Delay, add_delay }
-import ./floor { report_shifts }
 import ./moves { BadMove, move_to_crew }
-import ./needs { report_needs }
 import ./plan { BadPlan, CheckedPlan, Plan, check }
 import ./recruit { Day, Recruit, Step, finish_day, moved_on, spends_the_day, start_day }
-import ./report { DayReport }
+import ./report { DayReport, report_day }
 import ./rules {
-  accounts_for, adds_todays_closed_delay, adds_todays_delay, carries_on_in, class_limits_survive,
-  classes_stay_filled, crews_add_up, delay_at, describes_the_crews, describes_the_floor,
-  describes_the_needs, fills_classes, fills_mentors, fills_screenings, fits_the_odds,
-  floor_is_believable, follows_in_order, free_places, has_fault, has_suitable_mentor,
-  is_a_day_later, is_believable, is_bottleneck, is_new, is_placed_or_held, is_sound,
+  adds_todays_closed_delay, adds_todays_delay, carries_on_in, delay_at, describes_the_day,
+  fills_classes, fills_mentors, fills_screenings, fits_the_odds, follows_in_order, free_places,
+  has_fault, has_suitable_mentor, is_a_day_later, is_new, is_placed_or_held, is_sound,
   is_trained_if_alone, join_their_crews, keeps_class_limits, keeps_time, keeps_trainee_limits,
-  keeps_training, limits_survive, makes_way, mentors_stay_filled, needs_new_mentor,
-  nobody_gave_up_yet, opens_classes_in_order, packs_classes, reason_to_refuse, respects_screening,
-  screenings_stay_filled, serves_in_order, skill_for, started_while_open, total_output, waiting_in,
+  keeps_training, makes_way, needs_new_mentor, opens_classes_in_order, packs_classes,
+  reason_to_refuse, respects_screening, serves_in_order, skill_for, started_while_open, waiting_in,
 }
 
 // Some applicants named a crew that isn't in the plan.
@@ -138,35 +132,10 @@ export fn Warehouse.run_day(edit self, arrivals: [Applicants]) -> DayReport fail
 
   // The report tells the truth about the day.
   claim if succeeds {
-    result.day == @day
-      and result.delay == @delay
-      and adds_todays_delay(old @delay, @delay, @recruits, @day)
-  }
-
-  claim if succeeds {
-    result.closed_delay == @closed_delay
+    adds_todays_delay(old @delay, @delay, @recruits, @day)
       and adds_todays_closed_delay(old @closed_delay, @closed_delay, @recruits, @plan, @day)
+      and describes_the_day(result, @recruits, @plan, @day, @delay, @closed_delay)
   }
-
-  claim if succeeds {
-    describes_the_floor(result.shifts, @recruits, @plan, @day)
-      and result.net_output == total_output(@recruits, @plan, @day)
-  }
-
-  claim if succeeds {
-    every shift, report in result.shifts { is_believable(report, shift, @plan, @day) }
-  }
-
-  claim if succeeds {
-    accounts_for(result.pipeline, @recruits) and is_bottleneck(result.bottleneck, result.delay)
-  }
-
-  claim if succeeds {
-    describes_the_crews(result.crews, @recruits, @plan, @day)
-      and crews_add_up(result.crews, result.pipeline)
-  }
-
-  claim if succeeds { describes_the_needs(result.needs, result.crews, @plan, @day) }
 
   if arrivals.first_where(applicants => applicants.crew >= @plan.crews.size) is some(lost) {
     fail UnknownCrew { crew: lost.crew }
@@ -175,41 +144,11 @@ export fn Warehouse.run_day(edit self, arrivals: [Applicants]) -> DayReport fail
   @day += 1
   start_day(edit @recruits, @plan, @day)
   admit(edit @recruits, @plan, arrivals, @day)
-  proof limits_survive(old @recruits, @recruits, @plan)
-  proof class_limits_survive(old @recruits, @recruits, @plan)
   book_places(edit @recruits, @plan, @day)
-  spec booked = @recruits
   add_delay(edit @delay, edit @closed_delay, @recruits, @plan, @day)
-  prove nobody_gave_up_yet(@recruits, @day)
   finish_day(edit @recruits, @plan, @day)
-  proof screenings_stay_filled(booked, @recruits, @plan, @day)
-  proof class_limits_survive(booked, @recruits, @plan)
-  proof classes_stay_filled(booked, @recruits, @plan, @day)
-  proof mentors_stay_filled(booked, @recruits, @plan, @day)
-  prove every at, before in old @recruits {
-    follows_in_order(before, @recruits[at], skill_for(before, @plan), @day)
-      and keeps_time(@recruits[at], @plan, @day)
-  } by {
-    takes_the_day_in_order(before, booked[at], @recruits[at], @plan, @day)
-  }
-
-  shifts = report_shifts(@recruits, @plan, @day)
-  proof floor_is_believable(shifts, @recruits, @plan, @day)
-
-  // No shift makes less than nothing, so the running total stays within the bound on the whole.
-  prove every shift in shifts { shift.net_output >= 0 }
-  (crews, pipeline) = report_crews(@recruits, @plan, @day)
-  DayReport {
-    day: @day,
-    pipeline,
-    net_output: shifts.sum(shift => shift.net_output),
-    shifts,
-    needs: report_needs(crews, @plan, @day),
-    crews,
-    delay: @delay,
-    closed_delay: @closed_delay,
-    bottleneck: @delay.bottleneck(),
-  }
+  proof the_parts_keep_stages_in_order(@plan, @day)
+  report_day(@recruits, @plan, @day, @delay, @closed_delay)
 }
 
 // Moves a recruit to another crew in their skill, from the next day on. `recruit` is a position in

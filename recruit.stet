@@ -1,7 +1,11 @@
 // One invented person's way from applying to working alone.
 
 import ./plan { CheckedPlan, Line, Skill }
-import ./rules { is_a_day_later, is_trained_if_alone, went_without }
+import ./rules {
+  class_limits_survive, classes_stay_filled, fills_places, is_a_day_later, is_trained_if_alone,
+  keeps_limits, limits_survive, mentors_stay_filled, nobody_gave_up_yet, screenings_stay_filled,
+  went_without,
+}
 import ./week { falls_on }
 
 // The first day is day 1, which is a Monday.
@@ -79,6 +83,7 @@ pub fn Recruit.is_finished_trainee(self, skill: Skill) -> Bool {
 // Starts the day, by moving on everyone who finished a stage yesterday.
 pub fn start_day(edit recruits: [Recruit], plan: CheckedPlan, today: Day) {
   proved require every recruit in recruits { recruit.crew < plan.crews.size }
+  proved require keeps_limits(recruits, plan)
   claim every at, before in old recruits {
     after = recruits[at]
     after == before
@@ -95,7 +100,11 @@ pub fn start_day(edit recruits: [Recruit], plan: CheckedPlan, today: Day) {
     recruits[at] == moved_on(before, plan.skill_of(before.crew), today)
   }
 
+  claim keeps_limits(recruits, plan)
+
   for edit recruit in recruits { recruit.move_on(plan.skill_of(recruit.crew), today) }
+  proof limits_survive(old recruits, recruits, plan)
+  proof class_limits_survive(old recruits, recruits, plan)
 }
 
 // Shows `run_day`'s proof what `move_on` does. The rule that it's held to is `follows_in_order`.
@@ -131,6 +140,9 @@ pub spec fn spends_the_day(before: Recruit, after: Recruit, plan: CheckedPlan, t
 // Has everyone spend the day in the stage that the bookings left them in.
 pub fn finish_day(edit recruits: [Recruit], plan: CheckedPlan, today: Day) {
   proved require every recruit in recruits { recruit.crew < plan.crews.size }
+  proved require nobody_gave_up_yet(recruits, today)
+  proved require keeps_limits(recruits, plan), fills_places(recruits, plan, today)
+  claim keeps_limits(recruits, plan) and fills_places(recruits, plan, today)
   claim every at, before in old recruits { spends_the_day(before, recruits[at], plan, today) }
   claim every step: Step {
     recruits.count(each => went_without(each, step, today))
@@ -138,6 +150,11 @@ pub fn finish_day(edit recruits: [Recruit], plan: CheckedPlan, today: Day) {
   }
 
   for edit recruit in recruits { recruit.spend_day(plan, today) }
+  proof limits_survive(old recruits, recruits, plan)
+  proof class_limits_survive(old recruits, recruits, plan)
+  proof screenings_stay_filled(old recruits, recruits, plan, today)
+  proof classes_stay_filled(old recruits, recruits, plan, today)
+  proof mentors_stay_filled(old recruits, recruits, plan, today)
 }
 
 fn Recruit.spend_day(edit self, plan: CheckedPlan, today: Day) {

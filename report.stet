@@ -1,11 +1,14 @@
-// What a day's report holds.
+// A day's report: what it holds, and how it's put together.
 
-import ./crews { CrewReport }
+import ./crews { CrewReport, report_crews }
 import ./delay { Delay }
-import ./floor { ShiftReport }
-import ./needs { NeedReport }
-import ./recruit { Day, Stage, Step }
-import ./rules { has_one_more }
+import ./floor { ShiftReport, can_be_on_the_floor, report_shifts }
+import ./needs { NeedReport, report_needs }
+import ./plan { CheckedPlan }
+import ./recruit { Day, Recruit, Stage, Step }
+import ./rules {
+  describes_the_day, floor_is_believable, has_one_more, is_sound, keeps_trainee_limits,
+}
 
 // How many of all the applicants so far are in each stage, or have left for each reason.
 pub data Pipeline {
@@ -48,6 +51,37 @@ pub data DayReport {
   closed_delay: Delay,
   // The step with the most `delay`, or none if nobody has had to wait.
   bottleneck: Step?,
+}
+
+// Returns the day's report, once the recruits have spent the day.
+pub fn report_day(
+  recruits: [Recruit],
+  plan: CheckedPlan,
+  today: Day,
+  delay: Delay,
+  closed_delay: Delay,
+) -> DayReport {
+  proved require is_sound(plan), keeps_trainee_limits(recruits, plan)
+  proved require every recruit in recruits { can_be_on_the_floor(recruit, plan, today) }
+  claim describes_the_day(result, recruits, plan, today, delay, closed_delay)
+
+  shifts = report_shifts(recruits, plan, today)
+  proof floor_is_believable(shifts, recruits, plan, today)
+
+  // No shift makes less than nothing, so the running total stays within the bound on the whole.
+  prove every shift in shifts { shift.net_output >= 0 }
+  (crews, pipeline) = report_crews(recruits, plan, today)
+  DayReport {
+    day: today,
+    pipeline,
+    net_output: shifts.sum(shift => shift.net_output),
+    shifts,
+    needs: report_needs(crews, plan, today),
+    crews,
+    delay,
+    closed_delay,
+    bottleneck: delay.bottleneck(),
+  }
 }
 
 // Counts one more person.

@@ -7,6 +7,7 @@ part proofs/headcounts
 part proofs/output
 part rules/answers
 part rules/crews
+part rules/day
 part rules/moves
 part rules/places
 part rules/rotas
@@ -20,7 +21,7 @@ import ./moves { BadMove }
 import ./needs { NeedReport }
 import ./plan { BadPlan, CheckedPlan, Crew, Need, Plan, Skill }
 import ./recruit { Mentor, Recruit, Stage, Step }
-import ./report { Pipeline }
+import ./report { DayReport, Pipeline }
 import ./week { Weekdays }
 
 // The plans that have to be accepted, which are also the only ones that may be.
