@@ -13,12 +13,12 @@ import ./plan { BadPlan, CheckedPlan, Plan, check }
 import ./recruit { Day, Recruit, Step, finish_day, moved_on, spends_the_day, start_day }
 import ./report { DayReport, report_day }
 import ./rules {
-  adds_todays_closed_delay, adds_todays_delay, carries_on_in, delay_at, describes_the_day,
-  fills_classes, fills_mentors, fills_screenings, fits_the_odds, follows_in_order, free_places,
-  has_fault, has_suitable_mentor, is_a_day_later, is_new, is_placed_or_held, is_sound,
-  is_trained_if_alone, join_their_crews, keeps_class_limits, keeps_time, keeps_trainee_limits,
-  keeps_training, makes_way, needs_new_mentor, opens_classes_in_order, packs_classes,
-  reason_to_refuse, respects_screening, serves_in_order, skill_for, started_while_open, waiting_in,
+  adds_todays_closed_delay, adds_todays_delay, all_go_on_a_day, are_the_newcomers, carries_on_in,
+  delay_at, describes_the_day, fills_classes, fills_mentors, fills_screenings, fits_the_odds,
+  follows_in_order, free_places, has_fault, has_suitable_mentor, is_sound, is_trained_if_alone,
+  keeps_class_limits, keeps_time, keeps_trainee_limits, keeps_training, makes_way, needs_new_mentor,
+  opens_classes_in_order, packs_classes, reason_to_refuse, respects_screening, serves_in_order,
+  skill_for, started_while_open, waiting_in,
 }
 
 // Some applicants named a crew that isn't in the plan.
@@ -39,27 +39,44 @@ pub type Warehouse {
   delay: Delay = Delay {},
   closed_delay: Delay = Delay {},
 }
+  // The plan is one that had to be accepted, and never changes.
   claim is_sound(@plan)
+  claim every method { @plan == old @plan }
+
+  // Nobody works alone too soon, and each trainee has a mentor who may take them.
   claim every recruit in @recruits { is_trained_if_alone(recruit, @plan) }
   claim every recruit in @recruits { has_suitable_mentor(recruit, @plan) }
-  claim every recruit in @recruits { fits_the_odds(recruit, @plan) }
-  claim every recruit in @recruits { respects_screening(recruit) }
+  claim keeps_trainee_limits(@recruits, @plan)
+
+  // Each record is one that the plan's odds and the days so far could have led to.
   claim every recruit in @recruits {
-    if recruit.stage is not :supervised(_) { started_while_open(recruit, @plan) }
+    fits_the_odds(recruit, @plan) and respects_screening(recruit)
   }
   claim every recruit in @recruits {
     recruit.crew < @plan.crews.size and keeps_time(recruit, @plan, @day)
   }
-  claim keeps_trainee_limits(@recruits, @plan)
+
+  // The latest day's screenings and classes kept their limits, were filled, and went in order of
+  // applying. A move changes the lines for mentors, so it's `run_day` that says this of those.
   claim fills_screenings(@recruits, @plan, @day)
-  claim keeps_class_limits(@recruits, @plan)
-  claim fills_classes(@recruits, @plan, @day)
-  claim packs_classes(@recruits, @plan, @day)
-  claim opens_classes_in_order(@recruits, @day)
+  claim keeps_class_limits(@recruits, @plan) and fills_classes(@recruits, @plan, @day)
+  claim packs_classes(@recruits, @plan, @day) and opens_classes_in_order(@recruits, @day)
   claim serves_in_order(:screening, @recruits, @plan, @day)
   claim serves_in_order(:class, @recruits, @plan, @day)
+
+  // Nobody is given a place while its step is closed to them. A trainee's record shows that only on
+  // the day itself, since a move may then put them in a crew that had that day off.
+  claim every recruit in @recruits {
+    if recruit.stage is not :supervised(_) { started_while_open(recruit, @plan) }
+  }
+  claim every method {
+    every recruit in @recruits {
+      if @day != old @day and recruit.since == @day { started_while_open(recruit, @plan) }
+    }
+  }
+
+  // The delay on closed days is part of the whole.
   claim every step: Step { delay_at(step, @closed_delay) <= delay_at(step, @delay) }
-  claim every method { @plan == old @plan }
 
 // Returns a warehouse that has its experienced workers, and no applicants yet.
 export fn Warehouse.new(plan: Plan) -> Warehouse fails BadPlan {
@@ -83,6 +100,7 @@ export fn Warehouse.new(plan: Plan) -> Warehouse fails BadPlan {
 // the day has been run, and the warehouse stays open. Don't try that day again, or its applicants
 // are added twice. With `TooLarge`, a day that had begun is cut short, and the warehouse is closed.
 export fn Warehouse.run_day(edit self, arrivals: [Applicants]) -> DayReport fails UnknownCrew {
+  // A day is refused just for an unknown crew, and then nothing changes.
   claim fails == arrivals.any(applicants => applicants.crew >= @plan.crews.size)
   claim if fails UnknownCrew { crew } {
     crew >= @plan.crews.size and arrivals.any(applicants => applicants.crew == crew)
@@ -90,31 +108,13 @@ export fn Warehouse.run_day(edit self, arrivals: [Applicants]) -> DayReport fail
 
   claim if fails { identical(self, old self) } else { @day == old @day + 1 }
 
-  // Every applicant gets a record, and keeps it.
+  // Every applicant gets a record, keeps it, and goes through the stages in order.
   claim if succeeds {
-    @recruits.size == (old @recruits).size + arrivals.sum(applicants => applicants.count)
-      and (every at, before in old @recruits { is_a_day_later(before, @recruits[at], @plan, @day) })
-      and every at in (old @recruits).size..@recruits.size { is_new(@recruits[at], @day) }
+    all_go_on_a_day(old @recruits, @recruits, @plan, @day)
+      and are_the_newcomers(@recruits[(old @recruits).size..], arrivals, @day)
   }
 
-  claim if succeeds {
-    join_their_crews(@recruits[(old @recruits).size..], arrivals)
-  }
-
-  // Everyone goes through the stages in order, and leaves only for the reason that's recorded.
-  claim if succeeds {
-    every at, before in old @recruits {
-      follows_in_order(before, @recruits[at], skill_for(before, @plan), @day)
-    }
-  }
-
-  claim if succeeds {
-    every at in (old @recruits).size..@recruits.size {
-      is_placed_or_held(@recruits[at], :screening, @day, @day)
-    }
-  }
-
-  // These are about the crews that people spent the day in, which a move may then change.
+  // The mentors were filled, in order of applying, in the crews that people spent the day in.
   claim if succeeds {
     fills_mentors(@recruits, @plan, @day) and serves_in_order(:mentoring, @recruits, @plan, @day)
   }
@@ -122,12 +122,6 @@ export fn Warehouse.run_day(edit self, arrivals: [Applicants]) -> DayReport fail
   // Only a move dates a record from the next day.
   claim if succeeds {
     every recruit in @recruits { recruit.since <= @day }
-  }
-
-  claim if succeeds {
-    every recruit in @recruits {
-      if recruit.since == @day { started_while_open(recruit, @plan) }
-    }
   }
 
   // The report tells the truth about the day.
@@ -147,6 +141,7 @@ export fn Warehouse.run_day(edit self, arrivals: [Applicants]) -> DayReport fail
   book_places(edit @recruits, @plan, @day)
   add_delay(edit @delay, edit @closed_delay, @recruits, @plan, @day)
   finish_day(edit @recruits, @plan, @day)
+
   proof the_parts_keep_stages_in_order(@plan, @day)
   report_day(@recruits, @plan, @day, @delay, @closed_delay)
 }
@@ -160,8 +155,11 @@ export fn Warehouse.run_day(edit self, arrivals: [Applicants]) -> DayReport fail
 export fn Warehouse.move_recruit(edit self, recruit: Size, crew: Size) fails BadMove {
   spec refusal = reason_to_refuse(old @recruits, old @plan, recruit, crew)
 
+  // A move is refused for just these reasons, and then nothing changes.
   claim if fails BadMove(reason) { refusal == reason } else { refusal is none }
   claim if fails { identical(self, old self) }
+
+  // It changes that recruit's record, and no other but that of a trainee who makes way.
   claim @day == old @day and @delay == old @delay and @closed_delay == old @closed_delay
   claim @recruits.size == (old @recruits).size
   claim if succeeds {

@@ -2,6 +2,31 @@
 
 part of rules
 
+// Everyone in `before` keeps their position in `after`. They're credited with just what they did
+// today, go through the stages in order, and leave only for the reason that's recorded.
+pub spec fn all_go_on_a_day(
+  before: [Recruit],
+  after: [Recruit],
+  plan: CheckedPlan,
+  today: Int,
+) -> Bool {
+  after.size >= before.size and every at, recruit in before {
+    recruit.crew < plan.crews.size
+      and is_a_day_later(recruit, after[at], plan, today)
+      and follows_in_order(recruit, after[at], skill_for(recruit, plan), today)
+  }
+}
+
+// They're exactly today's applicants, each in the crew that they applied to and ready for
+// screening.
+pub spec fn are_the_newcomers(newcomers: [Recruit], arrivals: [Applicants], today: Int) -> Bool {
+  newcomers.size == arrivals.sum(applicants => applicants.count)
+    and join_their_crews(newcomers, arrivals)
+    and every recruit in newcomers {
+      is_new(recruit, today) and is_placed_or_held(recruit, :screening, today, today)
+    }
+}
+
 // Every figure in the report is what the plan, the records and the delay so far give.
 pub spec fn describes_the_day(
   report: DayReport,
