@@ -4,8 +4,8 @@ import random
 import ./plan { CheckedPlan, Plan }
 import ./recruit { Day, Recruit }
 import ./rules {
-  applicants_to, class_limits_survive, fits_the_odds, is_new, join_their_crews, keeps_limits,
-  limits_survive,
+  applicants_to, class_limits_survive, fits_the_odds, is_new, is_ready_for_booking,
+  join_their_crews, limits_survive,
 }
 
 // Some of a day's applicants.
@@ -19,7 +19,7 @@ pub data Applicants {
 // Adds the day's applicants to `recruits`, in the order that they walk in.
 pub fn admit(edit recruits: List<Recruit>, plan: CheckedPlan, arrivals: [Applicants], today: Day) {
   require every applicants in arrivals { applicants.crew < plan.crews.size }
-  proved require keeps_limits(recruits, plan)
+  proved require is_ready_for_booking(recruits, plan, today)
   claim recruits.size == (old recruits).size + arrivals.sum(applicants => applicants.count)
   claim every at, before in old recruits { recruits[at] == before }
   claim every at in (old recruits).size..recruits.size {
@@ -31,7 +31,7 @@ pub fn admit(edit recruits: List<Recruit>, plan: CheckedPlan, arrivals: [Applica
   }
 
   claim join_their_crews(recruits[(old recruits).size..], arrivals)
-  claim keeps_limits(recruits, plan)
+  claim is_ready_for_booking(recruits, plan, today)
 
   crews = line_up(plan, arrivals, today)
   for at, crew in crews {

@@ -4,11 +4,12 @@ import ./mentors { count_trainees }
 import ./plan { CheckedPlan }
 import ./recruit { Day, Mentor, Recruit, Step }
 import ./rules {
-  classes_stay_filled, fills_classes, fills_mentors, fills_screenings, has_shifts_left_if_mentored,
-  has_suitable_mentor, keeps_class_limits, keeps_trainee_limits, limits_survive, nobody_gave_up_yet,
-  nobody_started_yet, opens_classes_in_order, packs_classes, screening_count,
-  screenings_stay_filled, serves_in_order, skill_for, skill_number, started_while_open,
-  starts_today, student_count, trainee_count, went_without,
+  classes_stay_filled, fills_classes, fills_mentors, fills_places, fills_screenings,
+  has_shifts_left_if_mentored, has_suitable_mentor, is_ready_for_booking, keeps_class_limits,
+  keeps_limits, keeps_trainee_limits, limits_survive, nobody_gave_up_yet, nobody_started_yet,
+  opens_classes_in_order, packs_classes, screening_count, screenings_stay_filled, serves_in_order,
+  skill_for, skill_number, started_while_open, starts_today, student_count, trainee_count,
+  went_without,
 }
 
 // A booking changes nothing but the stage of someone who was waiting for that step.
@@ -35,30 +36,20 @@ pub spec fn is_offered_a_place(before: Recruit, after: Recruit, today: Day) -> B
 }
 
 pub fn book_places(edit recruits: [Recruit], plan: CheckedPlan, today: Day) {
-  proved require every recruit in recruits { recruit.crew < plan.crews.size }
-  proved require nobody_gave_up_yet(recruits, today)
-  proved require every recruit in recruits { recruit.stage is not :in_screening }
-  proved require keeps_class_limits(recruits, plan), nobody_started_yet(:class, recruits, today)
-  proved require nobody_started_yet(:mentoring, recruits, today)
-  proved require every recruit in recruits { has_suitable_mentor(recruit, plan) }
-  proved require every recruit in recruits { has_shifts_left_if_mentored(recruit, plan) }
+  proved require is_ready_for_booking(recruits, plan, today)
   claim every step: Step { serves_in_order(step, recruits, plan, today) }
-  claim fills_screenings(recruits, plan, today) and fills_mentors(recruits, plan, today)
-  claim keeps_class_limits(recruits, plan) and fills_classes(recruits, plan, today)
-  claim packs_classes(recruits, plan, today) and opens_classes_in_order(recruits, today)
+  claim keeps_limits(recruits, plan) and fills_places(recruits, plan, today)
   claim every at, before in old recruits { is_offered_a_place(before, recruits[at], today) }
   claim every recruit in recruits { has_suitable_mentor(recruit, plan) }
   claim every at, before in old recruits {
     if started_while_open(before, plan) { started_while_open(recruits[at], plan) }
   }
 
-  claim if keeps_trainee_limits(old recruits, plan) { keeps_trainee_limits(recruits, plan) }
-
   book_screenings(edit recruits, plan, today)
   spec screened = recruits
   book_classes(edit recruits, plan, today)
   spec seated = recruits
-  proof if keeps_trainee_limits(old recruits, plan) { limits_survive(old recruits, recruits, plan) }
+  proof limits_survive(old recruits, recruits, plan)
   book_mentors(edit recruits, plan, today)
   proof classes_stay_filled(seated, recruits, plan, today)
   proof screenings_stay_filled(screened, recruits, plan, today)

@@ -2,9 +2,9 @@
 
 import ./plan { CheckedPlan, Line, Skill }
 import ./rules {
-  class_limits_survive, classes_stay_filled, fills_places, is_a_day_later, is_trained_if_alone,
-  keeps_limits, limits_survive, mentors_stay_filled, nobody_gave_up_yet, screenings_stay_filled,
-  went_without,
+  class_limits_survive, classes_stay_filled, fills_places, has_suitable_mentor, is_a_day_later,
+  is_ready_for_booking, is_trained_if_alone, keeps_limits, keeps_time, limits_survive,
+  mentors_stay_filled, nobody_gave_up_yet, screenings_stay_filled, went_without,
 }
 import ./week { falls_on }
 
@@ -82,8 +82,14 @@ pub fn Recruit.is_finished_trainee(self, skill: Skill) -> Bool {
 
 // Starts the day, by moving on everyone who finished a stage yesterday.
 pub fn start_day(edit recruits: [Recruit], plan: CheckedPlan, today: Day) {
-  proved require every recruit in recruits { recruit.crew < plan.crews.size }
+  proved require every recruit in recruits {
+    recruit.crew < plan.crews.size
+      and has_suitable_mentor(recruit, plan)
+      and keeps_time(recruit, plan, today - 1)
+  }
+
   proved require keeps_limits(recruits, plan)
+  claim is_ready_for_booking(recruits, plan, today)
   claim every at, before in old recruits {
     after = recruits[at]
     after == before
@@ -99,8 +105,6 @@ pub fn start_day(edit recruits: [Recruit], plan: CheckedPlan, today: Day) {
   claim every at, before in old recruits {
     recruits[at] == moved_on(before, plan.skill_of(before.crew), today)
   }
-
-  claim keeps_limits(recruits, plan)
 
   for edit recruit in recruits { recruit.move_on(plan.skill_of(recruit.crew), today) }
   proof limits_survive(old recruits, recruits, plan)

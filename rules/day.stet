@@ -54,6 +54,20 @@ pub spec fn keeps_limits(recruits: [Recruit], plan: CheckedPlan) -> Bool {
   keeps_class_limits(recruits, plan) and keeps_trainee_limits(recruits, plan)
 }
 
+// Yesterday's stages are over, and today nobody has yet been given a place or given up.
+pub spec fn is_ready_for_booking(recruits: [Recruit], plan: CheckedPlan, today: Int) -> Bool {
+  keeps_limits(recruits, plan)
+    and nobody_gave_up_yet(recruits, today)
+    and nobody_started_yet(:class, recruits, today)
+    and nobody_started_yet(:mentoring, recruits, today)
+    and every recruit in recruits {
+      recruit.crew < plan.crews.size
+        and recruit.stage is not :in_screening
+        and has_suitable_mentor(recruit, plan)
+        and has_shifts_left_if_mentored(recruit, plan)
+    }
+}
+
 // Nobody went without a place today while there was one to give them.
 pub spec fn fills_places(recruits: [Recruit], plan: CheckedPlan, today: Int) -> Bool {
   fills_screenings(recruits, plan, today)
