@@ -58,11 +58,6 @@ proof fn crew_covers_its_cost(crew: Size, recruits: [Recruit], plan: CheckedPlan
   prove trainees * skill.mentoring_cost <= mentors * (skill.trainee_limit * skill.mentoring_cost)
 }
 
-// They're with one of the crew's first `mentors` mentors.
-spec fn is_with_first(mentors: Int, crew: Size, recruit: Recruit) -> Bool {
-  recruit.stage is :supervised(mentor) and mentor.crew == crew and mentor.number < mentors
-}
-
 proof fn mentors_have_room(mentors: Size, crew: Size, recruits: [Recruit], plan: CheckedPlan) {
   require crew < plan.crews.size, keeps_trainee_limits(recruits, plan)
   claim recruits.count(each => is_with_first(mentors, crew, each))

@@ -24,19 +24,6 @@ pub spec fn describes_the_crews(
   }
 }
 
-// Each of the warehouse's headcounts is the sum of its crews'.
-pub spec fn crews_add_up(crews: [CrewReport], all: Pipeline) -> Bool {
-  all.waiting_for_screening == crews.sum(crew => crew.pipeline.waiting_for_screening)
-    and all.in_screening == crews.sum(crew => crew.pipeline.in_screening)
-    and all.waiting_for_class == crews.sum(crew => crew.pipeline.waiting_for_class)
-    and all.in_class == crews.sum(crew => crew.pipeline.in_class)
-    and all.waiting_for_mentor == crews.sum(crew => crew.pipeline.waiting_for_mentor)
-    and all.supervised == crews.sum(crew => crew.pipeline.supervised)
-    and all.working_alone == crews.sum(crew => crew.pipeline.working_alone)
-    and all.failed_screening == crews.sum(crew => crew.pipeline.failed_screening)
-    and all.gave_up == crews.sum(crew => crew.pipeline.gave_up)
-}
-
 // The experienced workers and capable recruits of the crews that worked that shift in that skill.
 pub spec fn capable_at_work(shift: Int, skill: Int, crews: [Crew], reports: [CrewReport]) -> Int {
   range_list(0, crews.size).sum(at => {

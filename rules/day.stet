@@ -17,16 +17,6 @@ pub spec fn all_go_on_a_day(
   }
 }
 
-// They're exactly today's applicants, each in the crew that they applied to and ready for
-// screening.
-pub spec fn are_the_newcomers(newcomers: [Recruit], arrivals: [Applicants], today: Int) -> Bool {
-  newcomers.size == arrivals.sum(applicants => applicants.count)
-    and join_their_crews(newcomers, arrivals)
-    and every recruit in newcomers {
-      is_new(recruit, today) and is_placed_or_held(recruit, :screening, today, today)
-    }
-}
-
 // Every figure in the report is what the plan, the records and the delay so far give.
 pub spec fn describes_the_day(
   report: DayReport,

@@ -23,42 +23,8 @@ pub spec fn reason_to_refuse(
   none
 }
 
-// They're a trainee who has worked their last supervised shift.
-pub spec fn has_finished(recruit: Recruit, plan: CheckedPlan) -> Bool {
-  recruit.stage is :supervised(_)
-    and recruit.crew < plan.crews.size
-    and recruit.supervised_shifts >= skill_for(recruit, plan).supervised_shifts
-}
-
-// If they're with a mentor or in the line for one, they have supervised shifts still to work.
-pub spec fn has_shifts_left_if_mentored(recruit: Recruit, plan: CheckedPlan) -> Bool {
-  if recruit.stage is :waiting(:mentoring) | :supervised(_) {
-    recruit.crew < plan.crews.size
-      and recruit.supervised_shifts < skill_for(recruit, plan).supervised_shifts
-  }
-}
-
-pub spec fn fills_a_place(recruit: Recruit, plan: CheckedPlan) -> Bool {
-  recruit.stage is :supervised(_) and not has_finished(recruit, plan)
-}
-
 pub spec fn needs_new_mentor(recruit: Recruit, crew: Size, plan: CheckedPlan) -> Bool {
   fills_a_place(recruit, plan) and recruit.crew != crew
-}
-
-pub spec fn places_filled(mentor: Mentor, recruits: [Recruit], plan: CheckedPlan) -> Int {
-  recruits.count(each => each.stage == :supervised(mentor) and fills_a_place(each, plan))
-}
-
-pub spec fn free_places(crew: Size, recruits: [Recruit], plan: CheckedPlan) -> Int {
-  require crew < plan.crews.size
-
-  plan.crews[crew].mentors * plan.skills[plan.crews[crew].skill].trainee_limit
-    - recruits.count(each => each.crew == crew and fills_a_place(each, plan))
-}
-
-pub spec fn waiting_in(crew: Size, recruits: [Recruit]) -> Int {
-  recruits.count(each => each.crew == crew and each.stage is :waiting(:mentoring))
 }
 
 // `after` is `before` in `crew`. Nothing else is different, unless they're a trainee who has

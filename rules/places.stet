@@ -43,10 +43,6 @@ pub spec fn student_count(recruits: [Recruit], trainer: Size) -> Int {
   recruits.count(recruit => recruit.stage == :in_class(trainer))
 }
 
-pub spec fn skill_number(recruit: Recruit, plan: CheckedPlan) -> Int {
-  if recruit.crew < plan.crews.size { plan.crews[recruit.crew].skill } else { -1 }
-}
-
 // Each class has one of the plan's trainers, and a seat for each student. A trainer's students all
 // have one skill, and started on the same day.
 pub spec fn keeps_class_limits(recruits: [Recruit], plan: CheckedPlan) -> Bool {

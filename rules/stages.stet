@@ -2,6 +2,30 @@
 
 part of rules
 
+// Nobody works alone, or ever has, without the supervised shifts that their skill requires.
+pub spec fn is_trained_if_alone(recruit: Recruit, plan: CheckedPlan) -> Bool {
+  recruit.crew < plan.crews.size
+    and if recruit.stage is :working_alone or recruit.solo_shifts > 0 {
+      recruit.supervised_shifts >= plan.skills[plan.crews[recruit.crew].skill].supervised_shifts
+    }
+}
+
+// `after` is the same person as `before`, a day later. They're credited with a day's teaching or a
+// shift exactly if they had one, and if they had left, their record stands.
+pub spec fn is_a_day_later(before: Recruit, after: Recruit, plan: CheckedPlan, today: Int) -> Bool {
+  was_taught = after.stage is :in_class(_) and is_open(plan.teaching_days, today)
+  worked = is_at_work(after, plan, today)
+  after.crew == before.crew
+    and after.applied_on == before.applied_on
+    and after.patience == before.patience
+    and after.passes_screening == before.passes_screening
+    and after.days_taught == before.days_taught + Int(was_taught)
+    and after.supervised_shifts
+      == before.supervised_shifts + Int(worked and after.stage is :supervised(_))
+    and after.solo_shifts == before.solo_shifts + Int(worked and after.stage is :working_alone)
+    and if before.stage is :left(_) { after == before }
+}
+
 // `after` is where `before` has to be on the next day, which is `today`. All that's left open is
 // whether someone who is ready for a step gets a place in it, and which.
 pub spec fn follows_in_order(before: Recruit, after: Recruit, skill: Skill, today: Int) -> Bool {
