@@ -6,10 +6,10 @@ import ./recruit { Day, Mentor, Recruit, Step }
 import ./rules {
   classes_stay_filled, fills_classes, fills_mentors, fills_places, fills_screenings,
   has_shifts_left_if_mentored, has_suitable_mentor, is_ready_for_booking, keeps_class_limits,
-  keeps_limits, keeps_trainee_limits, limits_survive, nobody_gave_up_yet, nobody_started_yet,
+  keeps_limits, keeps_trainee_limits, nobody_gave_up_yet, nobody_started_yet,
   opens_classes_in_order, packs_classes, screening_count, screenings_stay_filled, serves_in_order,
   skill_for, skill_number, started_while_open, starts_today, student_count, trainee_count,
-  went_without,
+  trainee_limits_survive, went_without,
 }
 
 // A booking changes nothing but the stage of someone who was waiting for that step.
@@ -49,7 +49,7 @@ pub fn book_places(edit recruits: [Recruit], plan: CheckedPlan, today: Day) {
   spec screened = recruits
   book_classes(edit recruits, plan, today)
   spec seated = recruits
-  proof limits_survive(old recruits, recruits, plan)
+  proof trainee_limits_survive(old recruits, recruits, plan)
   book_mentors(edit recruits, plan, today)
   proof classes_stay_filled(seated, recruits, plan, today)
   proof screenings_stay_filled(screened, recruits, plan, today)

@@ -3,7 +3,7 @@
 import ./plan { CheckedPlan, Skill, Units }
 import ./recruit { Day, Mentor, Recruit }
 import ./rules {
-  baseline_on, describes_the_floor, experienced_on, has_suitable_mentor, is_at_work, tallies,
+  baseline_on, describes_the_floor, experienced_on, has_suitable_mentor, tallies, their_crew_works,
   total_baseline, total_output, trainee_count,
 }
 
@@ -150,9 +150,10 @@ pub fn days_work(recruit: Recruit, skill: Skill, worked: Bool) -> Work {
 pub spec fn can_be_on_the_floor(recruit: Recruit, plan: CheckedPlan, today: Day) -> Bool {
   recruit.crew < plan.crews.size
     and has_suitable_mentor(recruit, plan)
-    and if is_at_work(recruit, plan, today) and recruit.stage is :supervised(_) | :working_alone {
-      recruit.supervised_shifts + recruit.solo_shifts >= 1
-    }
+    and if their_crew_works(recruit, plan, today)
+        and recruit.stage is :supervised(_) | :working_alone {
+          recruit.supervised_shifts + recruit.solo_shifts >= 1
+        }
 }
 
 // The figures are right for the experienced workers and for `recruits`, and their sum fits.

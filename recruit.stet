@@ -3,8 +3,8 @@
 import ./plan { CheckedPlan, Line, Skill }
 import ./rules {
   class_limits_survive, classes_stay_filled, fills_places, has_suitable_mentor, is_a_day_later,
-  is_ready_for_booking, is_trained_if_alone, keeps_limits, keeps_time, limits_survive,
-  mentors_stay_filled, nobody_gave_up_yet, screenings_stay_filled, went_without,
+  is_ready_for_booking, is_trained_if_alone, keeps_limits, keeps_time, mentors_stay_filled,
+  nobody_gave_up_yet, screenings_stay_filled, trainee_limits_survive, went_without,
 }
 import ./week { falls_on }
 
@@ -107,7 +107,7 @@ pub fn start_day(edit recruits: [Recruit], plan: CheckedPlan, today: Day) {
   }
 
   for edit recruit in recruits { recruit.move_on(plan.skill_of(recruit.crew), today) }
-  proof limits_survive(old recruits, recruits, plan)
+  proof trainee_limits_survive(old recruits, recruits, plan)
   proof class_limits_survive(old recruits, recruits, plan)
 }
 
@@ -154,7 +154,7 @@ pub fn finish_day(edit recruits: [Recruit], plan: CheckedPlan, today: Day) {
   }
 
   for edit recruit in recruits { recruit.spend_day(plan, today) }
-  proof limits_survive(old recruits, recruits, plan)
+  proof trainee_limits_survive(old recruits, recruits, plan)
   proof class_limits_survive(old recruits, recruits, plan)
   proof screenings_stay_filled(old recruits, recruits, plan, today)
   proof classes_stay_filled(old recruits, recruits, plan, today)

@@ -36,6 +36,9 @@ pub spec fn skill_for(recruit: Recruit, plan: CheckedPlan) -> Skill {
   plan.skills[plan.crews[recruit.crew].skill]
 }
 
+// Returns the position of their skill in the plan. A term needs a value for any record, so one
+// whose crew isn't in the plan gets -1, which is no skill's position. A warehouse has no such
+// record.
 pub spec fn skill_number(recruit: Recruit, plan: CheckedPlan) -> Int {
   if recruit.crew < plan.crews.size { plan.crews[recruit.crew].skill } else { -1 }
 }

@@ -77,8 +77,8 @@ pub proof fn class_limits_survive(before: [Recruit], after: [Recruit], plan: Che
   }
 }
 
-// A change that gives nobody a new mentor can't break a limit.
-pub proof fn limits_survive(before: [Recruit], after: [Recruit], plan: CheckedPlan) {
+// A change that gives nobody a new mentor can't break a trainee limit.
+pub proof fn trainee_limits_survive(before: [Recruit], after: [Recruit], plan: CheckedPlan) {
   require keeps_trainee_limits(before, plan), no_new_mentors(before, after)
   claim keeps_trainee_limits(after, plan)
 

@@ -19,14 +19,18 @@ pub proof fn full_mentors_leave_no_place(
     }
   }
 
-  claim recruits.count(each => is_with_first(mentors, crew, each) and fills_a_place(each, plan))
-    >= mentors * limit
+  claim recruits.count(
+    each => is_with_first_mentors(mentors, crew, each) and fills_a_place(each, plan)
+  ) >= mentors * limit
 
   if mentors > 0 {
     number = mentors - 1
     full_mentors_leave_no_place(number, crew, recruits, plan)
-    prove recruits.count(each => is_with_first(mentors, crew, each) and fills_a_place(each, plan))
-      == recruits.count(each => is_with_first(number, crew, each) and fills_a_place(each, plan))
-        + places_filled(Mentor { crew, number }, recruits, plan)
+    prove recruits.count(
+      each => is_with_first_mentors(mentors, crew, each) and fills_a_place(each, plan)
+    )
+      == recruits.count(
+        each => is_with_first_mentors(number, crew, each) and fills_a_place(each, plan)
+      ) + places_filled(Mentor { crew, number }, recruits, plan)
   }
 }

@@ -26,7 +26,7 @@ proof fn crews_cover_their_cost(
 ) {
   require 0 <= crews <= plan.crews.size, is_sound(plan), keeps_trainee_limits(recruits, plan)
   require every recruit in recruits { has_suitable_mentor(recruit, plan) }
-  claim recruits.sum(each => if each.crew < crews and is_on(shift, each, plan, today) {
+  claim recruits.sum(each => if each.crew < crews and their_crew_is_on(shift, each, plan, today) {
     cost_of(each, plan)
   } else {
     0
@@ -47,27 +47,33 @@ proof fn crew_covers_its_cost(crew: Size, recruits: [Recruit], plan: CheckedPlan
 
   skill = plan.skills[plan.crews[crew].skill]
   mentors = plan.crews[crew].mentors
-  trainees = recruits.count(each => is_with_first(mentors, crew, each))
-  mentors_have_room(mentors, crew, recruits, plan)
+  trainees = recruits.count(each => is_with_first_mentors(mentors, crew, each))
+  trainees_fit_the_places(mentors, crew, recruits, plan)
   each_costs_the_same(
     recruits,
     each => if each.crew == crew { cost_of(each, plan) } else { 0 },
-    each => is_with_first(mentors, crew, each),
+    each => is_with_first_mentors(mentors, crew, each),
     skill.mentoring_cost,
   )
   prove trainees * skill.mentoring_cost <= mentors * (skill.trainee_limit * skill.mentoring_cost)
 }
 
-proof fn mentors_have_room(mentors: Size, crew: Size, recruits: [Recruit], plan: CheckedPlan) {
+// The crew's first `mentors` mentors have no more trainees between them than they have places.
+proof fn trainees_fit_the_places(
+  mentors: Size,
+  crew: Size,
+  recruits: [Recruit],
+  plan: CheckedPlan,
+) {
   require crew < plan.crews.size, keeps_trainee_limits(recruits, plan)
-  claim recruits.count(each => is_with_first(mentors, crew, each))
+  claim recruits.count(each => is_with_first_mentors(mentors, crew, each))
     <= mentors * plan.skills[plan.crews[crew].skill].trainee_limit
 
   if mentors > 0 {
     number = mentors - 1
-    mentors_have_room(number, crew, recruits, plan)
-    prove recruits.count(each => is_with_first(mentors, crew, each))
-      == recruits.count(each => is_with_first(number, crew, each))
+    trainees_fit_the_places(number, crew, recruits, plan)
+    prove recruits.count(each => is_with_first_mentors(mentors, crew, each))
+      == recruits.count(each => is_with_first_mentors(number, crew, each))
         + trainee_count(recruits, Mentor { crew, number })
   }
 }

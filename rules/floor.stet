@@ -3,8 +3,8 @@
 part of rules
 
 // Their crew works that shift today.
-pub spec fn is_on(shift: Int, recruit: Recruit, plan: CheckedPlan, today: Int) -> Bool {
-  is_at_work(recruit, plan, today) and plan.crews[recruit.crew].shift == shift
+pub spec fn their_crew_is_on(shift: Int, recruit: Recruit, plan: CheckedPlan, today: Int) -> Bool {
+  their_crew_works(recruit, plan, today) and plan.crews[recruit.crew].shift == shift
 }
 
 // What a recruit made today, or would have but for a day off. Their nth shift on the floor makes
@@ -16,7 +16,7 @@ pub spec fn made_by(recruit: Recruit, plan: CheckedPlan, today: Int) -> Int {
 
   curve = skill_for(recruit, plan).learning_curve
   shifts = recruit.supervised_shifts + recruit.solo_shifts
-  earlier_shifts = if is_at_work(recruit, plan, today) { shifts - 1 } else { shifts }
+  earlier_shifts = if their_crew_works(recruit, plan, today) { shifts - 1 } else { shifts }
   curve.get(earlier_shifts) else curve[curve.size - 1]
 }
 
@@ -62,7 +62,8 @@ pub spec fn busy_mentors_on(shift: Int, recruits: [Recruit], plan: CheckedPlan, 
   last = recruits.last() else return 0
   earlier = recruits[..recruits.size - 1]
   is_first = last.stage is :supervised(mentor) and trainee_count(earlier, mentor) == 0
-  busy_mentors_on(shift, earlier, plan, today) + Int(is_first and is_on(shift, last, plan, today))
+  busy_mentors_on(shift, earlier, plan, today)
+    + Int(is_first and their_crew_is_on(shift, last, plan, today))
 }
 
 // All of a shift's figures are right, apart from the net output that's worked out from them.
@@ -74,24 +75,31 @@ pub spec fn tallies(
   today: Int,
 ) -> Bool {
   report.capable
-      == experienced_on(shift, plan.crews, today)
-        + recruits.count(each => is_on(shift, each, plan, today) and is_capable(each, plan, today))
+      == experienced_on(shift, plan.crews, today) + recruits.count(
+        each => their_crew_is_on(shift, each, plan, today) and is_capable(each, plan, today)
+      )
     and report.learning == recruits.count(
-      each => is_on(shift, each, plan, today)
+      each => their_crew_is_on(shift, each, plan, today)
         and each.stage is :working_alone
         and not is_capable(each, plan, today)
     )
-    and report.trainees
-      == recruits.count(each => is_on(shift, each, plan, today) and each.stage is :supervised(_))
+    and report.trainees == recruits.count(
+      each => their_crew_is_on(shift, each, plan, today) and each.stage is :supervised(_)
+    )
     and report.busy_mentors == busy_mentors_on(shift, recruits, plan, today)
     and report.baseline_output == baseline_on(shift, plan.crews, plan, today)
     and report.lost_to_mentoring
-      == recruits.sum(each => if is_on(shift, each, plan, today) { cost_of(each, plan) } else { 0 })
-    and report.recruit_output == recruits.sum(each => if is_on(shift, each, plan, today) {
-      made_by(each, plan, today)
-    } else {
-      0
-    })
+      == recruits.sum(each => if their_crew_is_on(shift, each, plan, today) {
+        cost_of(each, plan)
+      } else {
+        0
+      })
+    and report.recruit_output
+      == recruits.sum(each => if their_crew_is_on(shift, each, plan, today) {
+        made_by(each, plan, today)
+      } else {
+        0
+      })
 }
 
 pub spec fn describes_the_floor(
@@ -109,11 +117,12 @@ pub spec fn describes_the_floor(
 
 // What the whole warehouse made, whichever shift each person is on.
 pub spec fn total_output(recruits: [Recruit], plan: CheckedPlan, today: Int) -> Int {
-  total_baseline(plan.crews, plan, today) + recruits.sum(each => if is_at_work(each, plan, today) {
-    made_by(each, plan, today) - cost_of(each, plan)
-  } else {
-    0
-  })
+  total_baseline(plan.crews, plan, today)
+    + recruits.sum(each => if their_crew_works(each, plan, today) {
+      made_by(each, plan, today) - cost_of(each, plan)
+    } else {
+      0
+    })
 }
 
 // However many are hired, a shift doesn't lose its experienced workers, isn't charged more for

@@ -28,7 +28,7 @@ pub spec fn keeps_trainee_limits(recruits: [Recruit], plan: CheckedPlan) -> Bool
 }
 
 // They're with one of the crew's first `mentors` mentors.
-spec fn is_with_first(mentors: Int, crew: Size, recruit: Recruit) -> Bool {
+spec fn is_with_first_mentors(mentors: Int, crew: Size, recruit: Recruit) -> Bool {
   recruit.stage is :supervised(mentor) and mentor.crew == crew and mentor.number < mentors
 }
 

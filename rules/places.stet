@@ -29,7 +29,7 @@ pub spec fn fills_screenings(recruits: [Recruit], plan: CheckedPlan, today: Int)
 // On a working day, someone goes without a mentor only if all those in their crew are at the limit.
 pub spec fn fills_mentors(recruits: [Recruit], plan: CheckedPlan, today: Int) -> Bool {
   every recruit in recruits {
-    if went_without(recruit, :mentoring, today) and is_at_work(recruit, plan, today) {
+    if went_without(recruit, :mentoring, today) and their_crew_works(recruit, plan, today) {
       every mentor: Mentor {
         if could_mentor(mentor, recruit, plan) {
           trainee_count(recruits, mentor) >= skill_for(recruit, plan).trainee_limit

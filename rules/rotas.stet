@@ -18,8 +18,8 @@ pub spec fn open_days(days: Weekdays, first: Int, last: Int) -> Int {
   if last < first { 0 } else { open_days(days, first, last - 1) + Int(is_open(days, last)) }
 }
 
-// It's one of their crew's working days, whatever their own stage.
-pub spec fn is_at_work(recruit: Recruit, plan: CheckedPlan, day: Int) -> Bool {
+// It's one of their crew's working days, whatever their own stage, and even if they've left.
+pub spec fn their_crew_works(recruit: Recruit, plan: CheckedPlan, day: Int) -> Bool {
   recruit.crew < plan.crews.size and is_open(plan.crews[recruit.crew].working_days, day)
 }
 
@@ -27,7 +27,7 @@ pub spec fn is_closed_to(recruit: Recruit, step: Step, plan: CheckedPlan, day: I
   match step {
     :screening => not is_open(plan.screening_days, day)
     :class => not is_open(plan.teaching_days, day)
-    :mentoring => not is_at_work(recruit, plan, day)
+    :mentoring => not their_crew_works(recruit, plan, day)
   }
 }
 
@@ -36,7 +36,7 @@ pub spec fn started_while_open(recruit: Recruit, plan: CheckedPlan) -> Bool {
   match recruit.stage {
     :in_screening => is_open(plan.screening_days, recruit.since)
     :in_class(_) => is_open(plan.teaching_days, recruit.since)
-    :supervised(_) => is_at_work(recruit, plan, recruit.since)
+    :supervised(_) => their_crew_works(recruit, plan, recruit.since)
     :waiting(_) | :working_alone | :left(_) => true
   }
 }

@@ -14,7 +14,7 @@ pub spec fn is_trained_if_alone(recruit: Recruit, plan: CheckedPlan) -> Bool {
 // shift exactly if they had one, and if they had left, their record stands.
 pub spec fn is_a_day_later(before: Recruit, after: Recruit, plan: CheckedPlan, today: Int) -> Bool {
   was_taught = after.stage is :in_class(_) and is_open(plan.teaching_days, today)
-  worked = is_at_work(after, plan, today)
+  worked = their_crew_works(after, plan, today)
   after.crew == before.crew
     and after.applied_on == before.applied_on
     and after.patience == before.patience
