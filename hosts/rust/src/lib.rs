@@ -8,6 +8,11 @@ pub const TARGET: usize = 600;
 pub const PEAK_DAY: u32 = 90;
 /// The first of the seven days that end on `PEAK_DAY`.
 pub const PEAK_WEEK_START: u32 = PEAK_DAY - 6;
+/// The day of the week that `PEAK_DAY` falls on. Day 1 is a Monday.
+pub const PEAK_WEEKDAY: &str = WEEKDAYS[(PEAK_DAY as usize - 1) % 7];
+
+const WEEKDAYS: [&str; 7] =
+    ["Monday", "Tuesday", "Wednesday", "Thursday", "Friday", "Saturday", "Sunday"];
 
 const EARLY: usize = 0;
 const LATE: usize = 1;
