@@ -27,7 +27,7 @@ README.md gives the rest.
 - People apply, move on from a finished stage, use up patience and give up on any day, closed or not.
 - Patience starts again at each step. Someone whose patience is n days can still get a place on day n + 1 of their wait.
 - A screening takes one day, and someone who fails it leaves the next morning.
-- A class takes recruits from any shift, and is taught whatever their working days. It starts as soon as a trainer is free, however few are waiting, and nobody joins after its first day.
+- A class takes recruits from any shift, whatever their working days, and only teaching days count towards its length. It starts as soon as a trainer is free, however few are waiting, and nobody joins after its first day.
 - A trainee goes to their crew's lowest-numbered mentor who has a free place. So more mentors can be busy than the trainees need, which doesn't change output.
 
 ### The report
@@ -37,7 +37,7 @@ README.md gives the rest.
 - A step that's open with no places isn't closed, and one that's closed counts as closed even if it would have had no place.
 
 ### Moves
-- A recruit may be moved any number of times. They keep their position in the roster, their rank in a line and what's left of their patience. Delay so far stays as it was.
+- A recruit may be moved any number of times. They keep their position in the roster, and unless they're a finished trainee, the day that their stage began, and so their rank in a line and what's left of their patience. Delay so far stays as it was.
 - A move to the recruit's own crew is accepted and changes nothing, unless they've left.
 - Earlier applicants in the new crew's line count against a trainee's move even if the crew is off the next day, or if they'll give up before it next works.
 - Two unfinished trainees can't swap between full crews.
@@ -48,5 +48,5 @@ README.md gives the rest.
 - It spreads a campaign evenly, so no two of its days differ by more than one applicant. Of a campaign that runs past the peak, it reports only on those who have applied by then.
 - With `--rotas`, applicants still come on all seven days, and the two halves of a crew get equal shares of them, apart from rounding.
 - It runs each campaign once, with one fixed seed, and makes no moves. Whenever it prints campaigns, it ends with one warning that a season is a random draw, however far they are from the target.
-- Its staff at the peak are those at work on day 90, which is a Saturday.
+- Its 600 counts capable recruits at work or not, but its staff at the peak are those at work on day 90, which is a Saturday.
 - Its table has every tenth day and the worst one. That's the lowest in percent against that day's output without hiring, or the earliest of those that tie.

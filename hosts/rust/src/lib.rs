@@ -226,3 +226,8 @@ pub fn output_change(day: &DayReport) -> f64 {
     let baseline: i128 = day.shifts.iter().map(|shift| shift.baseline_output).sum();
     100.0 * (day.net_output - baseline) as f64 / baseline as f64
 }
+
+/// Has `cargo test` run README.md's example.
+#[cfg(doctest)]
+#[doc = include_str!("../../../README.md")]
+struct Readme;

@@ -157,6 +157,12 @@ fn the_printout_for_a_seven_day_warehouse_is_pinned() {
 }
 
 #[test]
+fn the_readme_shows_what_its_command_prints() {
+    let shown = format!("-- 800 1\n```\n\n```text\n{}```", printed(&["800", "1"]));
+    assert!(include_str!("../../../README.md").contains(&shown), "{shown}");
+}
+
+#[test]
 fn an_argument_that_is_not_text_gets_the_usage() {
     let args = [OsStr::from_bytes(b"800\xa0"), OsStr::new("5")];
     let output = planner(&args);
