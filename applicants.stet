@@ -5,7 +5,7 @@ import ./plan { CheckedPlan, Plan }
 import ./recruit { Day, Recruit }
 import ./rules {
   applicants_to, class_limits_survive, fits_the_odds, is_new, is_ready_for_booking,
-  join_their_crews, trainee_limits_survive,
+  join_their_crews,
 }
 
 // Some of a day's applicants.
@@ -43,7 +43,6 @@ pub fn admit(edit recruits: List<Recruit>, plan: CheckedPlan, arrivals: [Applica
     recruits.push(invent(plan, recruits.size, crew, today))
   }
 
-  proof trainee_limits_survive(old recruits, recruits, plan)
   proof class_limits_survive(old recruits, recruits, plan)
 }
 

@@ -9,7 +9,7 @@ import ./rules {
   keeps_limits, keeps_trainee_limits, nobody_gave_up_yet, nobody_started_yet,
   opens_classes_in_order, packs_classes, screening_count, screenings_stay_filled, serves_in_order,
   skill_for, skill_number, started_while_open, starts_today, student_count, trainee_count,
-  trainee_limits_survive, went_without,
+  trainee_limits_survive,
 }
 
 // A booking changes nothing but the stage of someone who was waiting for that step.
@@ -223,8 +223,6 @@ fn book_mentors(edit recruits: [Recruit], plan: CheckedPlan, today: Day) {
       }
     }
 
-    invariant serves_in_order(:mentoring, recruits, plan, today)
-
     if recruit.stage is not :waiting(:mentoring) { continue }
     if not plan.is_open(:mentoring(recruit.crew), today) { continue }
 
@@ -232,10 +230,6 @@ fn book_mentors(edit recruits: [Recruit], plan: CheckedPlan, today: Day) {
     mentor = workloads.first_with_free_place(plan, recruit.crew, from: first) else {
       first = plan.crews[recruit.crew].mentors
       continue
-    }
-
-    prove every done in 0..at {
-      if went_without(recruits[done], :mentoring, today) { recruits[done].crew != recruit.crew }
     }
 
     first = mentor.number

@@ -33,8 +33,10 @@ pub fn report_crews(
   var crews = plan.crews.map(crew => CrewReport { worked: crew.works_on(today) })
   var everyone = Pipeline {}
   for at, recruit in recruits {
-    // The lemmas below carry each of these past one more recruit.
+    // The lemmas below carry this past one more recruit.
     invariant describes_the_crews(crews, recruits[..at], plan, today)
+
+    // They do the same for the warehouse's headcounts.
     invariant accounts_for(everyone, recruits[..at]) and crews_add_up(crews, everyone)
 
     spec crews_before = crews

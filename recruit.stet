@@ -154,8 +154,6 @@ pub fn finish_day(edit recruits: [Recruit], plan: CheckedPlan, today: Day) {
   }
 
   for edit recruit in recruits { recruit.spend_day(plan, today) }
-  proof trainee_limits_survive(old recruits, recruits, plan)
-  proof class_limits_survive(old recruits, recruits, plan)
   proof screenings_stay_filled(old recruits, recruits, plan, today)
   proof classes_stay_filled(old recruits, recruits, plan, today)
   proof mentors_stay_filled(old recruits, recruits, plan, today)
