@@ -110,7 +110,7 @@ A refusal changes nothing, and says what's at fault.
 A value outside its range, such as a class size of 0 or a position over 2^56, is rejected as `InvalidArgument` before the call begins.
 
 ### Time and memory
-The planner's 90 days take about 3 ms, and took 21 s and 350 MB with 4 million applicants. Each day, and each move of an unfinished trainee, goes through everyone who has ever applied.
+The planner's 90 days take about 3 ms, and took 20 to 40 s and 350 MB with 4 million applicants. Each day, and each move of an unfinished trainee, goes through everyone who has ever applied.
 
 Nothing limits the number of applicants, and each takes about 90 bytes, so if the counts aren't your own, cap their running total. `stet::Limits::new().memory(…)` isn't enough alone, since it limits what one day adds and not what the warehouse holds. A day that goes over that limit ends in one of two ways:
 - With `TooLarge`, a day that had begun is cut short and the warehouse is closed, so its season is lost.

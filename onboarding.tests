@@ -196,7 +196,7 @@ test "one mentor is filled before the next is used" {
   expect season.stages() == [with_mentor(), with_mentor(), with_mentor(number: 1)]
 }
 
-test "a trainee goes to the first mentor with room, even if a later one is only part full" {
+test "a trainee goes to the first mentor with a free place, even if a later one is only part full" {
   var plan = Plan { ..small_plan(), trainers: 3 }
   plan.crews[0].mentors = 2
   var season = Season(plan)
